@@ -1,0 +1,38 @@
+fn read(text: Str) -> List<Event> { parse(text, zone => zone == "hall") }
+
+// What's said of a file whose third line is `row`.
+fn complaint(row: Str) -> Text {
+  _ = read("time,zone,sensor,kind\n2027-01-04T09:30:00Z,hall,p1,probe_trip\n{row}\n") catch e {
+    return "{e.line}: {e.reason}"
+  }
+
+  "accepted"
+}
+
+test "columns are found by name, and others are ignored" {
+  expect read(
+    "kind,note,sensor,zone,time\r\nhumidity_rise,\"a, b\", h1 ,hall,1970-01-01T01:01:00+01:00\r\n"
+  ) == [Event { time: Moment.epoch() + 1m, zone: "hall", sensor: "h1", kind: :humidity_rise }]
+}
+
+test "a dry week is a header with no rows, and not an empty file" {
+  expect read("time,zone,sensor,kind\n").is_empty()
+  expect read("") fails InvalidFile { line: 1, .. }
+  expect read("time,zone,kind\n") fails InvalidFile {
+    line: 1,
+    reason: "the header has no column named sensor",
+  }
+}
+
+test "a bad row is refused, with its line" {
+  expect complaint("2027-01-04T09:30:00,hall,p1,probe_trip")
+    .starts_with(`3: the time "2027-01-04T09:30:00" isn't like`)
+  expect complaint("9999-12-31T00:00:00Z,hall,p1,probe_trip")
+    == `3: the time "9999-12-31T00:00:00Z" isn't in the years 1 to 9998`
+  expect complaint("2027-01-04T09:30:00Z,Hall,p1,probe_trip")
+    == `3: the zone "Hall" isn't in the site file`
+  expect complaint("2027-01-04T09:30:00Z,hall, ,probe_trip") == `3: the sensor "" is blank`
+  expect complaint("2027-01-04T09:30:00Z,hall,p1,smoke")
+    == `3: the kind "smoke" isn't probe_trip or humidity_rise`
+  expect complaint("2027-01-04T09:30:00Z,hall").starts_with("3: ")
+}
