@@ -1,0 +1,144 @@
+// The building: its zones and floors, its wardens, and how its events are merged and reported.
+import json { Json }
+import smtp
+import time
+import tzdata
+import ./adjacency { Adjacency }
+import ./episodes { Gap }
+import ./weeks { Calendar, Weekday }
+
+pub data Site {
+  name: Text,
+  sender: smtp.Address,
+  calendar: Calendar,
+  gap: Gap,
+  floor_by_zone: Map<Text, Text>,
+  adjacency: Adjacency,
+  wardens: List<Warden>,
+}
+
+pub data Warden { name: Text, address: smtp.Address, floors: List<Text> }
+
+// Tells wardens apart, however their address is capitalized.
+pub fn Warden.id(self) -> Text { @address.as_str().lower_ascii() }
+
+pub fn Site.is_on_floor_of(self, zone: Text, warden: Warden) -> Bool {
+  @floor_by_zone.get(zone) is some(floor) and warden.floors.has(floor)
+}
+
+// The site file, as it's written.
+data SiteFile is Json {
+  name: Name,
+  sender: Text,
+  time_zone: Text,
+  cutoff: CutoffEntry,
+  gap_minutes: u32,
+  zones: List<ZoneEntry>,
+  wardens: List<WardenEntry>,
+}
+
+data CutoffEntry { day: Weekday, time: time.TimeOfDay }
+data ZoneEntry { name: Name, floor: Name, adjacent: List<Name> = [] }
+data WardenEntry { name: Name, email: Text, floors: List<Name> }
+
+type Name = Text where is_name(it), "must be one line of text, with no space at either end"
+
+fn is_name(text: Str) -> Bool {
+  not text.is_empty() and text.trim() == text and not text.chars.any(c => c.is_unsafe_to_print())
+}
+
+pub data InvalidSite { reason: Text }
+
+pub fn parse(source: [u8]) -> Site {
+  // No floor is left without someone to tell.
+  claim if succeeds {
+    every zone, _ in result.floor_by_zone {
+      any warden in result.wardens { result.is_on_floor_of(zone, warden) }
+    }
+  }
+
+  file = json.decode_strict<SiteFile>(source) catch e { fail InvalidSite { reason: "{e}" } }
+  time_zone = tzdata.load(file.time_zone)
+    else fail InvalidSite { reason: "\"{file.time_zone}\" isn't a time zone such as Europe/London" }
+  floor_by_zone = read_floors(file.zones)
+  wardens = read_wardens(file.wardens, Set.of(floor_by_zone.values()))
+  for _, floor in floor_by_zone {
+    if not wardens.any(warden => warden.floors.has(floor)) {
+      fail InvalidSite { reason: "the floor \"{floor}\" has no warden" }
+    }
+  }
+
+  Site {
+    name: file.name,
+    sender: read_address(file.sender),
+    calendar: Calendar { time_zone, cutoff_day: file.cutoff.day, cutoff_time: file.cutoff.time },
+    gap: 1m * Int(file.gap_minutes),
+    adjacency: read_adjacency(file.zones, floor_by_zone),
+    floor_by_zone,
+    wardens,
+  }
+}
+
+fn read_floors(zones: [ZoneEntry]) -> Map<Text, Text> {
+  if zones.is_empty() { fail InvalidSite { reason: "there are no zones" } }
+
+  var floor_by_zone = Map<Text, Text>()
+  for zone in zones {
+    if floor_by_zone.has(zone.name) {
+      fail InvalidSite { reason: "the zone \"{zone.name}\" is listed twice" }
+    }
+
+    floor_by_zone[zone.name] = zone.floor
+  }
+
+  floor_by_zone
+}
+
+fn read_adjacency(zones: [ZoneEntry], floor_by_zone: Map<Text, Text>) -> Adjacency {
+  var adjacency = Adjacency.new()
+  for zone in zones {
+    for other in zone.adjacent {
+      if not floor_by_zone.has(other) {
+        fail InvalidSite {
+          reason: "\"{zone.name}\" is adjacent to \"{other}\", which isn't a zone",
+        }
+      }
+
+      adjacency.connect(zone.name, other)
+    }
+  }
+
+  adjacency
+}
+
+fn read_wardens(entries: [WardenEntry], known_floors: Set<Text>) -> List<Warden> {
+  var wardens = List<Warden>(), ids = Set<Text>()
+  for entry in entries {
+    var floors = List<Text>()
+    for floor in entry.floors {
+      if not known_floors.has(floor) {
+        fail InvalidSite { reason: "{entry.name} has the floor \"{floor}\", which has no zones" }
+      }
+
+      floors.push_unique(floor)
+    }
+
+    if floors.is_empty() { fail InvalidSite { reason: "{entry.name} has no floors" } }
+
+    warden = Warden { name: entry.name, address: read_address(entry.email), floors }
+    if ids.has(warden.id()) {
+      fail InvalidSite {
+        reason: "{entry.email} is listed twice: give one warden all of its floors",
+      }
+    }
+
+    ids.add(warden.id())
+    wardens.push(warden)
+  }
+
+  wardens
+}
+
+fn read_address(text: Str) -> smtp.Address {
+  smtp.Address.parse(text) else fail InvalidSite { reason: "\"{text}\" isn't an email address" }
+}

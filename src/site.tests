@@ -1,0 +1,36 @@
+const example: Str = embed "../example/site.json"
+
+// What's said of the example after one edit.
+fn complaint(before: Str, after: Str) -> Text {
+  _ = parse(example.replace(before, after)) catch e { return e.reason }
+  "accepted"
+}
+
+test "the example is read, and adjacency goes both ways" {
+  site = parse(example)
+  expect site.gap == 15m and site.calendar.cutoff_day == :monday
+  expect "{site.calendar.cutoff_time}".starts_with("06:00")
+  expect site.adjacency.around("1-office") == ["1-office", "1-lobby", "2-kitchen"]
+  expect site.wardens.map(warden => site.is_on_floor_of("2-hall", warden)) == [false, true, false]
+}
+
+test "a floor may have two wardens, and a warden two floors" {
+  expect complaint(`["3"]`, `["2", "3"]`) == "accepted"
+}
+
+test complaint {
+  `["3"]`, `["2"]`          => `the floor "3" has no warden`
+  `["3"]`, `["3", "4"]`     => `Cy has the floor "4", which has no zones`
+  `["3"]`, `[]`             => "Cy has no floors"
+  "cy@", "ANN@"             => "ANN@example.com is listed twice: give one warden all of its floors"
+  "cy@example.com", "cy"    => `"cy" isn't an email address`
+  `["2-hall"]`, `["hall"]`  => `"3-plant" is adjacent to "hall", which isn't a zone`
+  "3-plant", "1-lobby"      => `the zone "1-lobby" is listed twice`
+  "Europe/London", "London" => `"London" isn't a time zone such as Europe/London`
+}
+
+test "a misspelled field, a negative gap and a name of two lines are refused" {
+  expect complaint("adjacent", "adjacant").contains("adjacant")
+  expect complaint("15", "-1").contains("gap_minutes")
+  expect complaint("Harbour House", `a\nBcc: eve`).contains("must be one line")
+}
