@@ -1,0 +1,54 @@
+// What a digest says of one episode, and which wardens are told of it.
+import ./episodes { Episode }
+import ./events { Event }
+import ./site { Site, Warden }
+
+pub data Report {
+  start: Moment,
+  end: Moment,
+  zones: List<WetZone>,  // In the order in which the episode reached them.
+  may_continue: Bool,
+}
+
+pub data WetZone {
+  name: Text,
+  first: Moment,
+  last: Moment,
+  probe_trips: Size,
+  humidity_rises: Size,
+  sensors: List<Text>,
+  was_reported: Bool,  // An earlier run already reported that the episode had reached this zone.
+}
+
+pub fn summarize(episode: Episode, reported: Set<Event>, may_continue: Bool) -> Report {
+  claim result.start == episode.start()
+  claim every event in episode.events {
+    any zone in result.zones {
+      zone.name == event.zone and (zone.was_reported or not reported.has(event))
+    }
+  }
+
+  claim every zone in result.zones {
+    any event in episode.events {
+      zone.name == event.zone and (reported.has(event) or not zone.was_reported)
+    }
+  }
+
+  zones = episode.events.group_by(event => event.zone).map((name, events) => WetZone {
+    name,
+    first: events[0].time,
+    last: events[events.size - 1].time,
+    probe_trips: events.count(event => event.kind is :probe_trip),
+    humidity_rises: events.count(event => event.kind is :humidity_rise),
+    sensors: Set.of(events.map(event => event.sensor)).keys(),
+    was_reported: events.any(event => reported.has(event)),
+  })
+
+  Report { start: episode.start(), end: episode.end(), zones, may_continue }
+}
+
+// A warden is told of an episode that touched their floor, unless they've been told already.
+pub fn Report.is_news_to(self, warden: Warden, site: Site) -> Bool {
+  @zones.any(zone => site.is_on_floor_of(zone.name, warden))
+    and not @zones.any(zone => zone.was_reported and site.is_on_floor_of(zone.name, warden))
+}

@@ -1,0 +1,24 @@
+// What the tests of several modules start from.
+import time { Date }
+import ./events { Event }
+import ./site { Site }
+
+pub const site_json: Str = embed "../example/site.json"
+
+// Its weeks begin on Mondays at 06:00 London time, which is UTC in January, and its gap is 15
+// minutes. Its zones form a line: 1-lobby, 1-office, 2-kitchen, 2-hall, 3-plant. Ann has floor 1,
+// Bo floor 2 and Cy floor 3.
+pub fn harbour_house() -> Site {
+  site.parse(site_json) catch _ { panic("the example is valid") }
+}
+
+// A day of January 2027, whose Mondays are the 4th, 11th, 18th and 25th.
+pub fn january(day: Int) -> Date { Date.of(2027, 1, day) else panic("that's a date") }
+
+pub fn at(day: Int, clock: Str) -> Moment {
+  january(day).at(time.TimeOfDay.parse(clock) else panic("that's a time of day"))
+}
+
+pub fn trip(zone: Str, day: Int, clock: Str) -> Event {
+  Event { time: at(day, clock), zone, sensor: "probe", kind: :probe_trip }
+}
