@@ -1,0 +1,99 @@
+import ./samples { at, harbour_house, january, trip }
+
+// Plans the week that begins on this day of January, and has all of its mail accepted. Returns a
+// line for each batch, with the week, a + for an addition, and each episode's zones and audience.
+fn Ledger.run(edit self, day: Int, events: [Event]) -> List<Text> {
+  site = harbour_house()
+  _ = @plan(site, events, january(day), at(31, "12:00"))
+  lines = @unsent.map(batch => {
+    stories = batch.reports.map(report => {
+      told = site.wardens.filter(warden => report.is_news_to(warden, site))
+      " {report.zones.map(zone => zone.name).join(",")} to {told.map(warden => warden.name).join(",")}"
+    })
+
+    "{batch.week.day}{if batch.is_addition { "+" } else { "" }}:{stories.join(";")}"
+  })
+
+  for week in @unsent_weeks() { @mark_reported(week) }
+  lines
+}
+
+fn before_cutoff() -> Event { trip("2-kitchen", 11, "05:55") }
+
+fn after_cutoff() -> Event { trip("1-office", 11, "06:05") }
+
+test "a week is planned once, even if it's dry" {
+  var ledger = Ledger {}
+  expect ledger.run(4, []) == ["4:"]
+  expect ledger.run(4, []) == []
+}
+
+test "an episode that crosses the cutoff is reported once, in the week when it began" {
+  var ledger = Ledger {}
+  log = [before_cutoff(), after_cutoff()]
+  expect ledger.run(4, log) == ["4: 2-kitchen,1-office to Ann,Bo"]
+  expect ledger.run(11, log[each(0..=2)..]) == ["11:"]
+}
+
+test "the rest of an episode, in the next week's file, isn't a new episode" {
+  var ledger = Ledger {}
+  expect ledger.run(4, [before_cutoff()]) == ["4: 2-kitchen to Bo"]
+  expect ledger.run(11, [trip("2-hall", 11, "06:05")]) == ["11:"]
+}
+
+test "a floor that it reached after the cutoff gets an addition for the week when it began" {
+  var ledger = Ledger {}
+  _ = ledger.run(4, [before_cutoff()])
+  expect ledger.run(11, [after_cutoff()]) == ["4+: 2-kitchen,1-office to Ann", "11:"]
+}
+
+test "events that come late are an addition, and those that come early wait for their week" {
+  var ledger = Ledger {}
+  expect ledger.run(4, [trip("3-plant", 11, "06:00")]) == ["4:"]
+  expect ledger.run(11, [trip("1-lobby", 6, "12:00")])
+    == ["4+: 1-lobby to Ann", "11: 3-plant to Cy"]
+}
+
+test "a late event that moves an episode's start doesn't have it told twice" {
+  var ledger = Ledger {}
+  _ = ledger.run(4, [])
+  expect ledger.run(11, [after_cutoff()]) == ["11: 1-office to Ann"]
+  expect ledger.run(11, [before_cutoff()]) == ["4+: 2-kitchen,1-office to Bo"]
+}
+
+test "a week that no run asked for is caught up, if it had an episode" {
+  var ledger = Ledger {}
+  _ = ledger.run(4, [])
+  expect ledger.run(25, [trip("3-plant", 12, "12:00")]) == ["11: 3-plant to Cy", "25:"]
+}
+
+test "weeks before the first that was asked for are left out until they're asked for" {
+  var ledger = Ledger {}
+  log = [before_cutoff(), after_cutoff()]
+  expect ledger.plan(harbour_house(), log, january(11), at(18, "07:00")) == [january(4)]
+  expect ledger.run(11, []) == ["11:"]
+  expect ledger.run(4, []) == ["4: 2-kitchen,1-office to Ann,Bo"]
+}
+
+// Whether an episode at 05:55 on the 11th may continue, as seen at 09:00 with one other event.
+fn may_continue(other: Event) -> Bool {
+  var ledger = Ledger {}
+  _ = ledger.plan(harbour_house(), [other, before_cutoff()], january(4), at(11, "09:00"))
+  ledger.unsent[0].reports[0].may_continue
+}
+
+test "an episode may continue unless there's news from after its gap" {
+  expect may_continue(trip("3-plant", 11, "06:10"))
+  expect not may_continue(trip("3-plant", 11, "06:11"))
+  expect may_continue(trip("3-plant", 30, "06:11"))  // This one is dated in the future.
+}
+
+test "a zone can't leave the site while it has something to report" {
+  var ledger = Ledger {}, site = harbour_house()
+  _ = ledger.plan(site, [trip("3-plant", each(5, 12), "12:00")], january(4), at(13, "00:00"))
+  _ = site.floor_by_zone.swap_remove("3-plant")
+  expect ledger.plan(site, [], january(11), at(19, "00:00")) fails RetiredZone { name: "3-plant" }
+
+  _ = ledger.run(11, [])
+  expect ledger.plan(site, [], january(18), at(26, "00:00")) succeeds
+}
