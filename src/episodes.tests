@@ -43,9 +43,10 @@ test "a busy zone doesn't keep its neighbor's old events alive" {
 
 type Place = a | b | c | d | e
 type Minute = Int where 0 <= it <= 40
+type Trips = List<(Place, Minute)> where it.size <= 30  // The model takes cubic time.
 
 test "episodes are what a search of every pair of events finds" (
-  trips: List<(Place, Minute)>,
+  trips: Trips,
   doors: List<(Place, Place)>,
   gap: Minute,
 ) {
