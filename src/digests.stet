@@ -1,0 +1,51 @@
+// Which episodes go in a warden's digest.
+import time { Date }
+import ./ledger { Batch }
+import ./reports { Report }
+import ./site { Site, Warden }
+
+pub data Digest {
+  week: Date,
+  batch: Size,
+  is_addition: Bool,
+  warden: Warden,
+  reports: List<Report>,
+}
+
+// Returns none for an addition that has nothing for this warden.
+pub fn digest_for(warden: Warden, batch: Batch, site: Site) -> Digest? {
+  claim if result is some(digest) {
+    digest.warden == warden and digest.week == batch.week and digest.batch == batch.number
+  }
+
+  // A warden sees only the episodes that touched their floor, and none that they've been told of.
+  claim if result is some(digest) {
+    every report in digest.reports { batch.reports.has(report) and is_owed(report, warden, site) }
+  }
+
+  // They see all of those, and get a week's first digest even if there are none.
+  claim every report in batch.reports {
+    if is_owed(report, warden, site) { result is some(digest) and digest.reports.has(report) }
+  }
+
+  claim batch.is_addition or result is not none
+
+  reports = batch.reports.filter(report => report.is_news_to(warden, site))
+  if batch.is_addition and reports.is_empty() { return none }
+  Digest { week: batch.week, batch: batch.number, is_addition: batch.is_addition, warden, reports }
+}
+
+spec fn is_owed(report: Report, warden: Warden, site: Site) -> Bool {
+  theirs = report.zones.filter(zone => any floor in warden.floors {
+    site.floor_by_zone.get(zone.name) == floor
+  })
+
+  theirs.size > 0 and every zone in theirs { not zone.was_reported }
+}
+
+// Returns every digest of a week's batches.
+pub fn digests_of(week: Date, batches: [Batch], site: Site) -> List<Digest> {
+  batches
+    .filter(batch => batch.week == week)
+    .flat_map(batch => site.wardens.filter_map(warden => digest_for(warden, batch, site)))
+}
