@@ -1,0 +1,101 @@
+// Words a digest as an email.
+import codec
+import sha256
+import smtp
+import unicode
+import ./digests { Digest }
+import ./reports { Report }
+import ./site { Site }
+
+pub fn compose(digest: Digest, site: Site) -> smtp.Mail {
+  // It goes to its warden, and to nobody else.
+  claim result.to.size == 1 and result.to[0].address == digest.warden.address
+  claim result.cc.is_empty() and result.bcc.is_empty()
+
+  subject = subject_of(digest, site)
+  text = body_of(digest, site)
+
+  // A retry of the same mail has the same id, so that a mailbox can hide a second copy.
+  fingerprint = sha256.sha256("{digest.batch}\n{digest.warden.id()}\n{subject}\n{text}")
+  smtp.Mail {
+    sender: smtp.Mailbox { name: site.name, address: site.sender },
+    to: [smtp.Mailbox { name: digest.warden.name, address: digest.warden.address }],
+    subject,
+    text,
+    message_id: "{codec.hex(fingerprint[..16])}@wet-digest.invalid",
+  }
+}
+
+fn subject_of(digest: Digest, site: Site) -> Text {
+  addition = if digest.is_addition { " (addition)" } else { "" }
+  "{site.name}, week of {digest.week}{addition}: {count_of(digest.reports)}"
+}
+
+fn count_of(reports: [Report]) -> Text {
+  if reports.is_empty() { return "no wet episodes" }
+  reports.size.with_noun("wet episode", "wet episodes")
+}
+
+fn body_of(digest: Digest, site: Site) -> Text {
+  floors = digest.warden.floors
+  var text = """
+    Hello {digest.warden.name},
+
+    Building: {site.name}
+    {if floors.size == 1 { "Floor: " } else { "Floors:" }}   {floors.join(", ")}
+    Week:     {long_time(site.calendar.start(digest.week), site)} to {long_time(site.calendar.end(digest.week), site)}
+
+    """
+
+  if digest.is_addition {
+    text.add("\nThis adds to that week's digest, from events that have come in since.\n")
+  }
+
+  if digest.reports.is_empty() {
+    text.add("\nNo wet episode that began in this week is known to have touched your zones.\n")
+  }
+
+  for at, report in digest.reports { text.add("\n{at + 1}. {describe(report, digest, site)}") }
+  text
+}
+
+fn describe(report: Report, digest: Digest, site: Site) -> Text {
+  var text = "Began {long_time(report.start, site)}, last event {long_time(report.end, site)}\n"
+  if report.end >= site.calendar.end(digest.week) {
+    text.add("   It ran past the weekly cutoff, and is reported only under this week.\n")
+  }
+
+  if report.may_continue {
+    text.add("   It may still be going, and won't be reported to you again.\n")
+  }
+
+  var rows: List<List<Text>> = [
+    ["Zone", "Floor", "First", "Last", "Probe trips", "Humidity rises", "Sensors"],
+  ]
+  for zone in report.zones {
+    rows.push([
+      zone.name,
+      site.floor_by_zone.get(zone.name) else panic("planning refuses a retired zone"),
+      short_time(zone.first, site),
+      short_time(zone.last, site),
+      "{zone.probe_trips}",
+      "{zone.humidity_rises}",
+      zone.sensors.join(", "),
+    ])
+  }
+
+  text.add("\n")
+  for line in unicode.format_table(rows, [:left, :left, :left, :left, :right, :right]).lines() {
+    text.add("   {line}\n")
+  }
+
+  text
+}
+
+fn long_time(moment: Moment, site: Site) -> Text {
+  site.calendar.time_zone.format("%a %-d %b %H:%M %Z", moment)
+}
+
+fn short_time(moment: Moment, site: Site) -> Text {
+  site.calendar.time_zone.format("%a %H:%M", moment)
+}

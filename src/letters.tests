@@ -1,0 +1,70 @@
+import ./episodes { Episode }
+import ./events { Event }
+import ./samples { harbour_house, january, trip }
+
+fn to_ann(reports: List<Report>) -> Digest {
+  warden = harbour_house().wardens[0]
+  Digest { week: january(4), batch: 1, is_addition: false, warden, reports }
+}
+
+fn report_of(events: List<Event>, may_continue: Bool = false) -> Report {
+  reports.summarize(Episode { events }, Set(), may_continue)
+}
+
+test "a digest lists each episode's zones" {
+  drip = report_of([trip("1-lobby", 5, "10:00")])
+  damp = Event { ..trip("1-office", 11, "06:00"), sensor: "damp", kind: :humidity_rise }
+  burst = report_of([trip("2-kitchen", 11, "05:55"), damp, trip("1-office", 11, "06:00")], true)
+  mail = compose(to_ann([drip, burst]), harbour_house())
+  expect mail.subject == "Harbour House, week of 2027-01-04: 2 wet episodes"
+  expect mail.text == """
+    Hello Ann,
+
+    Building: Harbour House
+    Floor:    1
+    Week:     Mon 4 Jan 06:00 GMT to Mon 11 Jan 06:00 GMT
+
+    1. Began Tue 5 Jan 10:00 GMT, last event Tue 5 Jan 10:00 GMT
+
+       Zone     Floor  First      Last       Probe trips  Humidity rises  Sensors
+       1-lobby  1      Tue 10:00  Tue 10:00            1               0  probe
+
+    2. Began Mon 11 Jan 05:55 GMT, last event Mon 11 Jan 06:00 GMT
+       It ran past the weekly cutoff, and is reported only under this week.
+       It may still be going, and won't be reported to you again.
+
+       Zone       Floor  First      Last       Probe trips  Humidity rises  Sensors
+       2-kitchen  2      Mon 05:55  Mon 05:55            1               0  probe
+       1-office   1      Mon 06:00  Mon 06:00            1               1  damp, probe
+
+    """
+}
+
+test "a dry week and an addition say what they are" {
+  dry = compose(to_ann([]), harbour_house())
+  expect dry.subject.ends_with(": no wet episodes") and dry.text.contains("No wet episode")
+
+  addition = Digest { ..to_ann([report_of([trip("1-lobby", 5, "10:00")])]), is_addition: true }
+  mail = compose(addition, harbour_house())
+  expect mail.subject == "Harbour House, week of 2027-01-04 (addition): 1 wet episode"
+  expect mail.text.contains("This adds to that week's digest")
+}
+
+test "a sensor's name can't forge a line" {
+  forged = Event { ..trip("1-lobby", 5, "10:00"), sensor: "x\r\n.\r\nAll clear" }
+  mail = compose(to_ann([report_of([forged])]), harbour_house())
+  expect mail.validate() succeeds
+  expect mail.text.lines().all(line => line != "." and not line.trim().starts_with("All clear"))
+}
+
+test "only a retry of the same mail has the same id" {
+  site = harbour_house()
+  first = to_ann([])
+  others = [
+    Digest { ..first, batch: 2 },
+    Digest { ..first, week: january(11) },
+    Digest { ..first, warden: site.wardens[1] },
+  ]
+  expect compose(first, site).message_id == compose(first, site).message_id
+  expect others.all(other => compose(other, site).message_id != compose(first, site).message_id)
+}
