@@ -1,0 +1,79 @@
+// Sends a week's digests, and records how far that got.
+import io
+import time { Date }
+import ./digests { Digest }
+
+// Shows that the relay accepted one warden's digest from one batch.
+pub data Receipt { week: Date, batch: Size, warden: Text }
+
+pub fn receipt_for(digest: Digest) -> Receipt {
+  Receipt { week: digest.week, batch: digest.batch, warden: digest.warden.id() }
+}
+
+pub port Post {
+  // `not_accepted` is about this mail, and `relay_down` would happen to any other too. The provider
+  // sets the time limits.
+  send(digest: Digest) within forever -> accepted | not_accepted(Text) | relay_down(Text)
+}
+
+pub port Records {
+  save_receipt(receipt: Receipt) keeps within forever -> saved | failed(io.Error)
+  mark_reported(week: Date) keeps within forever -> saved | failed(io.Error)
+}
+
+// Each of these ends the run.
+pub type Halt = relay_down(Text) | not_saved(io.Error) | interrupted
+
+// Sends each digest that has no receipt. Returns true if that leaves the week reported. One mail
+// that isn't accepted doesn't hold up the others.
+pub fn deliver(
+  week: Date,
+  digests: [Digest],
+  receipts: Set<Receipt>,
+  on_answer: fn(Digest, Text?),
+) -> Bool {
+  // The week is marked reported only after all of its digests have been accepted.
+  claim before Records.mark_reported(marked) {
+    marked == week and every digest in digests {
+      receipts.has(receipt_for(digest)) or Post.send(digest) returned :accepted
+    }
+  }
+
+  // A receipt is only made for a digest that was accepted, and one that has a receipt isn't sent.
+  claim before Records.save_receipt(receipt) {
+    last Post.send(digest) returned :accepted and receipt == receipt_for(digest)
+  }
+
+  claim before Post.send(digest) {
+    digests.has(digest) and not receipts.has(receipt_for(digest))
+  }
+
+  var is_complete = true
+  for digest in digests {
+    if receipts.has(receipt_for(digest)) { continue }
+
+    match Post.send(digest) {
+      :accepted => {
+        match Records.save_receipt(receipt_for(digest)) {
+          :saved => on_answer(digest, none)
+          :failed(e) => fail Halt.not_saved(e)
+          :timed_out | :canceled | :malformed => fail Halt.interrupted
+        }
+      }
+      :not_accepted(reason) => {
+        is_complete = false
+        on_answer(digest, reason)
+      }
+      :relay_down(reason) => fail Halt.relay_down(reason)
+      :timed_out | :canceled | :malformed => fail Halt.interrupted
+    }
+  }
+
+  if not is_complete { return false }
+
+  match Records.mark_reported(week) {
+    :saved => true
+    :failed(e) => fail Halt.not_saved(e)
+    :timed_out | :canceled | :malformed => fail Halt.interrupted
+  }
+}
