@@ -1,0 +1,56 @@
+// The state folder. The receipts have a small file of their own, since they're saved after each
+// mail and the ledger may be large.
+import io
+import json { Json }
+import time { Date }
+import ./delivery { Receipt, Records }
+import ./ledger { Ledger }
+
+pub type State { folder: Path, pub ledger: Ledger, pub readonly receipts: Set<Receipt> }
+
+data LedgerFile is Json { ledger: Ledger }
+data ReceiptsFile is Json { receipts: Set<Receipt> }
+
+pub data Damaged { file: Text, reason: Text }
+
+// The caller holds the folder's lock. A damaged file is never taken for an empty one, which would
+// mail everything again.
+pub fn load(folder: Path) -> State {
+  ledger = read<LedgerFile>(folder, "ledger.json")?.ledger else Ledger {}
+  receipts = read<ReceiptsFile>(folder, "receipts.json")?.receipts else Set()
+  var state = State { folder, ledger, receipts }
+  state.drop_spent_receipts()
+  state
+}
+
+fn read<T: Json + Owned>(folder: Path, file: Str) -> T? {
+  saved = io.read("{folder}/{file}") catch io.Error { reason: :missing, .. } { return none }
+  json.decode_saved<T>(saved) catch e { fail Damaged { file, reason: "{e}" } }
+}
+
+fn State.drop_spent_receipts(edit self) {
+  unsent = Set.of(@ledger.unsent.map(batch => batch.number))
+  @receipts.retain(receipt => unsent.has(receipt.batch))
+}
+
+pub fn State.save_ledger(self) {
+  io.save("{@folder}/ledger.json", json.encode(LedgerFile { ledger: @ledger }))
+}
+
+pub State is Records {
+  fn save_receipt(edit self, receipt: Receipt) -> Records.save_receipt {
+    @receipts.add(receipt)
+    io.save("{@folder}/receipts.json", json.encode(ReceiptsFile { receipts: @receipts })) catch e {
+      return :failed(e)
+    }
+
+    :saved
+  }
+
+  fn mark_reported(edit self, week: Date) -> Records.mark_reported {
+    @ledger.mark_reported(week)
+    @save_ledger() catch e { return :failed(e) }
+    @drop_spent_receipts()
+    :saved
+  }
+}

@@ -1,0 +1,51 @@
+import system { FakeDisk }
+import ./events { Event }
+import ./samples { at, harbour_house, january, trip }
+
+with Fs, Disk, FileInfo, FileControl = FakeDisk.new()
+
+// A saved state with one unsent batch, one settled event and one that's waiting.
+fn planned() -> State {
+  io.make_folders("state")
+  var state = load("state")
+  precise = Event { ..trip("2-hall", 5, "10:00"), time: at(5, "10:00") + 1us }
+  _ = state.ledger.plan(
+    harbour_house(),
+    [precise, trip("3-plant", 11, "07:00")],
+    january(4),
+    at(11, "08:00"),
+  )
+  state.save_ledger()
+  state
+}
+
+fn anns_receipt() -> Receipt {
+  Receipt { week: january(4), batch: 1, warden: "ann@example.com" }
+}
+
+test "a folder that doesn't exist yet is an empty state" {
+  expect load("state").ledger == Ledger {}
+}
+
+test "the ledger reads back, to the microsecond" {
+  saved = planned().ledger
+  expect load("state").ledger == saved
+}
+
+test "a receipt is kept until its week is reported" {
+  with Records = take planned() {
+    expect Records.save_receipt(anns_receipt()) is :saved
+    expect load("state").receipts.keys() == [anns_receipt()]
+
+    expect Records.mark_reported(january(4)) is :saved
+    state = load("state")
+    expect state.receipts.is_empty() and state.ledger.unsent.is_empty()
+    expect state.ledger.reported_weeks.keys() == [january(4)]
+  }
+}
+
+test "a damaged file is refused" {
+  _ = planned()
+  io.save("state/{each("ledger.json", "receipts.json")}", each("", "\{}", `{"ledger":`))
+  expect load("state") fails Damaged { .. }
+}
