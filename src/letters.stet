@@ -12,7 +12,7 @@ pub fn compose(digest: Digest, site: Site) -> smtp.Mail {
   claim result.to.size == 1 and result.to[0].address == digest.warden.address
   claim result.cc.is_empty() and result.bcc.is_empty()
 
-  subject = subject_of(digest, site)
+  subject = "{site.name}, {headline(digest)}"
   text = body_of(digest, site)
 
   // A retry of the same mail has the same id, so that a mailbox can hide a second copy.
@@ -26,9 +26,9 @@ pub fn compose(digest: Digest, site: Site) -> smtp.Mail {
   }
 }
 
-fn subject_of(digest: Digest, site: Site) -> Text {
+pub fn headline(digest: Digest) -> Text {
   addition = if digest.is_addition { " (addition)" } else { "" }
-  "{site.name}, week of {digest.week}{addition}: {count_of(digest.reports)}"
+  "week of {digest.week}{addition}: {count_of(digest.reports)}"
 }
 
 fn count_of(reports: [Report]) -> Text {

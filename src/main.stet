@@ -1,21 +1,24 @@
-// wet-digest --site FILE --state FOLDER [--week DATE] EVENTS...
+// wet-digest --site FILE --state FOLDER [--week DATE] [--dry-run] EVENTS...
 import cli
 import io
 import system
 import time { Date }
-import ./digests { digests_of }
+import ./delivery { Post, Records, receipt_for }
+import ./digests { Digest, digests_of }
 import ./events { Event }
 import ./ledger
 import ./letters
+import ./relay { Mailer }
 import ./site { Site }
 import ./state { State }
-import ./delivery { receipt_for }
 
-// Merges sensor events into wet episodes, and prints each floor warden's weekly digest.
+// Merges sensor events into wet episodes, and mails each floor warden their weekly digest through
+// the relay in SMTP (HOST:PORT). If that needs a login, set SMTP_LOGIN to USER:PASSWORD@HOST.
 data Options {
   site: cli.File,      // the JSON file of zones, wardens and the cutoff
   state: cli.File,     // the folder that remembers what has been reported
   week: WeekDate?,     // the date on which the week began (default: the last week to have ended)
+  dry_run: Bool,       // print the digests, and neither send nor save anything
   events: EventFiles,  // CSV files with the columns time, zone, sensor and kind
 }
 
@@ -26,13 +29,18 @@ Options is cli.Cli {
 type WeekDate = Date where 1 <= it.year <= 9998, "must be in the years 1 to 9998"
 type EventFiles = List<cli.File> where it.size > 0
 
+// Mail goes out, and weeks are marked, only by way of `deliver` and its claims.
+claim never uses Post except [delivery.deliver]
+claim never uses Records except [delivery.deliver]
+
 // The ways that a run can fail. Each one holds the message for the user.
-type Failure = bad_input(Text) | bad_state(Text)
+type Failure = not_delivered(Text) | bad_input(Text) | bad_state(Text)
 
 fn main() -> u8 {
   options = cli.read<Options>("wet-digest") catch e { return cli.report(e) }
   run(options) catch failure {
     return match failure {
+      :not_delivered(message) => report_error(1, message)
       :bad_input(message) => report_error(2, message)
       :bad_state(message) => report_error(3, message)
     }
@@ -45,7 +53,12 @@ fn report_error(exit_code: u8, message: Str) -> u8 {
   io.report(exit_code, "wet-digest: {system.unquoted_line(message)}")
 }
 
-fn run(options: Options) { preview(read_job(options), options.state.path()) }
+fn run(options: Options) {
+  claim if options.dry_run { Post.send never called and io.save never called }
+
+  job = read_job(options)
+  if options.dry_run { preview(job, options.state.path()) } else { send(job, options.state.path()) }
+}
 
 // All that a run is asked to do, once it has been checked.
 data Job { site: Site, events: List<Event>, week: Date, now: Moment }
@@ -120,3 +133,66 @@ fn preview(job: Job, folder: Path) {
     }
   }
 }
+
+fn send(job: Job, folder: Path) {
+  mailer = Mailer.from_env(job.site) catch e { fail Failure.bad_input("{e}") }
+
+  io.make_folders(folder) catch e { fail state_failure(e) }
+  _lock = io.lock("{folder}/") catch e { fail state_failure(e) }
+  var planned = plan(job, folder)
+
+  // The batches are saved before any mail goes, so that a later run can finish them.
+  planned.save_ledger() catch e { fail state_failure(e) }
+
+  weeks = planned.ledger.unsent_weeks()
+  batches = planned.ledger.unsent
+  receipts = planned.receipts
+  if weeks.is_empty() { Console.print("The week of {job.week} is already reported.") }
+
+  var unreported = List<Date>()
+  with Post = mailer, Records = edit planned {
+    for week in weeks {
+      is_reported = delivery.deliver(
+        week,
+        digests_of(week, batches, job.site),
+        receipts,
+        print_answer,
+      ) catch halt {
+        fail halt_failure(halt)
+      }
+
+      if is_reported {
+        Console.print("The week of {week} is reported.")
+      } else {
+        unreported.push(week)
+      }
+    }
+  }
+
+  if unreported.first() is some(week) {
+    fail Failure.not_delivered(
+      "the week of {week} isn't reported yet: run again to send what's left"
+    )
+  }
+}
+
+fn print_answer(digest: Digest, refusal: Text?) {
+  address = digest.warden.address.as_str()
+  if refusal is some(reason) {
+    Log.line(
+      "wet-digest: {system.unquoted_line("the week of {digest.week} wasn't accepted for {address}: {reason}")}"
+    )
+  } else {
+    Console.print("Sent to {address}: {letters.headline(digest)}")
+  }
+}
+
+fn halt_failure(halt: delivery.Halt) -> Failure {
+  match halt {
+    :relay_down(reason) => :not_delivered("can't use the mail relay: {reason}")
+    :interrupted => :not_delivered("interrupted: run again to send what's left")
+    :not_saved(e) => state_failure(e)
+  }
+}
+
+fn state_failure(e: io.Error) -> Failure { :bad_state("{e.unquoted()}") }

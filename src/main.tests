@@ -1,5 +1,7 @@
 // These tests run the real main on a simulated machine, whose date is Monday 1 March 2027, 09:00.
-import server/scenarios { CommandResult, run_command, write_file }
+import server/scenarios {
+  CommandResult, checkpoint, mail_relay_address, read_file, run_command, set_peer, write_file,
+}
 import ./samples { site_json }
 
 const header = "time,zone,sensor,kind\n"
@@ -15,6 +17,7 @@ fn with_tool(scene: fn()) {
   scenarios.run(
     main,
     autostart: false,
+    settings: ["SMTP={mail_relay_address("smtp")}"],
     files: [
       ("site.json", site_json),
       ("log.csv", "{header}{before_cutoff}{after_cutoff}"),
@@ -29,16 +32,22 @@ fn refusal(exit_code: Int, message: Str) -> CommandResult {
   CommandResult { exit_code, stderr: "wet-digest: {message}\n" }
 }
 
+// The subjects of all the mail that the relay has had for this person.
+fn inbox(name: Str) -> List<Text> {
+  scenarios.Checkpoint {}.outgoing_calls("MAIL {name}@example.com")
+    .map(call => call.header("subject").trim_prefix("Harbour House, week of "))
+}
+
 fn headers_of(result: CommandResult) -> List<Text> {
   result.stdout.lines().filter_map(
     line => line.strip_prefix("To: ") else line.strip_prefix("Subject: Harbour House, ")
   )
 }
 
-test "each warden's digest is printed" with scenarios {
+test "a dry run prints each warden's digest, and sends and saves nothing" with scenarios {
   with_tool(() => {
     result = run_command(
-      "{command} --week {each("2027-02-15", "2027-02-21")} {each("log.csv", "after.csv before.csv log.csv")}"
+      "{command} --dry-run --week {each("2027-02-15", "2027-02-21")} {each("log.csv", "after.csv before.csv log.csv")}"
     )
     expect result.exit_code == 0 and result.stderr == ""
     expect headers_of(result) == [
@@ -49,13 +58,14 @@ test "each warden's digest is printed" with scenarios {
       "cy@example.com",
       "week of 2027-02-15: no wet episodes",
     ]
+    expect inbox("ann") == [] and read_file("state/ledger.json") is none
   })
 }
 
 test "the default is the last week to have ended, and an earlier episode is pointed out"
     with scenarios {
   with_tool(() => {
-    result = run_command("{command} log.csv")
+    result = run_command("{command} --dry-run log.csv")
     expect headers_of(result).count(line => line == "week of 2027-02-22: no wet episodes") == 3
     expect result.stderr.ends_with("to mail them, start with --week 2027-02-15\n")
   })
@@ -85,4 +95,74 @@ test "a damaged state is refused" with scenarios {
     result = run_command("{command} log.csv")
     expect result.exit_code == 3 and result.stderr.contains("ledger.json is damaged")
   })
+}
+
+test "an episode that crosses the cutoff is mailed once, for the week when it began"
+    with scenarios {
+  with_tool(() => {
+    expect run_command("{command} --week 2027-02-15 log.csv") == CommandResult {
+      stdout: """
+        Sent to ann@example.com: week of 2027-02-15: 1 wet episode
+        Sent to bo@example.com: week of 2027-02-15: 1 wet episode
+        Sent to cy@example.com: week of 2027-02-15: no wet episodes
+        The week of 2027-02-15 is reported.
+
+        """,
+    }
+
+    expect run_command("{command} {each("log.csv", "after.csv")}").exit_code == 0
+    expect run_command("{command} log.csv")
+      == CommandResult { stdout: "The week of 2027-02-22 is already reported.\n" }
+
+    expect inbox("ann") == ["2027-02-15: 1 wet episode", "2027-02-22: no wet episodes"]
+    expect inbox("bo") == inbox("ann")
+    expect inbox("cy") == ["2027-02-15: no wet episodes", "2027-02-22: no wet episodes"]
+  })
+}
+
+test "with one file for each week, a floor that's reached after the cutoff still hears"
+    with scenarios {
+  with_tool(() => {
+    since = checkpoint()
+    expect run_command("{command} --week 2027-02-15 before.csv").exit_code == 0
+    expect run_command("{command} after.csv").exit_code == 0
+    expect inbox("bo") == ["2027-02-15: 1 wet episode", "2027-02-22: no wet episodes"]
+    expect inbox("ann") == [
+      "2027-02-15: no wet episodes",
+      "2027-02-15 (addition): 1 wet episode",
+      "2027-02-22: no wet episodes",
+    ]
+    expect since.outgoing_calls("MAIL ann@example.com")[1].body.contains("2-kitchen")
+    expect not since.outgoing_calls("MAIL cy@example.com")
+      .any(call => call.body.contains("2-kitchen"))
+  })
+}
+
+test "what a relay that's down didn't get goes with the next run, whatever its files"
+    with scenarios {
+  with_tool(() => {
+    set_peer("smtp", :down)
+    failed = run_command("{command} --week 2027-02-15 log.csv")
+    expect failed.exit_code == 1 and failed.stderr.contains("can't use the mail relay")
+
+    set_peer("smtp", :ok)
+    write_file("dry.csv", header)
+    expect run_command("{command} dry.csv").exit_code == 0
+    expect inbox("bo") == ["2027-02-15: 1 wet episode", "2027-02-22: no wet episodes"]
+  })
+}
+
+test "a relay has to be named" with scenarios {
+  settings: [Str] = [each("UNRELATED=1", "SMTP=log")]
+  scenarios.run(
+    main,
+    autostart: false,
+    settings: settings,
+    files: [("site.json", site_json), ("dry.csv", header)],
+    () => {
+      result = run_command("{command} dry.csv")
+      expect result.exit_code == 2 and result.stderr.contains("SMTP")
+      expect read_file("state/ledger.json") is none
+    },
+  )
 }

@@ -13,8 +13,8 @@ data ReceiptsFile is Json { receipts: Set<Receipt> }
 
 pub data Damaged { file: Text, reason: Text }
 
-// The caller holds the folder's lock. A damaged file is never taken for an empty one, which would
-// mail everything again.
+// A caller that goes on to save has to hold the folder's lock. A damaged file is never taken for an
+// empty one, which would mail everything again.
 pub fn load(folder: Path) -> State {
   ledger = read<LedgerFile>(folder, "ledger.json")?.ledger else Ledger {}
   receipts = read<ReceiptsFile>(folder, "receipts.json")?.receipts else Set()

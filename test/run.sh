@@ -3,7 +3,7 @@
 set -eu
 
 example=$(dirname "$0")/../example
-"$PROGRAM" --site "$example/site.json" --state state --week 2026-12-28 "$example/events.csv" > out
+"$PROGRAM" --site "$example/site.json" --state state --dry-run --week 2026-12-28 "$example/events.csv" > out
 grep '^Subject: ' out > subjects
 diff - subjects <<END
 Subject: Harbour House, week of 2026-12-28: 2 wet episodes
