@@ -1,4 +1,5 @@
 // These tests run the real main on a simulated machine, whose date is Monday 1 March 2027, 09:00.
+import tasks
 import server/scenarios {
   CommandResult, checkpoint, mail_relay_address, read_file, run_command, set_peer, write_file,
 }
@@ -165,4 +166,52 @@ test "a relay has to be named" with scenarios {
       expect read_file("state/ledger.json") is none
     },
   )
+}
+
+const first_week = "--site site.json --state state --week 2027-02-15 log.csv"
+const wardens: List<Text> = ["ann", "bo", "cy"]
+
+fn is_marked_reported() -> Bool {
+  read_file("state/ledger.json") is some(saved)
+    and saved.contains(`"reported_weeks":["2027-02-15"]`)
+}
+
+// A mail that was accepted just before a failure goes again, but as the same message.
+fn distinct_mails(name: Str) -> List<Text> {
+  calls = scenarios.Checkpoint {}.outgoing_calls("MAIL {name}@example.com")
+  Map.of(calls, call => (call.header("message-id"), call.header("subject"))).values()
+}
+
+test "whatever fails, a week isn't marked early, and the next run gets each digest out"
+    with scenarios {
+  with_tool(() => {
+    _ = simulate(() => run_command(first_week))
+    if is_marked_reported() { expect wardens.all(name => not inbox(name).is_empty()) }
+
+    expect run_command(first_week).exit_code == 0
+    expect is_marked_reported()
+    expect distinct_mails("ann") == ["Harbour House, week of 2027-02-15: 1 wet episode"]
+    expect distinct_mails("bo") == distinct_mails("ann")
+    expect distinct_mails("cy") == ["Harbour House, week of 2027-02-15: no wet episodes"]
+  })
+}
+
+test "a mail that the relay never confirms leaves its week unreported" with scenarios {
+  with_tool(() => {
+    set_peer("smtp", each(:drop, :stall, :status(451), :status(550)))
+    expect run_command(first_week).exit_code == 1
+    expect not is_marked_reported()
+
+    set_peer("smtp", :ok)
+    expect run_command(first_week).exit_code == 0
+    expect wardens.all(name => distinct_mails(name).size == 1)
+  })
+}
+
+test "runs at the same time send each digest once" with scenarios {
+  with_tool(() => {
+    results = simulate(only: [], () => tasks.map_index(3, _ => run_command(first_week)))
+    expect results.all(result => result.exit_code == 0)
+    expect wardens.all(name => inbox(name).size == 1)
+  })
 }
