@@ -8,7 +8,7 @@ pub data Report {
   end: Moment,
   zones: List<WetZone>,  // In the order in which the episode reached them.
   may_continue: Bool,
-}
+} where zones.size > 0
 
 pub data WetZone {
   name: Text,

@@ -1,5 +1,6 @@
 #!/usr/bin/env python3
 """Mails the example over real SMTP, to a relay that doesn't know one of the wardens."""
+import shutil
 from pathlib import Path
 
 from fake_relay import Relay
@@ -42,3 +43,15 @@ assert mail.get_content().startswith("Hello B\u00f8,") and "2-kitchen" in mail.g
 
 result, mails = relay.run(*week)
 assert result.returncode == 0 and mails == [], result
+
+# Bo has left, and Cy takes over floor 2 after getting a digest that said nothing of it.
+shutil.rmtree("state")
+Path("site.json").write_text(site)
+assert relay.run(*week)[0].returncode == 1
+without_bo = "".join(line for line in site.splitlines(True) if "bo@" not in line)
+Path("site.json").write_text(without_bo.replace('["3"]', '["2", "3"]'))
+result, mails = relay.run(*week)
+assert result.returncode == 0, result
+[(to, mail)] = mails
+assert to == "cy@example.com" and "2-kitchen" in mail.get_content()
+assert "Floors:   2, 3" in mail.get_content()
