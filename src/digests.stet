@@ -45,6 +45,10 @@ spec fn is_owed(report: Report, warden: Warden, site: Site) -> Bool {
 
 // Returns every digest of a week's batches.
 pub fn digests_of(week: Date, batches: [Batch], site: Site) -> List<Digest> {
+  claim every batch in batches, warden in site.wardens {
+    if batch.week == week and digest_for(warden, batch, site) is some(digest) { result.has(digest) }
+  }
+
   batches
     .filter(batch => batch.week == week)
     .flat_map(batch => site.wardens.filter_map(warden => digest_for(warden, batch, site)))

@@ -28,6 +28,17 @@ pub fn Ledger.plan(edit self, site: Site, events: [Event], week: Date, now: Mome
     (old @unsent).has(batch) or all_began_in(batch.reports, batch.week, site)
   }
 
+  // No event is forgotten, and no batch is dropped before it's sent.
+  claim if succeeds {
+    every event in events { @remembers(event) }
+  }
+
+  claim every event: Event {
+    if (old self).remembers(event) { @remembers(event) }
+  }
+
+  claim (old @unsent).is_prefix_of(@unsent)
+
   if @retired_zone(site) is some(name) { fail RetiredZone { name } }
 
   @waiting.extend(events.filter(event => not @settled.has(event)))
@@ -66,12 +77,16 @@ fn Ledger.settle(
 ) -> (Map<Date, List<Report>>, List<Date>) {
   claim every week, reports in result.0 { all_began_in(reports, week, site) }
   claim @unsent == old @unsent
+  claim every event: Event {
+    if (old self).remembers(event) { @remembers(event) }
+  }
 
   known = @settled.union(@waiting).keys()
   known_until = latest_news(known, site.calendar.end(last_week), now)
 
   var due = Map<Date, List<Report>>(), left_out = Set<Date>()
   for episode in episodes.merge(known, site.adjacency, site.gap) {
+    invariant every event in old @settled { @settled.has(event) }
     invariant every week, reports in due { all_began_in(reports, week, site) }
 
     if not episode.events.any(event => @waiting.has(event)) { continue }
@@ -91,6 +106,8 @@ fn Ledger.settle(
   @waiting = @waiting.difference(@settled)
   (due, left_out.keys())
 }
+
+spec fn Ledger.remembers(self, event: Event) -> Bool { @waiting.has(event) or @settled.has(event) }
 
 spec fn all_began_in(reports: [Report], week: Date, site: Site) -> Bool {
   every report in reports {
