@@ -21,3 +21,30 @@
 4. I see only the episodes that touched a zone on my floor.
 5. I'm told of every episode that touched my floor, even if its events came late or a run failed.
 6. A week is marked reported only after the mail relay has accepted all of its digests.
+
+## Other rules
+- A step of exactly the gap still links two events.
+- An event at the very instant of the cutoff is in the new week. A cutoff that the clocks repeat
+  counts the first time, and one that they skip comes as much later as they jumped.
+- Rows with the same time, zone, sensor and kind are one event.
+- One bad row, such as a zone that isn't in the site file or a year outside 1 to 9998, stops the run
+  before anything is sent.
+- Every floor needs a warden. A floor may have several, and a warden with several floors gets one
+  mail. Two wardens can't have the same address, however it's capitalized.
+- Every warden gets a week's digest, even if it has no episodes. An addition goes only to the wardens
+  whom it's news to.
+- An episode that never ends, as with a stuck sensor, is still told only once, and later digests
+  don't count it. Its digest says that it may still be going, unless an event from after its gap, or
+  the cutoff itself, shows that it's over.
+- A run also mails any week that was missed since the earliest one that was asked for, if it had an
+  episode. Episodes from before that earliest week are left out, with a notice at each run, until
+  `--week` asks for them. Events of later weeks are kept until those are due.
+- If the relay's answer is lost, or the program dies before it has saved that answer, the digest is
+  sent again with the same Message-ID. A second copy does less harm than none.
+- A refused mail holds up no other warden and no later week, but keeps its own week unreported, and
+  each run tries it again. Until then the week goes to the wardens in the current site file, so a new
+  warden or a mended address gets it, and so does a warden whose new floors change what's in theirs.
+- Otherwise, a new warden isn't told of episodes that were already reported for their floor.
+- A zone can't be removed from the site file while it has events that aren't reported.
+- The state folder keeps every event for good, at about 100 bytes each, to recognize it in later
+  exports. A run waits for any other that's using the folder.
