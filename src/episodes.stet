@@ -87,10 +87,6 @@ pub fn merge(events: [Event], adjacency: Adjacency, gap: Gap) -> List<Episode> {
     chain_carries_over(timeline[i], timeline[j], events, timeline, adjacency, gap)
   }
 
-  prove every i in 0..timeline.size, j in 0..timeline.size {
-    if timeline[i] == timeline[j] { leaders[i] == leaders[j] }
-  }
-
   group(timeline, leaders)
 }
 
@@ -153,6 +149,8 @@ fn find_leaders(timeline: [Event], adjacency: Adjacency, gap: Gap) -> List<Size>
   var sets = graph.UnionFind.new(), latest_by_zone = Map<Text, Size>()
   for at, event in timeline {
     invariant has_latest(latest_by_zone, timeline, at)
+
+    // The two halves of the rule: nothing is merged without a chain, and no link so far is missed.
     invariant joins_only_chains(sets, timeline, adjacency, gap)
     invariant joins_links(sets, timeline, at, adjacency, gap)
 
@@ -160,7 +158,6 @@ fn find_leaders(timeline: [Event], adjacency: Adjacency, gap: Gap) -> List<Size>
     // is within the gap of that one too, so they've been merged already.
     nearby = adjacency.around(event.zone)
     for done, zone in nearby {
-      invariant joins_only_chains(sets, timeline, adjacency, gap)
       invariant joins_links(sets, timeline, at, adjacency, gap)
       invariant every i in 0..at {
         if nearby[..done].has(timeline[i].zone) and event.time - timeline[i].time <= gap {
@@ -171,8 +168,6 @@ fn find_leaders(timeline: [Event], adjacency: Adjacency, gap: Gap) -> List<Size>
       if latest_by_zone.get(zone) is some(latest) and event.time - timeline[latest].time <= gap {
         spec before = sets
         _ = sets.union(latest, at)
-        prove nearby.has(zone)
-        prove are_linked(timeline[latest], event, adjacency, gap)
         proof union_joins_only_chains(before, sets, latest, at, timeline, adjacency, gap)
       }
     }

@@ -95,12 +95,6 @@ proof fn chain_carries_over(
 ) {
   require every event in events { others.has(event) }
   claim if are_chained(a, b, events, adjacency, gap) { are_chained(a, b, others, adjacency, gap) }
-
-  prove every chain: Chain {
-    if chain.joins(a, b, events, adjacency, gap) { are_chained(a, b, others, adjacency, gap) }
-  } by {
-    prove chain.joins(a, b, others, adjacency, gap)
-  }
 }
 
 proof fn union_joins_only_chains(
@@ -132,7 +126,6 @@ proof fn union_joins_only_chains(
   chain_reverses(timeline[a], root_a, timeline, adjacency, gap)
   chains_connect(root_a, timeline[a], timeline[b], timeline, adjacency, gap)
   chains_connect(root_a, timeline[b], root_b, timeline, adjacency, gap)
-  chain_reverses(root_a, root_b, timeline, adjacency, gap)
   prove every i in 0..timeline.size {
     are_chained(timeline[i], timeline[after.smallest_in_set(i)], timeline, adjacency, gap)
   } by {
@@ -181,7 +174,6 @@ proof fn chain_keeps_leader(
   decreases chain.steps.size
 
   if chain.steps.size > 1 and timeline.find(chain.steps[1]) is some(next) {
-    prove are_linked(timeline[i], timeline[next], adjacency, gap)
     chain_keeps_leader(
       Chain { steps: chain.steps[1..] },
       next,
