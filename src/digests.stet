@@ -18,6 +18,8 @@ pub fn digest_for(warden: Warden, batch: Batch, site: Site) -> Digest? {
     digest.warden == warden and digest.week == batch.week and digest.batch == batch.number
   }
 
+  claim if result is some(digest) { digest.is_addition == batch.is_addition }
+
   // A warden sees only the episodes that touched their floor, and none that they've been told of.
   claim if result is some(digest) {
     every report in digest.reports { batch.reports.has(report) and is_owed(report, warden, site) }
@@ -29,6 +31,13 @@ pub fn digest_for(warden: Warden, batch: Batch, site: Site) -> Digest? {
   }
 
   claim batch.is_addition or result is not none
+
+  // No episode is listed more often than it was queued.
+  claim if result is some(digest) {
+    every report in digest.reports {
+      digest.reports.count_of(report) <= batch.reports.count_of(report)
+    }
+  }
 
   reports = batch.reports.filter(report => report.is_news_to(warden, site))
   if batch.is_addition and reports.is_empty() { return none }
@@ -47,6 +56,23 @@ spec fn is_owed(report: Report, warden: Warden, site: Site) -> Bool {
 pub fn digests_of(week: Date, batches: [Batch], site: Site) -> List<Digest> {
   claim every batch in batches, warden in site.wardens {
     if batch.week == week and digest_for(warden, batch, site) is some(digest) { result.has(digest) }
+  }
+
+  // There's no other digest, and none from another week.
+  claim every digest in result {
+    any batch in batches, warden in site.wardens {
+      batch.week == week and digest_for(warden, batch, site) == digest
+    }
+  }
+
+  // Whatever the rule for a digest, nobody outside the site is mailed, and nobody is shown an
+  // episode that stayed on other floors.
+  claim every digest in result {
+    digest.week == week and site.wardens.has(digest.warden) and every report in digest.reports {
+      any zone in report.zones, floor in digest.warden.floors {
+        site.floor_by_zone.get(zone.name) == floor
+      }
+    }
   }
 
   batches
