@@ -11,6 +11,10 @@ import ./digests { Digest }
 pub data Receipt { week: Date, batch: Size, warden: Text, contents: Text }
 
 pub fn receipt_for(digest: Digest) -> Receipt {
+  // One warden's receipt never stands for another's digest, or for another batch.
+  claim result.week == digest.week and result.batch == digest.batch
+  claim result.warden == digest.warden.id()
+
   origins = digest.reports.map(report => "{report.start.micros()} {report.zones[0].name}")
   contents = codec.hex(sha256.sha256(origins.join("\n")))
   Receipt { week: digest.week, batch: digest.batch, warden: digest.warden.id(), contents }
@@ -53,6 +57,18 @@ pub fn deliver(
   claim before Post.send(digest) {
     digests.has(digest) and not receipts.has(receipt_for(digest))
   }
+
+  // It says that the week is reported just when that has been saved.
+  claim if succeeds { result == Records.mark_reported(week) returned :saved }
+
+  // One refusal holds up nobody else, and without one the week does get reported.
+  claim if succeeds {
+    every digest in digests {
+      receipts.has(receipt_for(digest)) or Post.send(digest) called
+    }
+  }
+
+  claim if succeeds { result or Post.send returned :not_accepted(_) }
 
   var is_complete = true
   for digest in digests {

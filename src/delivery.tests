@@ -69,3 +69,15 @@ test "no more is sent once a receipt can't be saved" {
   expect mailed() == ["Ann"]
   expect Records.mark_reported never called
 }
+
+test "a mail that gets no answer has no receipt, and leaves the week unreported" {
+  Post.send.answer_next(each(:timed_out, :canceled, :malformed))
+  expect deliver_dry_week() fails :interrupted
+  expect Records.save_receipt never called
+  expect Records.mark_reported never called
+}
+
+test "a week isn't said to be reported if the mark may not have been saved" {
+  Records.mark_reported.answer_next(each(:timed_out, :canceled, :malformed))
+  expect deliver_dry_week() fails :interrupted
+}

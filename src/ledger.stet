@@ -125,6 +125,10 @@ fn latest_news(events: [Event], cutoff: Moment, now: Moment) -> Moment {
 fn Ledger.opened_weeks(self) -> Set<Date> { @reported_weeks.union(Set.of(@unsent_weeks())) }
 
 pub fn Ledger.unsent_weeks(self) -> List<Date> {
+  claim every week: Date {
+    result.has(week) == any batch in @unsent { batch.week == week }
+  }
+
   Set.of(@unsent.map(batch => batch.week)).keys().sorted()
 }
 
@@ -140,6 +144,14 @@ fn Ledger.retired_zone(self, site: Site) -> Text? {
 }
 
 pub fn Ledger.mark_reported(edit self, week: Date) {
+  // It drops that week's batches, and marks that week. All else stays as it was.
+  claim @unsent == (old @unsent).filter(batch => batch.week != week)
+  claim every other: Date {
+    @reported_weeks.has(other) == (other == week or (old @reported_weeks).has(other))
+  }
+
+  claim identical(self, Ledger { ..old self, unsent: @unsent, reported_weeks: @reported_weeks })
+
   @unsent.retain(batch => batch.week != week)
   @reported_weeks.add(week)
 }

@@ -32,6 +32,8 @@ type EventFiles = List<cli.File> where it.size > 0
 // Mail goes out, and weeks are marked, only by way of `deliver` and its claims.
 claim never uses Post except [delivery.deliver]
 claim never uses Records except [delivery.deliver]
+claim never uses ledger.Ledger.mark_reported except [delivery.deliver]
+claim never uses delivery.deliver except [send]
 
 // The ways that a run can fail. Each one holds the message for the user.
 type Failure = not_delivered(Text) | bad_input(Text) | bad_state(Text)
@@ -135,6 +137,29 @@ fn preview(job: Job, folder: Path) {
 }
 
 fn send(job: Job, folder: Path) {
+  // `deliver` is handed all of a week's digests, from the plan that was saved, and its receipts.
+  claim before delivery.deliver(week, digests, receipts, _) {
+    last plan returned planned
+      and digests == digests_of(week, planned.ledger.unsent, job.site)
+      and receipts == planned.receipts
+  }
+
+  claim before delivery.deliver(_, _, _, _) { State.save_ledger returned _ }
+  claim before plan(_, _) { io.lock returned _ }
+
+  // A run succeeds only if every week that had something queued is reported.
+  claim if succeeds {
+    last plan returned planned
+      and every batch in planned.ledger.unsent { delivery.deliver(week: batch.week) returned true }
+  }
+
+  // A week with a refused mail holds up no other week.
+  claim if fails :not_delivered(_) {
+    delivery.deliver failed _
+      or (last plan returned planned
+        and every batch in planned.ledger.unsent { delivery.deliver(week: batch.week) called })
+  }
+
   mailer = Mailer.from_env(job.site) catch e { fail Failure.bad_input("{e}") }
 
   io.make_folders(folder) catch e { fail state_failure(e) }

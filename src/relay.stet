@@ -28,6 +28,10 @@ pub fn Mailer.from_env(site: Site) -> Mailer {
 
 pub Mailer is Post {
   fn send(self, digest: Digest) -> Post.send {
+    // A digest counts as accepted only on the relay's word.
+    claim if result is :accepted { mail.send returned :accepted(_) }
+    claim before mail.send(_, letter, _) { letter == letters.compose(digest, @site) }
+
     match mail.send(@relay, letters.compose(digest, @site), mail.Options {}) {
       :accepted(_) => :accepted
       // A second copy does less harm than a leak that nobody hears of, so this is tried again too.

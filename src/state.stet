@@ -39,6 +39,9 @@ pub fn State.save_ledger(self) {
 
 pub State is Records {
   fn save_receipt(edit self, receipt: Receipt) -> Records.save_receipt {
+    claim identical(@ledger, old @ledger)
+    claim if result is :saved { io.save returned _ }
+
     @receipts.add(receipt)
     io.save("{@folder}/receipts.json", json.encode(ReceiptsFile { receipts: @receipts })) catch e {
       return :failed(e)
@@ -48,6 +51,9 @@ pub State is Records {
   }
 
   fn mark_reported(edit self, week: Date) -> Records.mark_reported {
+    claim @ledger.unsent == (old @ledger.unsent).filter(batch => batch.week != week)
+    claim if result is :saved { State.save_ledger returned _ }
+
     @ledger.mark_reported(week)
     @save_ledger() catch e { return :failed(e) }
     @drop_spent_receipts()
