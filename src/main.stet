@@ -68,6 +68,7 @@ data Job { site: Site, events: List<Event>, week: Date, now: Moment }
 fn read_job(options: Options) -> Job {
   // No week is reported before it's over.
   claim if succeeds { result.site.calendar.end(result.week) <= result.now }
+  claim if succeeds { result.site.calendar.is_week(result.week) }
 
   building = site.parse(read_input(options.site)) catch site.InvalidSite { reason } {
     fail Failure.bad_input("{options.site.text()}: {reason}")

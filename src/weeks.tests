@@ -49,3 +49,17 @@ test "each hour is in the week of the hour before, or in the next one" {
     expect time.days_between(week, calendar.week_of(first + 1h * (hours + 1))) is 0 | 7
   }
 }
+
+test "in every time zone, a cutoff just before the clocks change begins its week" {
+  for place in tzdata.names() {
+    var calendar = calendar_in(place, :sunday, "00:00"), since = at("0001-01-01T00:00:00Z")
+    while calendar.time_zone.next_change(since) is some(change) and time.date(change).year < 2040 {
+      wall = calendar.time_zone.to_local(change - 1ms)
+      calendar.cutoff_day = Weekday.all[wall.date.weekday() - 1]
+      calendar.cutoff_time = wall.time
+      expect calendar.week_of(change - 1ms) == wall.date
+      expect calendar.week_of(change) == wall.date
+      since = change
+    }
+  }
+}
