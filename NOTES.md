@@ -39,6 +39,9 @@
 - A run also mails any week that was missed since the earliest one that was asked for, if it had an
   episode. Episodes from before that earliest week are left out, with a notice at each run, until
   `--week` asks for them. Events of later weeks are kept until those are due.
+- If the cutoff changes, what isn't queued yet goes by the new weeks, and the earliest of those is the
+  one that holds the old earliest week's first day. A new week may overlap one that was mailed, and
+  leaves out what that one told. A digest that's still unsent keeps its date and its episodes.
 - If the relay's answer is lost, or the program dies before it has saved that answer, the digest is
   sent again with the same Message-ID. A second copy does less harm than none.
 - A refused mail holds up no other warden and no later week, but keeps its own week unreported, and

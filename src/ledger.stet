@@ -43,7 +43,9 @@ pub fn Ledger.plan(edit self, site: Site, events: [Event], week: Date, now: Mome
 
   @waiting.extend(events.filter(event => not @settled.has(event)))
   opened = @opened_weeks()
-  first_week = min(week, opened.keys().min() else week)
+
+  // The cutoff may have moved to another day since the earliest week was named.
+  first_week = site.calendar.week_from(min(week, opened.keys().min() else week))
   var (due, left_out) = @settle(site, first_week, week, now)
   if not opened.has(week) and not due.has(week) { due[week] = [] }  // Even a dry week has a digest.
 

@@ -97,3 +97,11 @@ test "a zone can't leave the site while it has something to report" {
   _ = ledger.run(11, [])
   expect ledger.plan(site, [], january(18), at(26, "00:00")) succeeds
 }
+
+test "a late event of the first week is still mailed after the cutoff moves to another day" {
+  var ledger = Ledger {}, site = harbour_house()
+  _ = ledger.run(4, [])
+  site.calendar.cutoff_day = :friday
+  expect ledger.plan(site, [trip("2-hall", 5, "10:00")], january(8), at(15, "07:00")) == []
+  expect ledger.unsent.map(batch => (batch.week.day, batch.reports.size)) == [(1, 1), (8, 0)]
+}
