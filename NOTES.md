@@ -47,7 +47,12 @@
 - A refused mail holds up no other warden and no later week, but keeps its own week unreported, and
   each run tries it again. Until then the week goes to the wardens in the current site file, so a new
   warden or a mended address gets it, and so does a warden whose new floors change what's in theirs.
-- Otherwise, a new warden isn't told of episodes that were already reported for their floor.
+- Otherwise, a new warden is told of an episode that was already reported only when it has a new event
+  on their floor. So is a warden who never had it and takes over a floor or a zone where it was
+  reported. A new address counts as a new warden.
+- A warden whose zones change while an episode is going may be told of it a second time.
+- If a shorter gap or a lost neighbor cuts a reported episode in two, the part that's cut off is an
+  episode of its own, and is told as one if it has a new event.
 - A zone can't be removed from the site file while it has events that aren't reported.
 - The state folder keeps every event for good, at about 100 bytes each, to recognize it in later
-  exports. A run waits for any other that's using the folder.
+  exports, and who was sent each episode. A run waits for any other that's using the folder.

@@ -60,6 +60,11 @@ pub fn Building.has_zone(self, person: Person, zone: Zone) -> Bool {
 
 pub const zones: List<Zone> = [0, 1, 2, 3]
 
+// Whether it may divide what was one episode in the earlier building.
+pub fn Building.may_cut(self, earlier: Building) -> Bool {
+  @gap.minutes < earlier.gap.minutes or zones.any(zone => earlier.doors[zone] and not @doors[zone])
+}
+
 // Writes the site file, and has the program read it.
 pub fn Building.site(self) -> Site {
   zone_entries = zones.map(zone => {
@@ -121,4 +126,17 @@ pub fn Building.week_of(self, trips: [Trip], members: [Int]) -> Date {
   var day = @cutoff.first_day
   while members.all(i => trips[i].moment() >= at(day + 7, @cutoff.clock)) { day += 7 }
   january(day)
+}
+
+pub fn all_changes() -> List<Change> {
+  floors: List<Floor> = [0, 1, 2]
+  var changes = zones.map(zone => Change.toggle_door(zone))
+  for floor in floors {
+    for zone in zones { changes.push(:move_zone(zone, floor)) }
+    for person in Person.all { changes.push(:toggle_floor(person, floor)) }
+  }
+
+  for gap in Gap.all { changes.push(:set_gap(gap)) }
+  for cutoff in Cutoff.all { changes.push(:set_cutoff(cutoff)) }
+  changes
 }

@@ -28,7 +28,7 @@ pub port Post {
 
 pub port Records {
   save_receipt(receipt: Receipt) keeps within forever -> saved | failed(io.Error)
-  mark_reported(week: Date) keeps within forever -> saved | failed(io.Error)
+  mark_reported(week: Date, sent: [Digest]) keeps within forever -> saved | failed(io.Error)
 }
 
 // Each of these ends the run.
@@ -43,8 +43,8 @@ pub fn deliver(
   on_answer: fn(Digest, Text?),
 ) -> Bool {
   // The week is marked reported only after all of its digests have been accepted.
-  claim before Records.mark_reported(marked) {
-    marked == week and every digest in digests {
+  claim before Records.mark_reported(marked, sent) {
+    marked == week and sent == digests and every digest in digests {
       receipts.has(receipt_for(digest)) or Post.send(digest) returned :accepted
     }
   }
@@ -93,7 +93,7 @@ pub fn deliver(
 
   if not is_complete { return false }
 
-  match Records.mark_reported(week) {
+  match Records.mark_reported(week, digests) {
     :saved => true
     :failed(e) => fail Halt.not_saved(e)
     :timed_out | :canceled | :malformed => fail Halt.interrupted

@@ -10,7 +10,7 @@ type WillingRecords {}
 
 WillingRecords is Records {
   fn save_receipt(self, _receipt: Receipt) -> Records.save_receipt { :saved }
-  fn mark_reported(self, _week: Date) -> Records.mark_reported { :saved }
+  fn mark_reported(self, _week: Date, _sent: [Digest]) -> Records.mark_reported { :saved }
 }
 
 with Post = WillingPost {}, Records = WillingRecords {}
@@ -29,11 +29,11 @@ fn mailed() -> List<Text> { Post.send.calls.map(call => call.args.digest.warden.
 test "a week is marked reported only after its digests are accepted" {
   expect deliver_dry_week()
   expect Records.mark_reported.calls.map(call => call.args.week) == [january(4)]
-  expect before Records.mark_reported(_) {
+  expect before Records.mark_reported(_, _) {
     Post.send.calls.count(call => call.result is some(:accepted)) == 3
   }
 
-  expect before Records.mark_reported(_) { Records.save_receipt.calls.size == 3 }
+  expect before Records.mark_reported(_, _) { Records.save_receipt.calls.size == 3 }
 }
 
 test "each receipt is saved before the next mail goes" {

@@ -20,7 +20,8 @@ pub fn digest_for(warden: Warden, batch: Batch, site: Site) -> Digest? {
 
   claim if result is some(digest) { digest.is_addition == batch.is_addition }
 
-  // A warden sees only the episodes that touched their floor, and none that they've been told of.
+  // A warden sees only the episodes that touched their floor, and none that was reported there
+  // unless it's queued for them by name.
   claim if result is some(digest) {
     every report in digest.reports { batch.reports.has(report) and is_owed(report, warden, site) }
   }
@@ -49,7 +50,8 @@ spec fn is_owed(report: Report, warden: Warden, site: Site) -> Bool {
     site.floor_by_zone.get(zone.name) == floor
   })
 
-  theirs.size > 0 and every zone in theirs { not zone.was_reported }
+  theirs.size > 0
+    and (report.owed_to.has(warden.id()) or every zone in theirs { not zone.was_reported })
 }
 
 // Returns every digest of a week's batches.

@@ -7,8 +7,9 @@ fn Ledger.run(edit self, site: Site, day: Int, events: [Event]) -> List<Digest> 
   _ = @plan(site, events, january(day), at(31, "12:00"))
   var sent = List<Digest>()
   for week in @unsent_weeks() {
-    sent.append(digests_of(week, @unsent, site))
-    @mark_reported(week)
+    digests = digests_of(week, @unsent, site)
+    @mark_reported(week, digests)
+    sent.append(digests)
   }
 
   sent

@@ -2,7 +2,7 @@
 import io
 import system { FakeDisk }
 import time { Date }
-import ./building_model { Building, Change, Person, Trip }
+import ./building_model { Building, Change, Person, Trip, all_changes, zones }
 import ./delivery { Post }
 import ./digests { Digest, digests_of }
 import ./events { Event }
@@ -41,8 +41,11 @@ data History {
   day: Int = 4,
   trips: List<Trip> = [],
   tellings: List<Telling> = [],
-  run_count: Size = 0,
+  past: List<PastRun> = [],
 }
+
+// What a run knew: its site, and that many of the trips.
+data PastRun { building: Building, trip_count: Size }
 
 fn positions_in(report: Report) -> List<Int> {
   report.zones
@@ -53,8 +56,7 @@ fn positions_in(report: Report) -> List<Int> {
 
 // Does what the command does, and checks each episode that it queues or mails.
 fn History.run(edit self, run: Run) {
-  if run.is_next_week and @run_count > 0 { @day = min(@day + 7, 25) }
-  @run_count += 1
+  if run.is_next_week and not @past.is_empty() { @day = min(@day + 7, 25) }
 
   var events = List<Event>()
   for trip in run.trips {
@@ -62,10 +64,12 @@ fn History.run(edit self, run: Run) {
     @trips.push(trip)
   }
 
+  @past.push(PastRun { building: @building, trip_count: @trips.size })
   site = @building.site()
   io.make_folders("state")
   var saved = state.load("state")
   queued_count = saved.ledger.unsent.size
+  saved.ledger.fill_in_told(site)
   week = site.calendar.week_from(january(@day))
   expect saved.ledger.plan(site, events, week, at(31, "12:00") + 48h) == []
   saved.save_ledger()
@@ -101,7 +105,7 @@ fn History.run(edit self, run: Run) {
 
 // Ends with a run that all the trips are due for, and a relay that works.
 fn History.finish(edit self) {
-  if @run_count == 0 { @run(Run { trips: [] }) }
+  if @past.is_empty() { @run(Run { trips: [] }) }
   @day = 25
   @run(Run { trips: [] })
 }
@@ -156,4 +160,131 @@ test "with late events and refused mail, a warden hears of all their episodes, a
       expect history.weeks_told(person, [first]).size <= 1
     }
   }
+}
+
+// A run, and the edits that were made to the site file before it.
+type Edits = List<(List<Change>, Run)>
+  where it.size <= 5 and it.all(((changes, run)) => changes.size <= 3 and run.trips.size <= 4)
+
+fn history_of(layout: [Change], edits: [(List<Change>, Run)]) -> History {
+  var history = history_in(layout)
+  for (changes, run) in edits {
+    for change in changes { history.building.apply(change) }
+    history.run(run)
+  }
+
+  history.finish()
+  history
+}
+
+// Checks that whoever has had a trip's zone since it came in was told of its episode, as one of
+// those runs saw it.
+fn History.expect_nobody_missed(self) {
+  for i, trip in @trips {
+    since = @past.filter(run => i < run.trip_count)
+    members = since.flat_map(run => run.building.episode(@trips[..run.trip_count], i))
+    for person in Person.all {
+      if since.all(run => run.building.has_zone(person, trip.zone)) {
+        expect not @weeks_told(person, members).is_empty()
+      }
+    }
+  }
+}
+
+// Checks that no mail repeats an episode to a person who has kept the same zones. Only a site that
+// cuts an episode in two may show them one of its events again, as part of another episode.
+fn History.expect_no_repeats(self) {
+  first = @past[0].building
+  var was_cut = false
+  for i in 1..@past.size {
+    if @past[i].building.may_cut(@past[i - 1].building) { was_cut = true }
+  }
+
+  for person in Person.all {
+    keeps_zones = @past.all(
+      run => zones.all(zone => run.building.has_zone(person, zone) == first.has_zone(person, zone))
+    )
+    if not keeps_zones { continue }
+
+    theirs = @tellings.filter(telling => telling.person == person)
+    for i, later in theirs {
+      for earlier in theirs[..i] {
+        expect not earlier.trips.all(trip => later.trips.has(trip))
+        expect was_cut or not earlier.trips.any(trip => later.trips.has(trip))
+      }
+    }
+  }
+}
+
+test "however the site changes, a zone's warden hears of its episodes, and of none twice" (
+  layout: List<Change>,
+  edits: Edits,
+) {
+  history = history_of(layout, edits)
+  history.expect_nobody_missed()
+  history.expect_no_repeats()
+}
+
+// Generated histories seldom line all of this up.
+test "no one edit loses or repeats an episode that spreads to a second zone" {
+  set_time_limit(120s)
+  layout: List<Change> = [each(Change.set_gap(:usual), Change.toggle_floor(:ann, 1))]
+  (from, to) = each((0, 1), (1, 0), (1, 2), (2, 3))
+  outage = each(none, some(Outage.refuses(:ann)))
+
+  // The second trip carries the episode over the cutoff, or moves its start back over it.
+  (first, second) = each((-1, 1), (1, -1))
+  var edits: List<(List<Change>, Run)> = [
+    ([], Run { trips: [] }),
+    ([], Run { trips: [Trip { zone: from, offset: first }], is_next_week: true, outage }),
+    ([], Run { trips: [Trip { zone: to, offset: second }], outage }),
+    ([], Run { trips: [] }),
+  ]
+  edits[each(2, 3)].0.push(each(all_changes()))
+  history = history_of(layout, edits)
+  history.expect_nobody_missed()
+  history.expect_no_repeats()
+}
+
+fn run_of(trips: List<Trip>, outage: Outage? = none) -> Run { Run { trips, outage } }
+
+test "an episode is told if a wider gap hid its first event inside another" {
+  history = history_of(
+    [],
+    [
+      ([], run_of([Trip { zone: 0, offset: -1 }, Trip { zone: 0, offset: 2 }])),
+      ([:set_gap(:long)], run_of([])),
+      ([:set_gap(:usual)], run_of([Trip { zone: 0, offset: 2 }])),
+    ],
+  )
+  expect history.tellings.map(telling => (telling.week.day, telling.trips))
+    == [(4, [0]), (11, [1, 2])]
+}
+
+test "an episode that spread while its warden's mail was refused goes to who gets that floor" {
+  history = history_of(
+    [:toggle_floor(:ann, 1), :toggle_floor(:bo, 1)],
+    [
+      ([], run_of([Trip { zone: 0, offset: -1 }], :refuses(:ann))),
+      ([], run_of([Trip { zone: 1, offset: 1 }], :refuses(:ann))),
+      ([:toggle_floor(:ann, 1), :toggle_floor(:bo, 1)], run_of([])),
+    ],
+  )
+  expect history.weeks_told(:ann, [0, 1]) == [january(4)]
+  expect history.weeks_told(:bo, [1]) == [january(4)]
+}
+
+test "a new warden is told of a reported episode only if it has a new event on their floor" {
+  is_still_going = each(false, true)
+  history = history_of(
+    [],
+    [
+      ([], run_of([Trip { zone: 0, offset: -1 }])),
+      (
+        [:toggle_floor(:ann, 0)],
+        run_of([Trip { zone: if is_still_going { 0 } else { 1 }, offset: 1 }]),
+      ),
+    ],
+  )
+  expect history.weeks_told(:caretaker, [0]) == if is_still_going { [january(4)] } else { [] }
 }

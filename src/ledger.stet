@@ -1,17 +1,22 @@
 // What's remembered from one run to the next, and the decision of what each week has to report.
 import time { Date }
-import ./episodes
+import ./audiences { Audiences }
+import ./digests { Digest }
+import ./episodes { Episode }
 import ./events { Event }
 import ./reports { Report, summarize }
 import ./site { Site }
 
 // Every event is kept, since the next export may repeat it, or carry on its episode.
 pub data Ledger {
-  waiting: Set<Event> = Set(),  // Their episodes began in weeks that haven't been due yet.
+  // A later run has to look at their episodes, even if they're settled.
+  waiting: Set<Event> = Set(),
   settled: Set<Event> = Set(),  // Their episodes have been put in batches.
   unsent: List<Batch> = [],
   reported_weeks: Set<Date> = Set(),
   batch_count: Size = 0,
+  told: Audiences = Audiences {},  // Whom the episodes of the reported weeks were sent to.
+  is_told_filled_in: Bool = false,
 }
 
 // The episodes that one run found for one week. Each warden's digest is drawn from these, so a run
@@ -41,12 +46,15 @@ pub fn Ledger.plan(edit self, site: Site, events: [Event], week: Date, now: Mome
 
   if @retired_zone(site) is some(name) { fail RetiredZone { name } }
 
-  @waiting.extend(events.filter(event => not @settled.has(event)))
   opened = @opened_weeks()
 
   // The cutoff may have moved to another day since the earliest week was named.
   first_week = site.calendar.week_from(min(week, opened.keys().min() else week))
-  var (due, left_out) = @settle(site, first_week, week, now)
+  merged = episodes.merge(@known_with(events), site.adjacency, site.gap)
+  var Review { due, left_out, settled, waiting } = @review(merged, site, first_week, week, now)
+  @settled.extend(settled)
+  @waiting = waiting
+
   if not opened.has(week) and not due.has(week) { due[week] = [] }  // Even a dry week has a digest.
 
   for began, reports in due {
@@ -65,48 +73,106 @@ pub fn Ledger.plan(edit self, site: Site, events: [Event], week: Date, now: Mome
     _ = @reported_weeks.swap_remove(began)
   }
 
-  left_out
+  left_out.keys()
 }
 
-// Settles the waiting events whose episodes began in this range of weeks. Returns what each of
-// those weeks has to report, and the earlier weeks that have episodes.
-fn Ledger.settle(
-  edit self,
+fn Ledger.known_with(self, events: [Event]) -> List<Event> {
+  var known = @settled.union(@waiting)
+  known.extend(events)
+  known.keys()
+}
+
+// Of the events that a run knows, only these can give it something to report.
+fn Ledger.is_open(self, event: Event) -> Bool { not @settled.has(event) or @waiting.has(event) }
+
+// What a run makes of the episodes that have open events.
+data Review {
+  due: Map<Date, List<Report>> = Map(),
+  left_out: Set<Date> = Set(),
+  settled: List<Event> = [],
+  waiting: Set<Event> = Set(),
+}
+
+fn Ledger.review(
+  self,
+  merged: [Episode],
   site: Site,
   first_week: Date,
   last_week: Date,
   now: Moment,
-) -> (Map<Date, List<Report>>, List<Date>) {
-  claim every week, reports in result.0 { all_began_in(reports, week, site) }
-  claim @unsent == old @unsent
-  claim every event: Event {
-    if (old self).remembers(event) { @remembers(event) }
-  }
+) -> Review {
+  known_until = latest_news(merged, site.calendar.end(last_week), now)
+  queued = @unsent_audiences(site)
 
-  known = @settled.union(@waiting).keys()
-  known_until = latest_news(known, site.calendar.end(last_week), now)
-
-  var due = Map<Date, List<Report>>(), left_out = Set<Date>()
-  for episode in episodes.merge(known, site.adjacency, site.gap) {
-    invariant every event in old @settled { @settled.has(event) }
-    invariant every week, reports in due { all_began_in(reports, week, site) }
-
-    if not episode.events.any(event => @waiting.has(event)) { continue }
+  var review = Review {}
+  for episode in merged {
+    open = episode.events.filter(event => @is_open(event))
+    if open.is_empty() { continue }
 
     began = site.calendar.week_of(episode.start())
-    if began < first_week { left_out.add(began) }
-    if began < first_week or began > last_week { continue }
-
-    report = summarize(episode, @settled, episode.end() + site.gap >= known_until)
-    if site.wardens.any(warden => report.is_news_to(warden, site)) {
-      due.get_or_insert(began, []).push(report)
+    if began < first_week { review.left_out.add(began) }
+    if began < first_week or began > last_week {
+      review.waiting.extend(open)
+      continue
     }
 
-    @settled.extend(episode.events)
+    // A warden whose mail of this episode is still unsent isn't owed another. But their floors may
+    // change before it goes, so the next run has to look again.
+    promised = queued.of(episode)
+    if not promised.is_empty() { review.waiting.extend(open) }
+
+    told = @told.of(episode)
+    owed_to = wardens_of(open, site).filter(id => not told.has(id) and not promised.has(id))
+    if not owed_to.is_empty() {
+      report = summarize(episode, @settled, episode.end() + site.gap >= known_until)
+      review.due.get_or_insert(began, []).push(Report { ..report, owed_to })
+    }
+
+    review.settled.append(open)
   }
 
-  @waiting = @waiting.difference(@settled)
-  (due, left_out.keys())
+  review
+}
+
+// Returns the ids of the wardens who have one of these events on their floor.
+fn wardens_of(events: [Event], site: Site) -> List<Text> {
+  zones = Set.of(events.map(event => event.zone))
+  site.wardens
+    .filter(warden => zones.any(zone => site.is_on_floor_of(zone, warden)))
+    .map(warden => warden.id())
+}
+
+// Whom the unsent episodes will go to, if the site stays as it is.
+fn Ledger.unsent_audiences(self, site: Site) -> Audiences {
+  var audiences = Audiences {}
+  for batch in @unsent {
+    for report in batch.reports {
+      for warden in site.wardens {
+        if report.is_news_to(warden, site) { audiences.add(report, warden) }
+      }
+    }
+  }
+
+  audiences
+}
+
+// An earlier version didn't save who was told. Its episodes are taken to have gone to the wardens
+// that their floors have now, unless they're still unsent.
+pub fn Ledger.fill_in_told(edit self, site: Site) {
+  if @is_told_filled_in { return }
+
+  queued = @unsent_audiences(site)
+  for episode in episodes.merge(@settled.keys(), site.adjacency, site.gap) {
+    promised = queued.of(episode)
+    report = summarize(episode, Set(), false)
+    for warden in site.wardens {
+      if report.is_news_to(warden, site) and not promised.has(warden.id()) {
+        @told.add(report, warden)
+      }
+    }
+  }
+
+  @is_told_filled_in = true
 }
 
 spec fn Ledger.remembers(self, event: Event) -> Bool { @waiting.has(event) or @settled.has(event) }
@@ -119,8 +185,9 @@ spec fn all_began_in(reports: [Report], week: Date, site: Site) -> Bool {
 
 // The time up to which the events are taken to be complete. One that's dated in the future comes
 // from a sensor whose clock is wrong, and says nothing about that.
-fn latest_news(events: [Event], cutoff: Moment, now: Moment) -> Moment {
-  max(cutoff, events.map(event => event.time).filter(moment => moment <= now).max() else cutoff)
+fn latest_news(merged: [Episode], cutoff: Moment, now: Moment) -> Moment {
+  times = merged.flat_map(episode => episode.events.map(event => event.time))
+  max(cutoff, times.filter(moment => moment <= now).max() else cutoff)
 }
 
 // The weeks whose first digests have been made, whether or not they've been sent.
@@ -137,7 +204,8 @@ pub fn Ledger.unsent_weeks(self) -> List<Date> {
 // Finds a zone that has something left to report but isn't in the site any more. It has no floor,
 // so nobody would be told.
 fn Ledger.retired_zone(self, site: Site) -> Text? {
-  var zones = Set.of(@waiting.map(event => event.zone))
+  var zones =
+    Set.of(@waiting.filter_map(event => if @settled.has(event) { none } else { event.zone }))
   for batch in @unsent {
     for report in batch.reports { zones.extend(report.zones.map(zone => zone.name)) }
   }
@@ -145,15 +213,23 @@ fn Ledger.retired_zone(self, site: Site) -> Text? {
   zones.keys().first_where(zone => not site.floor_by_zone.has(zone))
 }
 
-pub fn Ledger.mark_reported(edit self, week: Date) {
+pub fn Ledger.mark_reported(edit self, week: Date, sent: [Digest]) {
   // It drops that week's batches, and marks that week. All else stays as it was.
   claim @unsent == (old @unsent).filter(batch => batch.week != week)
   claim every other: Date {
     @reported_weeks.has(other) == (other == week or (old @reported_weeks).has(other))
   }
 
-  claim identical(self, Ledger { ..old self, unsent: @unsent, reported_weeks: @reported_weeks })
+  claim identical(self, Ledger {
+    ..old self,
+    unsent: @unsent,
+    reported_weeks: @reported_weeks,
+    told: @told,
+  })
 
   @unsent.retain(batch => batch.week != week)
   @reported_weeks.add(week)
+  for digest in sent {
+    for report in digest.reports { @told.add(report, digest.warden) }
+  }
 }

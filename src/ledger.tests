@@ -14,7 +14,10 @@ fn Ledger.run(edit self, day: Int, events: [Event]) -> List<Text> {
     "{batch.week.day}{if batch.is_addition { "+" } else { "" }}:{stories.join(";")}"
   })
 
-  for week in @unsent_weeks() { @mark_reported(week) }
+  for week in @unsent_weeks() {
+    @mark_reported(week, digests.digests_of(week, @unsent, site))
+  }
+
   lines
 }
 

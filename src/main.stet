@@ -108,6 +108,7 @@ fn plan(job: Job, folder: Path) -> State {
     })
   }
 
+  planned.ledger.fill_in_told(job.site)
   left_out = planned.ledger.plan(
     job.site, job.events, job.week, job.now,
   ) catch ledger.RetiredZone { name } {

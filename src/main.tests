@@ -215,3 +215,38 @@ test "runs at the same time send each digest once" with scenarios {
     expect wardens.all(name => inbox(name).size == 1)
   })
 }
+
+test "a warden still hears of their floor after taking over a zone where it was reported"
+    with scenarios {
+  with_tool(() => {
+    expect run_command("{command} --week 2027-02-15 before.csv").exit_code == 0
+    write_file(
+      "site.json",
+      each(
+        site_json.replace(`["1"]`, `["1", "2"]`),
+        site_json.replace(`"2-kitchen", "floor": "2"`, `"2-kitchen", "floor": "1"`),
+      ),
+    )
+    expect run_command("{command} after.csv").exit_code == 0
+    expect inbox("ann") == [
+      "2027-02-15: no wet episodes",
+      "2027-02-15 (addition): 1 wet episode",
+      "2027-02-22: no wet episodes",
+    ]
+    expect inbox("bo") == ["2027-02-15: 1 wet episode", "2027-02-22: no wet episodes"]
+  })
+}
+
+test "a ledger that doesn't say who was told has no episode repeated" with scenarios {
+  with_tool(() => {
+    settled = `{"time":"2027-02-22T05:55:00Z","zone":"2-kitchen","sensor":"p2","kind":"probe_trip"}`
+    write_file(
+      "state/ledger.json",
+      "\{\"ledger\":\{\"settled\":[{settled}],\"reported_weeks\":[\"2027-02-15\"]}}",
+    )
+    write_file("more.csv", "{header}2027-02-22T06:05:00Z,2-hall,h2,humidity_rise\n")
+    expect run_command("{command} more.csv after.csv").exit_code == 0
+    expect inbox("bo") == ["2027-02-22: no wet episodes"]
+    expect inbox("ann") == ["2027-02-15 (addition): 1 wet episode", "2027-02-22: no wet episodes"]
+  })
+}

@@ -8,6 +8,7 @@ pub data Report {
   end: Moment,
   zones: List<WetZone>,  // In the order in which the episode reached them.
   may_continue: Bool,
+  owed_to: List<Text> = [],  // The ids of the wardens that it was queued for.
 } where zones.size > 0
 
 pub data WetZone {
@@ -47,8 +48,10 @@ pub fn summarize(episode: Episode, reported: Set<Event>, may_continue: Bool) -> 
   Report { start: episode.start(), end: episode.end(), zones, may_continue }
 }
 
-// A warden is told of an episode that touched their floor, unless they've been told already.
+// A warden is told of an episode that touched their floor, unless they've been told already. That's
+// taken to be so if it was reported in one of their zones, and this report wasn't queued for them.
 pub fn Report.is_news_to(self, warden: Warden, site: Site) -> Bool {
   @zones.any(zone => site.is_on_floor_of(zone.name, warden))
-    and not @zones.any(zone => zone.was_reported and site.is_on_floor_of(zone.name, warden))
+    and (not @zones.any(zone => zone.was_reported and site.is_on_floor_of(zone.name, warden))
+      or @owed_to.has(warden.id()))
 }

@@ -4,6 +4,7 @@ import io
 import json { Json }
 import time { Date }
 import ./delivery { Receipt, Records }
+import ./digests { Digest }
 import ./ledger { Ledger }
 
 pub type State { folder: Path, pub ledger: Ledger, pub readonly receipts: Set<Receipt> }
@@ -50,11 +51,11 @@ pub State is Records {
     :saved
   }
 
-  fn mark_reported(edit self, week: Date) -> Records.mark_reported {
+  fn mark_reported(edit self, week: Date, sent: [Digest]) -> Records.mark_reported {
     claim @ledger.unsent == (old @ledger.unsent).filter(batch => batch.week != week)
     claim if result is :saved { State.save_ledger returned _ }
 
-    @ledger.mark_reported(week)
+    @ledger.mark_reported(week, sent)
     @save_ledger() catch e { return :failed(e) }
     @drop_spent_receipts()
     :saved

@@ -37,7 +37,7 @@ test "a receipt is kept until its week is reported" {
     expect Records.save_receipt(anns_receipt()) is :saved
     expect load("state").receipts.keys() == [anns_receipt()]
 
-    expect Records.mark_reported(january(4)) is :saved
+    expect Records.mark_reported(january(4), []) is :saved
     state = load("state")
     expect state.receipts.is_empty() and state.ledger.unsent.is_empty()
     expect state.ledger.reported_weeks.keys() == [january(4)]
