@@ -8,13 +8,37 @@ pub data Origin { start: Moment, zone: Text }
 
 pub data Audiences { ids_by_origin: Map<Origin, List<Text>> = Map() }
 
-pub fn Audiences.add(edit self, report: Report, warden: Warden) {
-  origin = Origin { start: report.start, zone: report.zones[0].name }
-  @ids_by_origin.get_or_insert(origin, []).push_unique(warden.id())
+pub spec fn Audiences.has(self, start: Moment, zone: Text, id: Text) -> Bool {
+  @ids_by_origin.get(Origin { start, zone }) is some(ids) and ids.has(id)
 }
 
-// Returns the ids of the wardens who have this episode, or an earlier one that's now part of it.
+// Whether this warden has the episode, or an earlier one that's now part of it.
+pub spec fn Audiences.covers(self, episode: Episode, id: Text) -> Bool {
+  any event in episode.events { @has(event.time, event.zone, id) }
+}
+
+pub fn Audiences.add(edit self, reports: [Report], warden: Warden) {
+  claim every start: Moment, zone: Text, id: Text {
+    @has(start, zone, id)
+      == ((old self).has(start, zone, id)
+        or (id == warden.id() and any report in reports { report.began_at(start, zone) }))
+  }
+
+  for at, report in reports {
+    invariant every start: Moment, zone: Text, id: Text {
+      @has(start, zone, id)
+        == ((old self).has(start, zone, id)
+          or (id == warden.id() and any done in reports[..at] { done.began_at(start, zone) }))
+    }
+
+    origin = Origin { start: report.start, zone: report.zones[0].name }
+    @ids_by_origin.get_or_insert(origin, []).push_unique(warden.id())
+  }
+}
+
 pub fn Audiences.of(self, episode: Episode) -> Set<Text> {
+  claim every id: Text { result.has(id) == @covers(episode, id) }
+
   var ids = Set<Text>()
   for event in episode.events {
     if @ids_by_origin.get(Origin { start: event.time, zone: event.zone }) is some(audience) {

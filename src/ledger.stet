@@ -1,11 +1,13 @@
 // What's remembered from one run to the next, and the decision of what each week has to report.
+part review, proofs/review
+
 import time { Date }
 import ./audiences { Audiences }
 import ./digests { Digest }
 import ./episodes { Episode }
 import ./events { Event }
 import ./reports { Report, summarize }
-import ./site { Site }
+import ./site { Site, Warden }
 
 // Every event is kept, since the next export may repeat it, or carry on its episode.
 pub data Ledger {
@@ -44,22 +46,134 @@ pub fn Ledger.plan(edit self, site: Site, events: [Event], week: Date, now: Mome
 
   claim (old @unsent).is_prefix_of(@unsent)
 
+  // Each report that's added is one of the episodes that `merge` makes of all the known events, by
+  // the site's own adjacency and gap. It's queued for just the wardens who are owed it.
+  claim if succeeds
+      and episodes.merge((old self).known_with(events), site.adjacency, site.gap) returns merged {
+    every batch in @unsent[old @unsent.size..] {
+      every report in batch.reports {
+        batch.week <= week
+          and any episode in merged { (old self).is_report_of(report, episode, site) }
+      }
+    }
+  }
+
+  // Each episode that a warden is owed is queued, unless its week is later or is returned as left
+  // out. In those cases, or if its mail is still unsent, the next run looks at it again.
+  claim if succeeds
+      and episodes.merge((old self).known_with(events), site.adjacency, site.gap) returns merged {
+    every episode in merged, id: Text {
+      if (old self).owes(episode, id, site) {
+        (any batch in @unsent[old @unsent.size..] {
+          any report in batch.reports { (old self).is_report_of(report, episode, site) }
+        })
+          or ((old self).stays_open(episode, @waiting) and any began: Date {
+            is_week_of(began, episode, site) and (began > week or result.has(began))
+          })
+      }
+    }
+  }
+
+  claim if succeeds
+      and episodes.merge((old self).known_with(events), site.adjacency, site.gap) returns merged {
+    every episode in merged, id: Text {
+      if (old self).promises(episode, id, site) { (old self).stays_open(episode, @waiting) }
+    }
+  }
+
+  // Only a week from before any that has been asked for is left out.
+  claim if succeeds {
+    every early in result {
+      early < week
+        and (every other in old @reported_weeks { early < other })
+        and every batch in old @unsent { early < batch.week }
+    }
+  }
+
+  claim identical(@told, old @told)
+  claim every event in old @settled { @settled.has(event) }
+
   if @retired_zone(site) is some(name) { fail RetiredZone { name } }
 
-  opened = @opened_weeks()
-
-  // The cutoff may have moved to another day since the earliest week was named.
-  first_week = site.calendar.week_from(min(week, opened.keys().min() else week))
   merged = episodes.merge(@known_with(events), site.adjacency, site.gap)
-  var Review { due, left_out, settled, waiting } = @review(merged, site, first_week, week, now)
-  @settled.extend(settled)
-  @waiting = waiting
+  review = @review(merged, site, @first_week(week, site), week, now)
+  prove every event: Event {
+    if @remembers(event) or events.has(event) {
+      any episode in merged { episode.events.has(event) }
+    }
+  }
 
+  prove every event: Event {
+    if @remembers(event) or events.has(event) {
+      @settled.has(event) or review.settled.has(event) or review.waiting.has(event)
+    }
+  }
+
+  spec before = self
+  @queue(review.reports, site, week)
+  prove every episode in merged {
+    if any report in review.reports { before.is_report_of(report, episode, site) } {
+      any batch in @unsent[before.unsent.size..] {
+        any report in batch.reports { before.is_report_of(report, episode, site) }
+      }
+    }
+  }
+
+  left_out = review.left_out.keys()
+  prove every began in review.left_out { left_out.has(began) }
+  prove every episode in merged, id: Text {
+    if before.owes(episode, id, site)
+        and not any report in review.reports { before.is_report_of(report, episode, site) } {
+      before.stays_open(episode, review.waiting) and any began: Date {
+        is_week_of(began, episode, site) and (began > week or left_out.has(began))
+      }
+    }
+  }
+
+  @settled.extend(review.settled)
+  @waiting = review.waiting
+  left_out
+}
+
+// Returns the earliest week that any run has asked for.
+fn Ledger.first_week(self, week: Date, site: Site) -> Date {
+  claim result <= week
+  claim every other in @reported_weeks { result <= other }
+  claim every batch in @unsent { result <= batch.week }
+
+  // The cutoff may have moved to another day since that week was named.
+  site.calendar.week_from(min(week, @opened_weeks().keys().min() else week))
+}
+
+// Adds a batch for each week that has one of these reports, and for `week` if it has had none.
+fn Ledger.queue(edit self, reports: [Report], site: Site, week: Date) {
+  claim (old @unsent).is_prefix_of(@unsent)
+  claim every batch in @unsent[old @unsent.size..] {
+    all_began_in(batch.reports, batch.week, site) and every report in batch.reports {
+      reports.has(report) and site.calendar.week_of(report.start) == batch.week
+    }
+  }
+
+  claim every report in reports {
+    any batch in @unsent[old @unsent.size..] { batch.reports.has(report) }
+  }
+
+  claim identical(self, Ledger {
+    ..old self,
+    unsent: @unsent,
+    reported_weeks: @reported_weeks,
+    batch_count: @batch_count,
+  })
+
+  opened = @opened_weeks()
+  var due = group_by_week(reports, site)
   if not opened.has(week) and not due.has(week) { due[week] = [] }  // Even a dry week has a digest.
 
-  for began, reports in due {
-    invariant every batch in @unsent {
-      (old @unsent).has(batch) or all_began_in(batch.reports, batch.week, site)
+  for began, group in due {
+    invariant (old @unsent).is_prefix_of(@unsent)
+    invariant every batch in @unsent[old @unsent.size..] { due.get(batch.week) == batch.reports }
+    invariant every done, _ in due {
+      _rest.has(done) or any batch in @unsent[old @unsent.size..] { batch.week == done }
     }
 
     @batch_count += 1
@@ -67,93 +181,56 @@ pub fn Ledger.plan(edit self, site: Site, events: [Event], week: Date, now: Mome
       number: @batch_count,
       week: began,
       is_addition: opened.has(began),
-      reports,
+      reports: group,
     })
 
     _ = @reported_weeks.swap_remove(began)
   }
+}
 
-  left_out.keys()
+fn group_by_week(reports: [Report], site: Site) -> Map<Date, List<Report>> {
+  claim every week, group in result {
+    all_began_in(group, week, site) and every report in group {
+      reports.has(report) and site.calendar.week_of(report.start) == week
+    }
+  }
+
+  claim every report in reports {
+    any _, group in result { group.has(report) }
+  }
+
+  var groups = Map<Date, List<Report>>()
+  for at, report in reports {
+    invariant every began, group in groups {
+      all_began_in(group, began, site) and every member in group {
+        reports.has(member) and site.calendar.week_of(member.start) == began
+      }
+    }
+
+    invariant every done in reports[..at] {
+      any _, group in groups { group.has(done) }
+    }
+
+    week = site.calendar.week_of(report.start)
+    spec before = groups
+    groups.get_or_insert(week, []).push(report)
+    prove groups.get(week) is some(grown) and grown.has(report)
+    prove every other, group in before {
+      groups.get(other) is some(grown) and group.is_prefix_of(grown)
+    }
+  }
+
+  groups
 }
 
 fn Ledger.known_with(self, events: [Event]) -> List<Event> {
+  claim every event: Event {
+    result.has(event) == (@remembers(event) or events.has(event))
+  }
+
   var known = @settled.union(@waiting)
   known.extend(events)
   known.keys()
-}
-
-// Of the events that a run knows, only these can give it something to report.
-fn Ledger.is_open(self, event: Event) -> Bool { not @settled.has(event) or @waiting.has(event) }
-
-// What a run makes of the episodes that have open events.
-data Review {
-  due: Map<Date, List<Report>> = Map(),
-  left_out: Set<Date> = Set(),
-  settled: List<Event> = [],
-  waiting: Set<Event> = Set(),
-}
-
-fn Ledger.review(
-  self,
-  merged: [Episode],
-  site: Site,
-  first_week: Date,
-  last_week: Date,
-  now: Moment,
-) -> Review {
-  known_until = latest_news(merged, site.calendar.end(last_week), now)
-  queued = @unsent_audiences(site)
-
-  var review = Review {}
-  for episode in merged {
-    open = episode.events.filter(event => @is_open(event))
-    if open.is_empty() { continue }
-
-    began = site.calendar.week_of(episode.start())
-    if began < first_week { review.left_out.add(began) }
-    if began < first_week or began > last_week {
-      review.waiting.extend(open)
-      continue
-    }
-
-    // A warden whose mail of this episode is still unsent isn't owed another. But their floors may
-    // change before it goes, so the next run has to look again.
-    promised = queued.of(episode)
-    if not promised.is_empty() { review.waiting.extend(open) }
-
-    told = @told.of(episode)
-    owed_to = wardens_of(open, site).filter(id => not told.has(id) and not promised.has(id))
-    if not owed_to.is_empty() {
-      report = summarize(episode, @settled, episode.end() + site.gap >= known_until)
-      review.due.get_or_insert(began, []).push(Report { ..report, owed_to })
-    }
-
-    review.settled.append(open)
-  }
-
-  review
-}
-
-// Returns the ids of the wardens who have one of these events on their floor.
-fn wardens_of(events: [Event], site: Site) -> List<Text> {
-  zones = Set.of(events.map(event => event.zone))
-  site.wardens
-    .filter(warden => zones.any(zone => site.is_on_floor_of(zone, warden)))
-    .map(warden => warden.id())
-}
-
-// Whom the unsent episodes will go to, if the site stays as it is.
-fn Ledger.unsent_audiences(self, site: Site) -> Audiences {
-  var audiences = Audiences {}
-  for batch in @unsent {
-    for report in batch.reports {
-      for warden in site.wardens {
-        if report.is_news_to(warden, site) { audiences.add(report, warden) }
-      }
-    }
-  }
-
-  audiences
 }
 
 // An earlier version didn't save who was told. Its episodes are taken to have gone to the wardens
@@ -164,10 +241,10 @@ pub fn Ledger.fill_in_told(edit self, site: Site) {
   queued = @unsent_audiences(site)
   for episode in episodes.merge(@settled.keys(), site.adjacency, site.gap) {
     promised = queued.of(episode)
-    report = summarize(episode, Set(), false)
+    reports = [summarize(episode, Set(), false)]
     for warden in site.wardens {
-      if report.is_news_to(warden, site) and not promised.has(warden.id()) {
-        @told.add(report, warden)
+      if reports[0].is_news_to(warden, site) and not promised.has(warden.id()) {
+        @told.add(reports, warden)
       }
     }
   }
@@ -183,15 +260,13 @@ spec fn all_began_in(reports: [Report], week: Date, site: Site) -> Bool {
   }
 }
 
-// The time up to which the events are taken to be complete. One that's dated in the future comes
-// from a sensor whose clock is wrong, and says nothing about that.
-fn latest_news(merged: [Episode], cutoff: Moment, now: Moment) -> Moment {
-  times = merged.flat_map(episode => episode.events.map(event => event.time))
-  max(cutoff, times.filter(moment => moment <= now).max() else cutoff)
-}
-
 // The weeks whose first digests have been made, whether or not they've been sent.
-fn Ledger.opened_weeks(self) -> Set<Date> { @reported_weeks.union(Set.of(@unsent_weeks())) }
+fn Ledger.opened_weeks(self) -> Set<Date> {
+  claim every week in @reported_weeks { result.has(week) }
+  claim every batch in @unsent { result.has(batch.week) }
+
+  @reported_weeks.union(Set.of(@unsent_weeks()))
+}
 
 pub fn Ledger.unsent_weeks(self) -> List<Date> {
   claim every week: Date {
@@ -227,9 +302,24 @@ pub fn Ledger.mark_reported(edit self, week: Date, sent: [Digest]) {
     told: @told,
   })
 
+  // Only those who were sent an episode are remembered as told of it, and nobody is forgotten.
+  claim every start: Moment, zone: Text, id: Text {
+    @told.has(start, zone, id)
+      == ((old @told).has(start, zone, id) or any digest in sent {
+        digest.warden.id() == id and any report in digest.reports { report.began_at(start, zone) }
+      })
+  }
+
   @unsent.retain(batch => batch.week != week)
   @reported_weeks.add(week)
-  for digest in sent {
-    for report in digest.reports { @told.add(report, digest.warden) }
+  for at, digest in sent {
+    invariant every start: Moment, zone: Text, id: Text {
+      @told.has(start, zone, id)
+        == ((old @told).has(start, zone, id) or any done in sent[..at] {
+          done.warden.id() == id and any report in done.reports { report.began_at(start, zone) }
+        })
+    }
+
+    @told.add(digest.reports, digest.warden)
   }
 }

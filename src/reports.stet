@@ -21,8 +21,13 @@ pub data WetZone {
   was_reported: Bool,  // An earlier run already reported that the episode had reached this zone.
 }
 
+pub spec fn Report.began_at(self, start: Moment, zone: Text) -> Bool {
+  @start == start and @zones[0].name == zone
+}
+
 pub fn summarize(episode: Episode, reported: Set<Event>, may_continue: Bool) -> Report {
-  claim result.start == episode.start()
+  claim result.start == episode.start() and result.end == episode.end()
+  claim result.zones[0].name == episode.events[0].zone
   claim every event in episode.events {
     any zone in result.zones {
       zone.name == event.zone and (zone.was_reported or not reported.has(event))
@@ -45,6 +50,7 @@ pub fn summarize(episode: Episode, reported: Set<Event>, may_continue: Bool) -> 
     was_reported: events.any(event => reported.has(event)),
   })
 
+  if zones[0].name != episode.events[0].zone { panic("group_by keeps the order of its keys") }
   Report { start: episode.start(), end: episode.end(), zones, may_continue }
 }
 

@@ -54,9 +54,11 @@ pub proof fn week_is_the_only_one(calendar: Calendar, week: Date, moment: Moment
 
 // Returns the week that begins on this date, or in the six days before it.
 pub fn Calendar.week_from(self, date: Date) -> Date {
-  claim @is_week(result) and 0 <= time.days_between(result, date) <= 6
+  claim @is_week(result) and result <= date and time.days_between(result, date) <= 6
 
-  plus_days(date, -(date.weekday() - 1 - Int(@cutoff_day)).floor_mod(7))
+  week = plus_days(date, -(date.weekday() - 1 - Int(@cutoff_day)).floor_mod(7))
+  proof time.epoch_day_is_monotonic(date, week)
+  week
 }
 
 pub fn Calendar.last_ended_week(self, now: Moment) -> Date {
