@@ -75,6 +75,11 @@ pub fn merge(events: [Event], adjacency: Adjacency, gap: Gap) -> List<Episode> {
 
   claim every episode in result { is_in_order(episode.events) }
 
+  // The time and zone at which an episode began are enough to name it.
+  claim every q in 0..result.size, p in 0..q {
+    result[p].start() != result[q].start() or result[p].events[0].zone != result[q].events[0].zone
+  }
+
   // Ties are broken by name, so that a digest doesn't depend on the order of the rows.
   timeline =
     events.sorted_by(event => (event.time, event.zone[..], event.sensor[..], Int(event.kind)))
@@ -87,7 +92,17 @@ pub fn merge(events: [Event], adjacency: Adjacency, gap: Gap) -> List<Episode> {
     chain_carries_over(timeline[i], timeline[j], events, timeline, adjacency, gap)
   }
 
-  group(timeline, leaders)
+  merged = group(timeline, leaders)
+  prove every q in 0..merged.size, p in 0..q {
+    merged[p].start() != merged[q].start() or merged[p].events[0].zone != merged[q].events[0].zone
+  } by {
+    prove timeline.has(merged[p].events[0]) and timeline.has(merged[q].events[0])
+    if are_linked(merged[p].events[0], merged[q].events[0], adjacency, gap) {
+      link_is_chain(merged[p].events[0], merged[q].events[0], events, adjacency, gap)
+    }
+  }
+
+  merged
 }
 
 // Makes an episode of the events that have the same leader.

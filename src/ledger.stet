@@ -6,7 +6,7 @@ import ./audiences { Audiences }
 import ./digests { Digest }
 import ./episodes { Episode }
 import ./events { Event }
-import ./reports { Report, summarize }
+import ./reports { Report, are_distinct, summarize }
 import ./site { Site, Warden }
 
 // Every event is kept, since the next export may repeat it, or carry on its episode.
@@ -90,8 +90,39 @@ pub fn Ledger.plan(edit self, site: Site, events: [Event], week: Date, now: Mome
     }
   }
 
+  // No episode is queued twice: a week gets at most one new batch, which has no two alike.
+  claim are_new_batches(@unsent[old @unsent.size..], old @batch_count)
+
+  // The week that's asked for gets a digest, even if it's dry. Only a retired zone stops that.
+  claim if succeeds {
+    @reported_weeks.has(week) or any batch in @unsent { batch.week == week }
+  }
+
+  claim fails == any zone: Text {
+    (old self).needs_zone(zone) and not site.floor_by_zone.has(zone)
+  }
+
+  // Planning marks no week reported, and takes the mark off one that it adds to.
+  claim every other in @reported_weeks {
+    (old @reported_weeks).has(other)
+      and every batch in @unsent[old @unsent.size..] { batch.week != other }
+  }
+
+  // What keeps a later run from repeating an episode: who was told stays known, and the events of
+  // each one that's queued are settled for good.
   claim identical(@told, old @told)
   claim every event in old @settled { @settled.has(event) }
+  claim if succeeds
+      and episodes.merge((old self).known_with(events), site.adjacency, site.gap) returns merged {
+    every batch in @unsent[old @unsent.size..] {
+      every report in batch.reports {
+        any episode in merged {
+          (old self).is_report_of(report, episode, site)
+            and every event in episode.events { @settled.has(event) }
+        }
+      }
+    }
+  }
 
   if @retired_zone(site) is some(name) { fail RetiredZone { name } }
 
@@ -147,7 +178,15 @@ fn Ledger.first_week(self, week: Date, site: Site) -> Date {
 
 // Adds a batch for each week that has one of these reports, and for `week` if it has had none.
 fn Ledger.queue(edit self, reports: [Report], site: Site, week: Date) {
+  proved require are_distinct(reports)
   claim (old @unsent).is_prefix_of(@unsent)
+  claim are_new_batches(@unsent[old @unsent.size..], old @batch_count)
+  claim @reported_weeks.has(week) or any batch in @unsent { batch.week == week }
+  claim every other in @reported_weeks {
+    (old @reported_weeks).has(other)
+      and every batch in @unsent[old @unsent.size..] { batch.week != other }
+  }
+
   claim every batch in @unsent[old @unsent.size..] {
     all_began_in(batch.reports, batch.week, site) and every report in batch.reports {
       reports.has(report) and site.calendar.week_of(report.start) == batch.week
@@ -176,6 +215,14 @@ fn Ledger.queue(edit self, reports: [Report], site: Site, week: Date) {
       _rest.has(done) or any batch in @unsent[old @unsent.size..] { batch.week == done }
     }
 
+    invariant @batch_count == old @batch_count + @unsent.size - old @unsent.size
+    invariant every batch in @unsent[old @unsent.size..] { not _rest.has(batch.week) }
+    invariant are_new_batches(@unsent[old @unsent.size..], old @batch_count)
+    invariant every other: Date {
+      @reported_weeks.has(other)
+        == ((old @reported_weeks).has(other) and (_rest.has(other) or not due.has(other)))
+    }
+
     @batch_count += 1
     @unsent.push(Batch {
       number: @batch_count,
@@ -189,6 +236,8 @@ fn Ledger.queue(edit self, reports: [Report], site: Site, week: Date) {
 }
 
 fn group_by_week(reports: [Report], site: Site) -> Map<Date, List<Report>> {
+  proved require are_distinct(reports)
+  claim every _, group in result { are_distinct(group) }
   claim every week, group in result {
     all_began_in(group, week, site) and every report in group {
       reports.has(report) and site.calendar.week_of(report.start) == week
@@ -205,6 +254,10 @@ fn group_by_week(reports: [Report], site: Site) -> Map<Date, List<Report>> {
       all_began_in(group, began, site) and every member in group {
         reports.has(member) and site.calendar.week_of(member.start) == began
       }
+    }
+
+    invariant every _, group in groups {
+      are_distinct(group) and every member in group { reports[..at].has(member) }
     }
 
     invariant every done in reports[..at] {
@@ -254,6 +307,15 @@ pub fn Ledger.fill_in_told(edit self, site: Site) {
 
 spec fn Ledger.remembers(self, event: Event) -> Bool { @waiting.has(event) or @settled.has(event) }
 
+// Each has its own week and the next number, so no receipt can stand for two of them.
+spec fn are_new_batches(batches: [Batch], earlier_count: Int) -> Bool {
+  every j, batch in batches {
+    batch.number == earlier_count + 1 + j
+      and are_distinct(batch.reports)
+      and every i in 0..j { batches[i].week != batch.week }
+  }
+}
+
 spec fn all_began_in(reports: [Report], week: Date, site: Site) -> Bool {
   every report in reports {
     site.calendar.start(week) <= report.start < site.calendar.end(week)
@@ -262,7 +324,10 @@ spec fn all_began_in(reports: [Report], week: Date, site: Site) -> Bool {
 
 // The weeks whose first digests have been made, whether or not they've been sent.
 fn Ledger.opened_weeks(self) -> Set<Date> {
-  claim every week in @reported_weeks { result.has(week) }
+  claim every week: Date {
+    result.has(week) == (@reported_weeks.has(week) or any batch in @unsent { batch.week == week })
+  }
+
   claim every batch in @unsent { result.has(batch.week) }
 
   @reported_weeks.union(Set.of(@unsent_weeks()))
@@ -276,16 +341,52 @@ pub fn Ledger.unsent_weeks(self) -> List<Date> {
   Set.of(@unsent.map(batch => batch.week)).keys().sorted()
 }
 
+spec fn Ledger.needs_zone(self, name: Text) -> Bool {
+  opaque
+  (any event in @waiting { event.zone == name and not @settled.has(event) })
+    or any batch in @unsent {
+      any report in batch.reports {
+        any zone in report.zones { zone.name == name }
+      }
+    }
+}
+
 // Finds a zone that has something left to report but isn't in the site any more. It has no floor,
 // so nobody would be told.
 fn Ledger.retired_zone(self, site: Site) -> Text? {
-  var zones =
-    Set.of(@waiting.filter_map(event => if @settled.has(event) { none } else { event.zone }))
-  for batch in @unsent {
-    for report in batch.reports { zones.extend(report.zones.map(zone => zone.name)) }
+  claim if result is some(zone) { @needs_zone(zone) and not site.floor_by_zone.has(zone) }
+  claim every zone: Text {
+    if result is none and @needs_zone(zone) { site.floor_by_zone.has(zone) }
   }
 
-  zones.keys().first_where(zone => not site.floor_by_zone.has(zone))
+  for event in @waiting {
+    invariant every done in @waiting {
+      _rest.has(done) or @settled.has(done) or site.floor_by_zone.has(done.zone)
+    }
+
+    if not site.floor_by_zone.has(event.zone) and not @settled.has(event) { return event.zone }
+  }
+
+  for at, batch in @unsent {
+    invariant every done in @unsent[..at] {
+      every report in done.reports {
+        every zone in report.zones { site.floor_by_zone.has(zone.name) }
+      }
+    }
+
+    for next, report in batch.reports {
+      invariant every done in batch.reports[..next] {
+        every zone in done.zones { site.floor_by_zone.has(zone.name) }
+      }
+
+      for zone in report.zones {
+        if not site.floor_by_zone.has(zone.name) { return zone.name }
+      }
+    }
+  }
+
+  prove every event in @waiting { @settled.has(event) or site.floor_by_zone.has(event.zone) }
+  none
 }
 
 pub fn Ledger.mark_reported(edit self, week: Date, sent: [Digest]) {

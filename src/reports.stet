@@ -25,6 +25,13 @@ pub spec fn Report.began_at(self, start: Moment, zone: Text) -> Bool {
   @start == start and @zones[0].name == zone
 }
 
+// Whether no two of them began at the same time in the same zone.
+pub spec fn are_distinct(reports: [Report]) -> Bool {
+  every j in 0..reports.size, i in 0..j {
+    not reports[i].began_at(reports[j].start, reports[j].zones[0].name)
+  }
+}
+
 pub fn summarize(episode: Episode, reported: Set<Event>, may_continue: Bool) -> Report {
   claim result.start == episode.start() and result.end == episode.end()
   claim result.zones[0].name == episode.events[0].zone

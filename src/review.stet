@@ -63,6 +63,44 @@ spec fn Ledger.is_report_of(self, report: Report, episode: Episode, site: Site) 
     and every id: Text { report.owed_to.has(id) == @owes(episode, id, site) }
 }
 
+// Those who are owed an episode find it in their digest.
+pub proof fn owed_report_is_news(
+  ledger: Ledger,
+  report: Report,
+  episode: Episode,
+  warden: Warden,
+  site: Site,
+) {
+  require ledger.is_report_of(report, episode, site)
+  claim every event in episode.events {
+    if site.wardens.has(warden)
+        and not ledger.settled.has(event)
+        and site.is_on_floor_of(event.zone, warden) {
+      report.is_news_to(warden, site)
+        or ledger.told.covers(episode, warden.id())
+        or ledger.promises(episode, warden.id(), site)
+    }
+  }
+}
+
+// A warden who was sent an episode, or is about to be, doesn't find it in a later digest, so long
+// as they have a zone where it was reported.
+pub proof fn told_episode_is_not_repeated(
+  ledger: Ledger,
+  report: Report,
+  episode: Episode,
+  warden: Warden,
+  site: Site,
+) {
+  require ledger.is_report_of(report, episode, site)
+  require ledger.told.covers(episode, warden.id()) or ledger.promises(episode, warden.id(), site)
+  require any event in episode.events {
+    ledger.settled.has(event) and site.is_on_floor_of(event.zone, warden)
+  }
+
+  claim not report.is_news_to(warden, site)
+}
+
 // What a run makes of the episodes that have open events.
 data Review {
   reports: List<Report> = [],
@@ -79,7 +117,15 @@ fn Ledger.review(
   last_week: Date,
   now: Moment,
 ) -> Review {
-  claim every report in result.reports { @is_due_report(report, merged, site, last_week) }
+  proved require every q in 0..merged.size, p in 0..q {
+    merged[p].start() != merged[q].start() or merged[p].events[0].zone != merged[q].events[0].zone
+  }
+
+  claim are_distinct(result.reports)
+  claim every report in result.reports {
+    @is_due_report(report, merged, site, last_week, result.settled)
+  }
+
   claim every episode in merged { @is_dealt_with(episode, result, site, last_week) }
   claim every week in result.left_out { week < first_week }
 
@@ -88,8 +134,16 @@ fn Ledger.review(
 
   var review = Review {}
   for at, episode in merged {
-    invariant every report in review.reports { @is_due_report(report, merged, site, last_week) }
+    invariant every report in review.reports {
+      @is_due_report(report, merged, site, last_week, review.settled)
+    }
+
     invariant every done in merged[..at] { @is_dealt_with(done, review, site, last_week) }
+    invariant are_distinct(review.reports)
+    invariant every report in review.reports {
+      any p in 0..at { report.began_at(merged[p].start(), merged[p].events[0].zone) }
+    }
+
     invariant every week in review.left_out { week < first_week }
 
     open = episode.events.filter(event => @is_open(event))
@@ -135,7 +189,8 @@ fn Ledger.report_of(
 
   proved require every id: Text { promised.has(id) == @promises(episode, id, site) }
   claim if result is some(report) {
-    report.start == episode.start() and @is_report_of(report, episode, site)
+    report.began_at(episode.start(), episode.events[0].zone)
+      and @is_report_of(report, episode, site)
   }
 
   claim every id: Text {

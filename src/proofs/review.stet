@@ -7,9 +7,12 @@ spec fn Ledger.is_due_report(
   merged: [Episode],
   site: Site,
   last_week: Date,
+  settled: [Event],
 ) -> Bool {
-  site.calendar.week_of(report.start) <= last_week
-    and any episode in merged { @is_report_of(report, episode, site) }
+  site.calendar.week_of(report.start) <= last_week and any episode in merged {
+    @is_report_of(report, episode, site)
+      and every event in episode.events { @settled.has(event) or settled.has(event) }
+  }
 }
 
 spec fn Ledger.is_dealt_with(
