@@ -69,6 +69,9 @@ fn read_job(options: Options) -> Job {
   // No week is reported before it's over.
   claim if succeeds { result.site.calendar.end(result.week) <= result.now }
   claim if succeeds { result.site.calendar.is_week(result.week) }
+  claim if succeeds {
+    last site.parse returned parsed and identical(result.site, parsed)
+  }
 
   building = site.parse(read_input(options.site)) catch site.InvalidSite { reason } {
     fail Failure.bad_input("{options.site.text()}: {reason}")
@@ -101,6 +104,20 @@ fn read_input(file: cli.File) -> Text {
 
 // Returns the saved state with this run's batches added. Nothing is saved yet.
 fn plan(job: Job, folder: Path) -> State {
+  // The ledger is planned once, for all that the job holds.
+  claim before ledger.Ledger.plan(_, building, all_events, week, _) {
+    identical(building, job.site)
+      and all_events == job.events
+      and week == job.week
+      and not ledger.Ledger.plan called
+  }
+
+  claim if succeeds {
+    any ledger.Ledger.plan(after_plan, _, _, _, _) returned _ {
+      identical(result.ledger, after_plan)
+    }
+  }
+
   var planned = state.load(folder) catch e {
     fail Failure.bad_state(match e {
       io.Error(problem) => "{problem.unquoted()}"
@@ -147,7 +164,7 @@ fn send(job: Job, folder: Path) {
   }
 
   claim before delivery.deliver(_, _, _, _) { State.save_ledger returned _ }
-  claim before plan(_, _) { io.lock returned _ }
+  claim before plan(planned_job, _) { identical(planned_job, job) and io.lock returned _ }
 
   // A run succeeds only if every week that had something queued is reported.
   claim if succeeds {

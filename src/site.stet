@@ -23,6 +23,8 @@ pub data Warden { name: Text, address: smtp.Address, floors: List<Text> }
 pub fn Warden.id(self) -> Text { @address.as_str().lower_ascii() }
 
 pub fn Site.is_on_floor_of(self, zone: Text, warden: Warden) -> Bool {
+  claim result == any floor in warden.floors { @floor_by_zone.get(zone) == floor }
+
   @floor_by_zone.get(zone) is some(floor) and warden.floors.has(floor)
 }
 
@@ -57,6 +59,21 @@ pub fn parse(source: [u8]) -> Site {
     }
   }
 
+  // The gap, the cutoff, the floors and the neighbors are the file's.
+  claim if succeeds {
+    last json.decode_strict<SiteFile> returned file
+      and result.gap == 1m * Int(file.gap_minutes)
+      and result.calendar.cutoff_day == file.cutoff.day
+      and result.calendar.cutoff_time == file.cutoff.time
+      and (every zone in file.zones { result.floor_by_zone.get(zone.name) == zone.floor })
+      and every a: Text, b: Text {
+        result.adjacency.are_adjacent(a, b) == are_listed(a, b, file.zones)
+      }
+  }
+
+  // No two wardens can be mistaken for each other, in a receipt or in who has been told.
+  claim if succeeds { have_own_ids(result.wardens) }
+
   file = json.decode_strict<SiteFile>(source) catch e { fail InvalidSite { reason: "{e}" } }
   time_zone = tzdata.load(file.time_zone)
     else fail InvalidSite { reason: "\"{file.time_zone}\" isn't a time zone such as Europe/London" }
@@ -79,7 +96,23 @@ pub fn parse(source: [u8]) -> Site {
   }
 }
 
+spec fn are_listed(a: Text, b: Text, zones: [ZoneEntry]) -> Bool {
+  any zone in zones { are_listed_by(a, b, zone.name, zone.adjacent) }
+}
+
+spec fn are_listed_by(a: Text, b: Text, zone: Text, adjacent: [Name]) -> Bool {
+  any other in adjacent { (a == zone and b == other) or (b == zone and a == other) }
+}
+
+spec fn have_own_ids(wardens: [Warden]) -> Bool {
+  every j in 0..wardens.size, i in 0..j { wardens[i].id() != wardens[j].id() }
+}
+
 fn read_floors(zones: [ZoneEntry]) -> Map<Text, Text> {
+  claim if succeeds {
+    every zone in zones { result.get(zone.name) == zone.floor }
+  }
+
   if zones.is_empty() { fail InvalidSite { reason: "there are no zones" } }
 
   var floor_by_zone = Map<Text, Text>()
@@ -95,9 +128,23 @@ fn read_floors(zones: [ZoneEntry]) -> Map<Text, Text> {
 }
 
 fn read_adjacency(zones: [ZoneEntry], floor_by_zone: Map<Text, Text>) -> Adjacency {
+  claim if succeeds {
+    every a: Text, b: Text { result.are_adjacent(a, b) == are_listed(a, b, zones) }
+  }
+
   var adjacency = Adjacency.new()
-  for zone in zones {
-    for other in zone.adjacent {
+  for at, zone in zones {
+    invariant every a: Text, b: Text {
+      adjacency.are_adjacent(a, b) == are_listed(a, b, zones[..at])
+    }
+
+    for next, other in zone.adjacent {
+      invariant every a: Text, b: Text {
+        adjacency.are_adjacent(a, b)
+          == (are_listed(a, b, zones[..at])
+            or are_listed_by(a, b, zone.name, zone.adjacent[..next]))
+      }
+
       if not floor_by_zone.has(other) {
         fail InvalidSite {
           reason: "\"{zone.name}\" is adjacent to \"{other}\", which isn't a zone",
@@ -112,8 +159,12 @@ fn read_adjacency(zones: [ZoneEntry], floor_by_zone: Map<Text, Text>) -> Adjacen
 }
 
 fn read_wardens(entries: [WardenEntry], known_floors: Set<Text>) -> List<Warden> {
+  claim if succeeds { have_own_ids(result) }
+
   var wardens = List<Warden>(), ids = Set<Text>()
   for entry in entries {
+    invariant have_own_ids(wardens) and every warden in wardens { ids.has(warden.id()) }
+
     var floors = List<Text>()
     for floor in entry.floors {
       if not known_floors.has(floor) {

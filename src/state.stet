@@ -30,6 +30,13 @@ fn read<T: Json + Owned>(folder: Path, file: Str) -> T? {
 }
 
 fn State.drop_spent_receipts(edit self) {
+  // A receipt is kept for just as long as its batch is unsent.
+  claim every receipt: Receipt {
+    @receipts.has(receipt)
+      == ((old @receipts).has(receipt)
+        and any batch in @ledger.unsent { batch.number == receipt.batch })
+  }
+
   unsent = Set.of(@ledger.unsent.map(batch => batch.number))
   @receipts.retain(receipt => unsent.has(receipt.batch))
 }
