@@ -250,3 +250,55 @@ test "a ledger that doesn't say who was told has no episode repeated" with scena
     expect inbox("ann") == ["2027-02-15 (addition): 1 wet episode", "2027-02-22: no wet episodes"]
   })
 }
+
+test "every file's events count" with scenarios {
+  with_tool(() => {
+    write_file("plant.csv", "{header}2027-02-16T12:00:00Z,3-plant,p3,probe_trip\n")
+    expect run_command("{command} --week 2027-02-15 before.csv plant.csv after.csv").exit_code == 0
+    expect wardens.all(name => inbox(name) == ["2027-02-15: 1 wet episode"])
+  })
+}
+
+test "whatever fails as an episode spreads, each warden has it in just one message" with scenarios {
+  with_tool(() => {
+    expect run_command("{command} --week 2027-02-15 before.csv").exit_code == 0
+    _ = simulate(() => run_command("{command} after.csv"))
+
+    write_file(
+      "hall.csv",
+      "{header}2027-02-22T06:06:00Z,2-hall,p4,probe_trip\n2027-02-22T06:07:00Z,1-lobby,p5,probe_trip\n",
+    )
+    expect run_command("{command} after.csv hall.csv").exit_code == 0
+    expect distinct_mails("ann").filter(subject => subject.ends_with("1 wet episode"))
+      == ["Harbour House, week of 2027-02-15 (addition): 1 wet episode"]
+    expect distinct_mails("bo").filter(subject => subject.ends_with("1 wet episode"))
+      == ["Harbour House, week of 2027-02-15: 1 wet episode"]
+  })
+}
+
+test "a shorter gap or a lost neighbor applies to the next run" with scenarios {
+  with_tool(() => {
+    expect run_command("{command} --week 2027-02-15 before.csv").exit_code == 0
+    write_file(
+      "site.json",
+      each(
+        site_json.replace(`"gap_minutes": 15`, `"gap_minutes": 9`),
+        site_json.replace(`["2-hall", "1-office"]`, `["2-hall"]`),
+      ),
+    )
+    expect run_command("{command} log.csv").exit_code == 0
+    expect inbox("ann") == ["2027-02-15: no wet episodes", "2027-02-22: 1 wet episode"]
+    expect inbox("bo") == ["2027-02-15: 1 wet episode", "2027-02-22: no wet episodes"]
+  })
+}
+
+test "an episode isn't told again when a new cutoff puts it in another week" with scenarios {
+  with_tool(() => {
+    expect run_command(first_week).exit_code == 0
+    write_file("site.json", site_json.replace("06:00", "05:00"))
+    write_file("more.csv", "{header}2027-02-22T06:10:00Z,1-lobby,p5,probe_trip\n")
+    expect run_command("{command} log.csv more.csv").exit_code == 0
+    expect inbox("ann") == ["2027-02-15: 1 wet episode", "2027-02-22: no wet episodes"]
+    expect inbox("bo") == inbox("ann")
+  })
+}
