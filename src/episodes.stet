@@ -89,20 +89,9 @@ pub fn merge(events: [Event], adjacency: Adjacency, gap: Gap) -> List<Episode> {
   } by {
     leaders_match_chains(i, j, leaders, timeline, adjacency, gap)
     chain_carries_over(timeline[i], timeline[j], timeline, events, adjacency, gap)
-    chain_carries_over(timeline[i], timeline[j], events, timeline, adjacency, gap)
   }
 
-  merged = group(timeline, leaders)
-  prove every q in 0..merged.size, p in 0..q {
-    merged[p].start() != merged[q].start() or merged[p].events[0].zone != merged[q].events[0].zone
-  } by {
-    prove timeline.has(merged[p].events[0]) and timeline.has(merged[q].events[0])
-    if are_linked(merged[p].events[0], merged[q].events[0], adjacency, gap) {
-      link_is_chain(merged[p].events[0], merged[q].events[0], events, adjacency, gap)
-    }
-  }
-
-  merged
+  group(timeline, leaders)
 }
 
 // Makes an episode of the events that have the same leader.

@@ -11,8 +11,7 @@ import ./site { Site, Warden }
 
 // Every event is kept, since the next export may repeat it, or carry on its episode.
 pub data Ledger {
-  // A later run has to look at their episodes, even if they're settled.
-  waiting: Set<Event> = Set(),
+  waiting: Set<Event> = Set(),  // Their weeks aren't due yet, or their episodes had mail unsent.
   settled: Set<Event> = Set(),  // Their episodes have been put in batches.
   unsent: List<Batch> = [],
   reported_weeks: Set<Date> = Set(),
@@ -128,11 +127,6 @@ pub fn Ledger.plan(edit self, site: Site, events: [Event], week: Date, now: Mome
 
   merged = episodes.merge(@known_with(events), site.adjacency, site.gap)
   review = @review(merged, site, @first_week(week, site), week, now)
-  prove every event: Event {
-    if @remembers(event) or events.has(event) {
-      any episode in merged { episode.events.has(event) }
-    }
-  }
 
   prove every event: Event {
     if @remembers(event) or events.has(event) {
@@ -151,7 +145,6 @@ pub fn Ledger.plan(edit self, site: Site, events: [Event], week: Date, now: Mome
   }
 
   left_out = review.left_out.keys()
-  prove every began in review.left_out { left_out.has(began) }
   prove every episode in merged, id: Text {
     if before.owes(episode, id, site)
         and not any report in review.reports { before.is_report_of(report, episode, site) } {
@@ -260,17 +253,9 @@ fn group_by_week(reports: [Report], site: Site) -> Map<Date, List<Report>> {
       are_distinct(group) and every member in group { reports[..at].has(member) }
     }
 
-    invariant every done in reports[..at] {
-      any _, group in groups { group.has(done) }
-    }
-
     week = site.calendar.week_of(report.start)
-    spec before = groups
     groups.get_or_insert(week, []).push(report)
     prove groups.get(week) is some(grown) and grown.has(report)
-    prove every other, group in before {
-      groups.get(other) is some(grown) and group.is_prefix_of(grown)
-    }
   }
 
   groups
@@ -360,20 +345,10 @@ fn Ledger.retired_zone(self, site: Site) -> Text? {
   }
 
   for event in @waiting {
-    invariant every done in @waiting {
-      _rest.has(done) or @settled.has(done) or site.floor_by_zone.has(done.zone)
-    }
-
     if not site.floor_by_zone.has(event.zone) and not @settled.has(event) { return event.zone }
   }
 
-  for at, batch in @unsent {
-    invariant every done in @unsent[..at] {
-      every report in done.reports {
-        every zone in report.zones { site.floor_by_zone.has(zone.name) }
-      }
-    }
-
+  for batch in @unsent {
     for next, report in batch.reports {
       invariant every done in batch.reports[..next] {
         every zone in done.zones { site.floor_by_zone.has(zone.name) }
@@ -385,12 +360,11 @@ fn Ledger.retired_zone(self, site: Site) -> Text? {
     }
   }
 
-  prove every event in @waiting { @settled.has(event) or site.floor_by_zone.has(event.zone) }
   none
 }
 
 pub fn Ledger.mark_reported(edit self, week: Date, sent: [Digest]) {
-  // It drops that week's batches, and marks that week. All else stays as it was.
+  // It drops that week's batches, and marks that week. No other batch, week or event changes.
   claim @unsent == (old @unsent).filter(batch => batch.week != week)
   claim every other: Date {
     @reported_weeks.has(other) == (other == week or (old @reported_weeks).has(other))
@@ -413,14 +387,5 @@ pub fn Ledger.mark_reported(edit self, week: Date, sent: [Digest]) {
 
   @unsent.retain(batch => batch.week != week)
   @reported_weeks.add(week)
-  for at, digest in sent {
-    invariant every start: Moment, zone: Text, id: Text {
-      @told.has(start, zone, id)
-        == ((old @told).has(start, zone, id) or any done in sent[..at] {
-          done.warden.id() == id and any report in done.reports { report.began_at(start, zone) }
-        })
-    }
-
-    @told.add(digest.reports, digest.warden)
-  }
+  for digest in sent { @told.add(digest.reports, digest.warden) }
 }

@@ -195,7 +195,12 @@ fn send(job: Job, folder: Path) {
 
   var unreported = List<Date>()
   with Post = mailer, Records = edit planned {
-    for week in weeks {
+    for at, week in weeks {
+      // A week that isn't reported is noted, and fails the run once the others have had their turn.
+      invariant every done in weeks[..at] {
+        not unreported.is_empty() or delivery.deliver(week: done) returned true
+      }
+
       is_reported = delivery.deliver(
         week,
         digests_of(week, batches, job.site),

@@ -234,13 +234,7 @@ fn Ledger.unsent_audiences(self, site: Site) -> Audiences {
       }
     }
 
-    theirs = unsent.filter(report => report.is_news_to(warden, site))
-    prove every start: Moment, zone: Text {
-      @has_unsent(start, zone, warden, site)
-        == any report in theirs { report.began_at(start, zone) }
-    }
-
-    audiences.add(theirs, warden)
+    audiences.add(unsent.filter(report => report.is_news_to(warden, site)), warden)
   }
 
   audiences

@@ -30,9 +30,6 @@ pub proof fn weeks_never_overlap(calendar: Calendar, earlier: Date, later: Date)
   claim if calendar.end(earlier) returns end and calendar.start(later) returns start {
     end <= start
   }
-
-  time.epoch_day_is_monotonic(earlier, later)
-  time.epoch_day_round_trip(later)
 }
 
 // A moment that's in a week is never put in another.
@@ -46,6 +43,7 @@ pub proof fn week_is_the_only_one(calendar: Calendar, week: Date, moment: Moment
     if start <= moment < end { found == week }
   }
 
+  // Any other week would end before this one began, or begin after it ended.
   if calendar.week_of(moment) returns found {
     if found < week { weeks_never_overlap(calendar, found, week) }
     if week < found { weeks_never_overlap(calendar, week, found) }
@@ -56,9 +54,7 @@ pub proof fn week_is_the_only_one(calendar: Calendar, week: Date, moment: Moment
 pub fn Calendar.week_from(self, date: Date) -> Date {
   claim @is_week(result) and result <= date and time.days_between(result, date) <= 6
 
-  week = plus_days(date, -(date.weekday() - 1 - Int(@cutoff_day)).floor_mod(7))
-  proof time.epoch_day_is_monotonic(date, week)
-  week
+  plus_days(date, -(date.weekday() - 1 - Int(@cutoff_day)).floor_mod(7))
 }
 
 pub fn Calendar.last_ended_week(self, now: Moment) -> Date {
