@@ -156,7 +156,7 @@ fn preview(job: Job, folder: Path) {
 }
 
 fn send(job: Job, folder: Path) {
-  // `deliver` is handed all of a week's digests, from the plan that was saved, and its receipts.
+  // `deliver` is handed all of a week's planned digests, and the saved receipts.
   claim before delivery.deliver(week, digests, receipts, _) {
     last plan returned planned
       and digests == digests_of(week, planned.ledger.unsent, job.site)

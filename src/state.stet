@@ -60,6 +60,7 @@ pub State is Records {
 
   fn mark_reported(edit self, week: Date, sent: [Digest]) -> Records.mark_reported {
     claim @ledger.unsent == (old @ledger.unsent).filter(batch => batch.week != week)
+    claim before State.save_ledger(_) { Ledger.mark_reported(week: week, sent: sent) returned _ }
     claim if result is :saved { State.save_ledger returned _ }
 
     @ledger.mark_reported(week, sent)
