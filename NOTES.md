@@ -10,6 +10,9 @@
   hasn't been told of the episode gets an addition for the week in which it began. A digest can't be
   taken back, so if later events join two episodes, or move one's start into an earlier week, the
   wardens who were already told aren't told again.
+- **What if the site file changes while an episode is going?** The spec has only one site. Each run
+  goes by the current file, and errs toward telling: a warden whose zones have changed may hear of the
+  episode a second time, and so may one whose episode is cut in two by a shorter gap or a lost neighbor.
 - **Does a warden see the part of an episode that's on other floors?** Yes. The spec limits which
   episodes they see, and where the water came from is the useful part.
 
@@ -48,9 +51,8 @@
   each run tries it again. Until then the week goes to the wardens in the current site file, so a new
   warden or a mended address gets it, and so does a warden whose new floors change what's in theirs.
 - Otherwise, a new warden is told of an episode that was already reported only when it has a new event
-  on their floor. So is a warden who never had it and takes over a floor or a zone where it was
-  reported. A new address counts as a new warden.
-- A warden whose zones change while an episode is going may be told of it a second time.
+  on their floor, or one that came while its mail was unsent. The same goes for a warden who never had
+  it and takes over a floor or a zone where it was reported. A new address counts as a new warden.
 - If a shorter gap or a lost neighbor cuts a reported episode in two, the part that's cut off is an
   episode of its own, and is told as one if it has a new event.
 - A zone can't be removed from the site file while it has events that aren't reported.
