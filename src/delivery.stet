@@ -70,6 +70,13 @@ pub fn deliver(
 
   claim if succeeds { result or Post.send returned :not_accepted(_) }
 
+  // It gives up only at a relay that's down, a record that can't be saved, or an interruption.
+  claim if fails {
+    (last Post.send returned answer and not (answer is :accepted | :not_accepted(_)))
+      or (last Records.save_receipt returned outcome and outcome is not :saved)
+      or (last Records.mark_reported returned outcome and outcome is not :saved)
+  }
+
   var is_complete = true
   for digest in digests {
     if receipts.has(receipt_for(digest)) { continue }

@@ -52,6 +52,7 @@ pub fn Ledger.plan(edit self, site: Site, events: [Event], week: Date, now: Mome
     every batch in @unsent[old @unsent.size..] {
       every report in batch.reports {
         batch.week <= week
+          and site.calendar.is_week(batch.week)
           and any episode in merged { (old self).is_report_of(report, episode, site) }
       }
     }
@@ -182,7 +183,9 @@ fn Ledger.queue(edit self, reports: [Report], site: Site, week: Date) {
 
   claim every batch in @unsent[old @unsent.size..] {
     all_began_in(batch.reports, batch.week, site) and every report in batch.reports {
-      reports.has(report) and site.calendar.week_of(report.start) == batch.week
+      reports.has(report)
+        and site.calendar.week_of(report.start) == batch.week
+        and site.calendar.is_week(batch.week)
     }
   }
 
@@ -233,7 +236,9 @@ fn group_by_week(reports: [Report], site: Site) -> Map<Date, List<Report>> {
   claim every _, group in result { are_distinct(group) }
   claim every week, group in result {
     all_began_in(group, week, site) and every report in group {
-      reports.has(report) and site.calendar.week_of(report.start) == week
+      reports.has(report)
+        and site.calendar.week_of(report.start) == week
+        and site.calendar.is_week(week)
     }
   }
 
@@ -245,7 +250,9 @@ fn group_by_week(reports: [Report], site: Site) -> Map<Date, List<Report>> {
   for at, report in reports {
     invariant every began, group in groups {
       all_began_in(group, began, site) and every member in group {
-        reports.has(member) and site.calendar.week_of(member.start) == began
+        reports.has(member)
+          and site.calendar.week_of(member.start) == began
+          and site.calendar.is_week(began)
       }
     }
 
