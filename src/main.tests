@@ -302,3 +302,20 @@ test "an episode isn't told again when a new cutoff puts it in another week" wit
     expect inbox("bo") == inbox("ann")
   })
 }
+
+test "an addition that was refused goes to the mended address" with scenarios {
+  with_tool(() => {
+    expect run_command("{command} --week 2027-02-15 before.csv").exit_code == 0
+
+    // Dee takes over from Bo while the episode is going, but her address has a typo.
+    write_file("site.json", site_json.replace("bo@", "dea@"))
+    write_file("hall.csv", "{header}2027-02-22T06:05:00Z,2-hall,h2,humidity_rise\n")
+    set_peer("smtp", :status(550))
+    expect run_command("{command} hall.csv").exit_code == 1
+
+    write_file("site.json", site_json.replace("bo@", "dee@"))
+    set_peer("smtp", :ok)
+    expect run_command("{command} hall.csv").exit_code == 0
+    expect inbox("dee") == ["2027-02-15 (addition): 1 wet episode", "2027-02-22: no wet episodes"]
+  })
+}
