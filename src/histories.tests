@@ -44,8 +44,8 @@ data History {
   past: List<PastRun> = [],
 }
 
-// What a run knew: its site, and that many of the trips.
-data PastRun { building: Building, trip_count: Size }
+// A run's site, and how many of the trips and tellings there were by its end.
+data PastRun { building: Building, trip_count: Size, telling_count: Size }
 
 fn positions_in(report: Report) -> List<Int> {
   report.zones
@@ -64,7 +64,6 @@ fn History.run(edit self, run: Run) {
     @trips.push(trip)
   }
 
-  @past.push(PastRun { building: @building, trip_count: @trips.size })
   site = @building.site()
   io.make_folders("state")
   var saved = state.load("state")
@@ -101,6 +100,12 @@ fn History.run(edit self, run: Run) {
       @tellings.push(Telling { person, week: digest.week, trips: members })
     }
   }
+
+  @past.push(PastRun {
+    building: @building,
+    trip_count: @trips.size,
+    telling_count: @tellings.size,
+  })
 }
 
 // Ends with a run that all the trips are due for, and a relay that works.
@@ -178,7 +183,8 @@ fn history_of(layout: [Change], edits: [(List<Change>, Run)]) -> History {
 }
 
 // Checks that whoever has had a trip's zone since it came in was told of its episode, as one of
-// those runs saw it.
+// those runs saw it. However often the zone changes hands, a run also has to come by whose end all
+// of its wardens have been told.
 fn History.expect_nobody_missed(self) {
   for i, trip in @trips {
     since = @past.filter(run => i < run.trip_count)
@@ -188,6 +194,13 @@ fn History.expect_nobody_missed(self) {
         expect not @weeks_told(person, members).is_empty()
       }
     }
+
+    expect since.any(run => {
+      told = @tellings[..run.telling_count]
+        .filter(telling => members.any(member => telling.trips.has(member)))
+        .map(telling => telling.person)
+      Person.all.all(person => told.has(person) or not run.building.has_zone(person, trip.zone))
+    })
   }
 }
 
@@ -247,6 +260,21 @@ test "no one edit loses or repeats an episode that spreads to a second zone" {
 }
 
 fn run_of(trips: List<Trip>, outage: Outage? = none) -> Run { Run { trips, outage } }
+
+test "no edit before an addition is queued, and none while it's unsent, can lose it" {
+  set_time_limit(120s)
+  (from, to) = each((0, 1), (1, 2))
+  history = history_of(
+    [],
+    [
+      ([], run_of([Trip { zone: from, offset: -1 }])),
+      ([each(all_changes())], run_of([Trip { zone: to, offset: 1 }], :is_down)),
+      ([each(all_changes())], run_of([])),
+    ],
+  )
+  history.expect_nobody_missed()
+  history.expect_no_repeats()
+}
 
 test "an episode is told if a wider gap hid its first event inside another" {
   history = history_of(

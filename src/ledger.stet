@@ -81,6 +81,20 @@ pub fn Ledger.plan(edit self, site: Site, events: [Event], week: Date, now: Mome
     }
   }
 
+  // The site may change before the mail goes. So each report that's added is for whoever has its
+  // zones by then, or else the next run looks at its episode again.
+  claim if succeeds
+      and episodes.merge((old self).known_with(events), site.adjacency, site.gap) returns merged {
+    every batch in @unsent[old @unsent.size..] {
+      every report in batch.reports {
+        any episode in merged {
+          (old self).is_report_of(report, episode, site)
+            and (report.is_for_any_warden() or (old self).stays_open(episode, @waiting))
+        }
+      }
+    }
+  }
+
   // Only a week from before any that has been asked for is left out.
   claim if succeeds {
     every early in result {

@@ -68,3 +68,14 @@ pub fn Report.is_news_to(self, warden: Warden, site: Site) -> Bool {
     and (not @zones.any(zone => zone.was_reported and site.is_on_floor_of(zone.name, warden))
       or @owed_to.has(warden.id()))
 }
+
+// Whether it reaches whoever has one of its zones, even if it wasn't queued for them by name.
+pub fn Report.is_for_any_warden(self) -> Bool {
+  claim every warden: Warden, site: Site {
+    if result and any zone in @zones { site.is_on_floor_of(zone.name, warden) } {
+      @is_news_to(warden, site)
+    }
+  }
+
+  @zones.all(zone => not zone.was_reported)
+}
