@@ -51,8 +51,10 @@
   each run tries it again. Until then the week goes to the wardens in the current site file, so a new
   warden or a mended address gets it, and so does a warden whose new floors change what's in theirs.
 - Otherwise, a new warden is told of an episode that was already reported only when it has a new event
-  on their floor, or one that came while its mail was unsent. The same goes for a warden who never had
-  it and takes over a floor or a zone where it was reported. A new address counts as a new warden.
+  on their floor. The same goes for a warden who never had it and takes over a floor or a zone where
+  it was reported. A new address counts as a new warden.
+- An event stays new if it has a reported episode mailed to someone else, or comes while its
+  episode's mail is unsent. That lasts through the run after the one that sends the mail.
 - If a shorter gap or a lost neighbor cuts a reported episode in two, the part that's cut off is an
   episode of its own, and is told as one if it has a new event.
 - A zone can't be removed from the site file while it has events that aren't reported.

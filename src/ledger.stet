@@ -11,7 +11,7 @@ import ./site { Site, Warden }
 
 // Every event is kept, since the next export may repeat it, or carry on its episode.
 pub data Ledger {
-  waiting: Set<Event> = Set(),  // Their weeks aren't due yet, or their episodes had mail unsent.
+  waiting: Set<Event> = Set(),  // Their weeks aren't due yet, or their mail may need a new warden.
   settled: Set<Event> = Set(),  // Their episodes have been put in batches.
   unsent: List<Batch> = [],
   reported_weeks: Set<Date> = Set(),

@@ -123,7 +123,7 @@ fn Ledger.review(
 
   claim are_distinct(result.reports)
   claim every report in result.reports {
-    @is_due_report(report, merged, site, last_week, result.settled)
+    @is_due_report(report, merged, site, last_week, result.settled, result.waiting)
   }
 
   claim every episode in merged { @is_dealt_with(episode, result, site, last_week) }
@@ -135,7 +135,7 @@ fn Ledger.review(
   var review = Review {}
   for at, episode in merged {
     invariant every report in review.reports {
-      @is_due_report(report, merged, site, last_week, review.settled)
+      @is_due_report(report, merged, site, last_week, review.settled, review.waiting)
     }
 
     invariant every done in merged[..at] { @is_dealt_with(done, review, site, last_week) }
@@ -165,6 +165,9 @@ fn Ledger.review(
 
     may_continue = episode.end() + site.gap >= known_until
     if @report_of(episode, open, promised, site, may_continue) is some(report) {
+      // One that's only for the wardens it names would be lost if they were replaced before it
+      // goes.
+      if not report.is_for_any_warden() { review.waiting.extend(open) }
       review.reports.push(report)
     }
 

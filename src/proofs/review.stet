@@ -8,9 +8,11 @@ spec fn Ledger.is_due_report(
   site: Site,
   last_week: Date,
   settled: [Event],
+  waiting: Set<Event>,
 ) -> Bool {
   site.calendar.week_of(report.start) <= last_week and any episode in merged {
     @is_report_of(report, episode, site)
+      and (report.is_for_any_warden() or @stays_open(episode, waiting))
       and every event in episode.events { @settled.has(event) or settled.has(event) }
   }
 }
