@@ -15,7 +15,7 @@ class Session(socketserver.StreamRequestHandler):
             if verb == b"RCPT":
                 recipient = line.decode().split("<")[1].split(">")[0]
                 is_refused = recipient in self.server.unknown_users
-                self.reply("550 5.1.1 no such user" if is_refused else "250 ok")
+                self.reply(self.server.refusal if is_refused else "250 ok")
             elif verb == b"DATA":
                 self.reply("354 go on")
                 self.server.mails.append((recipient, self.read_message()))
@@ -42,6 +42,7 @@ class Relay(socketserver.ThreadingTCPServer):
         super().__init__(("127.0.0.1", 0), Session)
         self.mails = []
         self.unknown_users = set()
+        self.refusal = "550 5.1.1 no such user"
         threading.Thread(target=self.serve_forever, daemon=True).start()
 
     def run(self, *arguments, **settings):

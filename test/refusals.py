@@ -55,3 +55,13 @@ assert result.returncode == 0, result
 [(to, mail)] = mails
 assert to == "cy@example.com" and "2-kitchen" in mail.get_content()
 assert "Floors:   2, 3" in mail.get_content()
+
+# A relay may want a login just for the mail that leaves its own domain. That holds up nobody else.
+shutil.rmtree("state")
+Path("site.json").write_text(site.replace("ann@example.com", "ann@example.org"))
+relay.unknown_users = {"ann@example.org"}
+relay.refusal = "530 5.7.0 authentication required"
+result, mails = relay.run(*week)
+assert result.returncode == 1, result
+assert [to for to, _ in mails] == ["bo@example.com", "cy@example.com"], result
+assert "ann@example.org: 530 5.7.0 authentication required" in result.stderr, result
