@@ -32,6 +32,13 @@ pub Mailer is Post {
     claim if result is :accepted { mail.send returned :accepted(_) }
     claim before mail.send(_, letter, _) { letter == letters.compose(digest, @site) }
 
+    // Once the relay has been told whose mail it is, no answer of its stops the other wardens'.
+    claim if result is :relay_down(_) {
+      last mail.send returned sent
+        and sent is :retry(receipt) | :rejected(receipt) | :partly_accepted(receipt)
+        and receipt.stage is :connect | :greeting | :hello | :tls | :sign_in | :reset | :sender
+    }
+
     match mail.send(@relay, letters.compose(digest, @site), mail.Options {}) {
       :accepted(_) => :accepted
       // A second copy does less harm than a leak that nobody hears of, so this is tried again too.
