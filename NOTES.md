@@ -47,6 +47,7 @@
   leaves out what that one told. A digest that's still unsent keeps its date and its episodes.
 - If the relay's answer is lost, or the program dies before it has saved that answer, the digest is
   sent again with the same Message-ID. A second copy does less harm than none.
+- The relay counts as down, which ends the run, only if it fails before it's told whose mail it is.
 - A refused mail holds up no other warden and no later week, but keeps its own week unreported, and
   each run tries it again. Until then the week goes to the wardens in the current site file, so a new
   warden or a mended address gets it, and so does a warden whose new floors change what's in theirs.

@@ -44,7 +44,10 @@ pub Mailer is Post {
       // A second copy does less harm than a leak that nobody hears of, so this is tried again too.
       :outcome_unknown(_) => :not_accepted("the relay didn't confirm it, so it may arrive twice")
       :retry(receipt) | :rejected(receipt) | :partly_accepted(receipt) => {
-        if receipt.is_server_fault {
+        // The library blames the relay for any 530, but one may be about just this address.
+        is_before_recipient =
+          receipt.stage is not :invalid | :recipients | :data | :body | :end_of_data | :accepted
+        if receipt.is_server_fault and is_before_recipient {
           :relay_down(explain(receipt))
         } else {
           :not_accepted(explain(receipt))
