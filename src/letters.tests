@@ -68,3 +68,9 @@ test "only a retry of the same mail has the same id" {
   expect compose(first, site).message_id == compose(first, site).message_id
   expect others.all(other => compose(other, site).message_id != compose(first, site).message_id)
 }
+
+test "an episode that lasts for weeks says on which dates it reached each zone" {
+  long = report_of([trip("2-kitchen", 5, "10:00"), trip("1-office", 19, "10:05")])
+  lines = compose(to_ann([long]), harbour_house()).text.lines()
+  expect lines.any(line => line.contains("1-office") and line.contains("Tue 19 Jan 10:05"))
+}
