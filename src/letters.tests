@@ -74,3 +74,19 @@ test "an episode that lasts for weeks says on which dates it reached each zone" 
   lines = compose(to_ann([long]), harbour_house()).text.lines()
   expect lines.any(line => line.contains("1-office") and line.contains("Tue 19 Jan 10:05"))
 }
+
+type Days = Int where 0 <= it <= 60
+
+test "however long an episode is, its digest tells apart the days when it could have spread" (
+  length: Days,
+) {
+  first = trip("2-kitchen", 5, "10:00")
+  last = Event { ..first, time: first.time + 24h * length }
+  var texts = Set<Text>()
+  for day in 0..=length {
+    spread = Event { ..first, zone: "1-office", time: first.time + 24h * day }
+    texts.add(compose(to_ann([report_of([first, spread, last])]), harbour_house()).text)
+  }
+
+  expect texts.size == length + 1
+}
