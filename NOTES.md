@@ -36,6 +36,7 @@
   mail. Two wardens can't have the same address, however it's capitalized.
 - Every warden gets a week's digest, even if it has no episodes. An addition goes only to the wardens
   whom it's news to.
+- A digest gives each zone's times with their dates if the episode lasts for more than a day.
 - An episode that never ends, as with a stuck sensor, is still told only once, and later digests
   don't count it. Its digest says that it may still be going, unless an event from after its gap, or
   the cutoff itself, shows that it's over.

@@ -76,8 +76,8 @@ fn describe(report: Report, digest: Digest, site: Site) -> Text {
     rows.push([
       zone.name,
       site.floor_by_zone.get(zone.name) else panic("planning refuses a retired zone"),
-      short_time(zone.first, site),
-      short_time(zone.last, site),
+      time_within(report, zone.first, site),
+      time_within(report, zone.last, site),
       "{zone.probe_trips}",
       "{zone.humidity_rises}",
       zone.sensors.join(", "),
@@ -96,6 +96,8 @@ fn long_time(moment: Moment, site: Site) -> Text {
   site.calendar.time_zone.format("%a %-d %b %H:%M %Z", moment)
 }
 
-fn short_time(moment: Moment, site: Site) -> Text {
+// The day of the week is enough for a short episode, whose dates are in its heading.
+fn time_within(report: Report, moment: Moment, site: Site) -> Text {
+  if report.end - report.start > 24h { return long_time(moment, site) }
   site.calendar.time_zone.format("%a %H:%M", moment)
 }
