@@ -319,3 +319,16 @@ test "an addition that was refused goes to the mended address" with scenarios {
     expect inbox("dee") == ["2027-02-15 (addition): 1 wet episode", "2027-02-22: no wet episodes"]
   })
 }
+
+// Checks that an event at this time is left out, and then mailed by doing what the notice says.
+fn expect_notice_can_be_followed(clock: Str) {
+  write_file("old.csv", "{header}{clock},3-plant,p3,probe_trip\n")
+  week = run_command("{command} old.csv").stderr.words().last() else "none"
+  followed = run_command("{command} --week {week} old.csv")
+  expect followed.exit_code == 0 and followed.stderr == ""
+  expect inbox("cy").last() == "{week}: 1 wet episode"
+}
+
+test "an event from a clock that was never set can be mailed" with scenarios {
+  with_tool(() => expect_notice_can_be_followed("0001-01-01T00:00:00Z"))
+}
