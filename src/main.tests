@@ -4,6 +4,7 @@ import server/scenarios {
   CommandResult, checkpoint, mail_relay_address, read_file, run_command, set_peer, write_file,
 }
 import ./samples { site_json }
+import ./weeks
 
 const header = "time,zone,sensor,kind\n"
 
@@ -331,4 +332,16 @@ fn expect_notice_can_be_followed(clock: Str) {
 
 test "an event from a clock that was never set can be mailed" with scenarios {
   with_tool(() => expect_notice_can_be_followed("0001-01-01T00:00:00Z"))
+}
+
+test "the notice's week can be asked for, whatever the cutoff and the time zone" with scenarios {
+  with_tool(() => {
+    write_file(
+      "site.json",
+      site_json
+        .replace("monday", each(weeks.Weekday.all).name)
+        .replace("Europe/London", each("Etc/GMT+12", "Etc/GMT-14")),
+    )
+    expect_notice_can_be_followed(each("0001-01-01T00:00:00Z", "1970-01-01T00:00:00Z"))
+  })
 }
