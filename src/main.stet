@@ -26,7 +26,10 @@ Options is cli.Cli {
   state as "--state FOLDER", week as "--week DATE", events as "EVENTS"
 }
 
-type WeekDate = Date where 1 <= it.year <= 9998, "must be in the years 1 to 9998"
+// Events are in the years 1 to 9998, so the first one's week may begin in the December before.
+type WeekDate = Date
+  where (0, 12) <= (it.year, it.month) and it.year <= 9998, "must be from 0000-12-01 to 9998-12-31"
+
 type EventFiles = List<cli.File> where it.size > 0
 
 // Mail goes out, and weeks are marked, only by way of `deliver` and its claims.
