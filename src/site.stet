@@ -71,6 +71,11 @@ pub fn parse(source: [u8]) -> Site {
       }
   }
 
+  // So are the wardens, each with their own address and just their own floors.
+  claim if succeeds {
+    last json.decode_strict<SiteFile> returned file and are_as_listed(result.wardens, file.wardens)
+  }
+
   // No two wardens can be mistaken for each other, in a receipt or in who has been told.
   claim if succeeds { have_own_ids(result.wardens) }
 
@@ -102,6 +107,16 @@ spec fn are_listed(a: Text, b: Text, zones: [ZoneEntry]) -> Bool {
 
 spec fn are_listed_by(a: Text, b: Text, zone: Text, adjacent: [Name]) -> Bool {
   any other in adjacent { (a == zone and b == other) or (b == zone and a == other) }
+}
+
+spec fn are_as_listed(wardens: [Warden], entries: [WardenEntry]) -> Bool {
+  wardens.size == entries.size and every i, entry in entries {
+    smtp.Address.parse(entry.email) == wardens[i].address
+      and (every floor in entry.floors { wardens[i].floors.has(floor) })
+      and every floor in wardens[i].floors {
+        any listed in entry.floors { listed == floor }
+      }
+  }
 }
 
 spec fn have_own_ids(wardens: [Warden]) -> Bool {
@@ -159,10 +174,11 @@ fn read_adjacency(zones: [ZoneEntry], floor_by_zone: Map<Text, Text>) -> Adjacen
 }
 
 fn read_wardens(entries: [WardenEntry], known_floors: Set<Text>) -> List<Warden> {
-  claim if succeeds { have_own_ids(result) }
+  claim if succeeds { have_own_ids(result) and are_as_listed(result, entries) }
 
   var wardens = List<Warden>(), ids = Set<Text>()
-  for entry in entries {
+  for at, entry in entries {
+    invariant are_as_listed(wardens, entries[..at])
     invariant have_own_ids(wardens) and every warden in wardens { ids.has(warden.id()) }
 
     var floors = List<Text>()
@@ -191,5 +207,7 @@ fn read_wardens(entries: [WardenEntry], known_floors: Set<Text>) -> List<Warden>
 }
 
 fn read_address(text: Str) -> smtp.Address {
+  claim if succeeds { smtp.Address.parse(text) == result }
+
   smtp.Address.parse(text) else fail InvalidSite { reason: "\"{text}\" isn't an email address" }
 }
