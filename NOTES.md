@@ -1,6 +1,14 @@
 # Notes
 
 ## Open questions
+- **Should a digest mention an older episode that's still going?** The spec puts each episode in one
+  digest, so it doesn't. While one stuck sensor keeps an episode going, a real burst in or next to its
+  zone joins that episode, and a warden who was told of it weeks ago reads "no wet episodes". The
+  alternative is a line for each earlier episode that had new events on their floor.
+- **What about a sensor whose clock is wrong?** Its times are believed. An event that's dated years
+  ahead waits until then with no notice, and its zone can't be removed meanwhile. One that's dated
+  1970 is left out with a notice. That names only the earliest week, so it reads the same when a real
+  episode is left out too. The alternative is to refuse such rows, or to list them at each run.
 - **What if an episode is still going when its week is mailed?** The spec doesn't say whether to
   wait. The digest goes out anyway, with the events that are known, since one stuck sensor would
   otherwise hold up every warden's mail. The rest of the episode is never reported as a new one. If
@@ -55,10 +63,11 @@
 - Otherwise, a new warden is told of an episode that was already reported only when it has a new event
   on their floor. The same goes for a warden who never had it and takes over a floor or a zone where
   it was reported. A new address counts as a new warden.
-- An event stays new if it has a reported episode mailed to someone else, or comes while its
-  episode's mail is unsent. That lasts through the run after the one that sends the mail.
+- If an event brings a reported episode to another warden, or comes while its episode's mail is unsent,
+  it counts as new until the end of the run after the one that sends that mail.
 - If a shorter gap or a lost neighbor cuts a reported episode in two, the part that's cut off is an
   episode of its own, and is told as one if it has a new event.
-- A zone can't be removed from the site file while it has events that aren't reported.
+- A zone can't be removed from the site file while it has events that aren't reported. Once it's
+  removed, its rows have to be left out of the exports too.
 - The state folder keeps every event for good, at about 100 bytes each, to recognize it in later
   exports, and who was sent each episode. A run waits for any other that's using the folder.
