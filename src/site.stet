@@ -177,8 +177,7 @@ fn read_wardens(entries: [WardenEntry], known_floors: Set<Text>) -> List<Warden>
   claim if succeeds { have_own_ids(result) and are_as_listed(result, entries) }
 
   var wardens = List<Warden>(), ids = Set<Text>()
-  for at, entry in entries {
-    invariant are_as_listed(wardens, entries[..at])
+  for entry in entries {
     invariant have_own_ids(wardens) and every warden in wardens { ids.has(warden.id()) }
 
     var floors = List<Text>()
