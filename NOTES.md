@@ -1,28 +1,10 @@
 # Notes
 
 ## Open questions
-- **Should a digest mention an older episode that's still going?** The spec puts each episode in one
-  digest, so it doesn't. While one stuck sensor keeps an episode going, a real burst in or next to its
-  zone joins that episode, and a warden who was told of it weeks ago reads "no wet episodes". The
-  alternative is a line for each earlier episode that had new events on their floor.
-- **What about a sensor whose clock is wrong?** Its times are believed. An event that's dated years
-  ahead waits until then with no notice, and its zone can't be removed meanwhile. One that's dated
-  1970 is left out with a notice. That names only the earliest week, so it reads the same when a real
-  episode is left out too. The alternative is to refuse such rows, or to list them at each run.
-- **What if an episode is still going when its week is mailed?** The spec doesn't say whether to
-  wait. The digest goes out anyway, with the events that are known, since one stuck sensor would
-  otherwise hold up every warden's mail. The rest of the episode is never reported as a new one. If
-  it goes on to reach another warden's floor, that warden gets an *addition* to the digest of the
-  week in which it began.
-- **What if events arrive after their week was mailed?** They're treated the same way: a warden who
-  hasn't been told of the episode gets an addition for the week in which it began. A digest can't be
-  taken back, so if later events join two episodes, or move one's start into an earlier week, the
-  wardens who were already told aren't told again.
-- **What if the site file changes while an episode is going?** The spec has only one site. Each run
-  goes by the current file, and errs toward telling: a warden whose zones have changed may hear of the
-  episode a second time, and so may one whose episode is cut in two by a shorter gap or a lost neighbor.
-- **Does a warden see the part of an episode that's on other floors?** Yes. The spec limits which
-  episodes they see, and where the water came from is the useful part.
+- **Does a digest that's sent again for a new warning row still list its episodes?** A warden who takes
+  over a floor while its week is unfinished gets the digest again, yet a warning must never have an
+  episode reported again. It's taken to be the same report, and goes whole: without its episodes it
+  would contradict the first copy.
 
 ## Rules that must always hold
 1. Every event belongs to exactly one episode.
@@ -32,6 +14,9 @@
 4. I see only the episodes that touched a zone on my floor.
 5. I'm told of every episode that touched my floor, even if its events came late or a run failed.
 6. A week is marked reported only after the mail relay has accepted all of its digests.
+7. When a week's digest is queued, every known event of that week on my floors, from an earlier
+   episode of over 24 hours, is counted in my warning once, and nothing else is.
+8. A warning changes no episode, and never makes one be reported again.
 
 ## Other rules
 - A step of exactly the gap still links two events.
@@ -44,16 +29,30 @@
   mail. Two wardens can't have the same address, however it's capitalized.
 - Every warden gets a week's digest, even if it has no episodes. An addition goes only to the wardens
   whom it's news to.
-- A digest gives each zone's times with their dates if the episode lasts for more than a day.
-- An episode that never ends, as with a stuck sensor, is still told only once, and later digests
-  don't count it. Its digest says that it may still be going, unless an event from after its gap, or
-  the cutoff itself, shows that it's over.
+- A digest shows the whole of an episode, with the part that's on other floors. It gives each zone's
+  times with their dates if the episode lasts for more than a day.
+- A digest doesn't wait for an episode to end. It says that the episode may still be going, unless an
+  event from after its gap, or the cutoff itself, shows that it's over.
+- If an episode reaches another floor after its week was mailed, or its events come late, a warden who
+  hasn't been told of it gets an *addition* to the digest of the week in which it began. If later
+  events join two episodes, or move one's start into an earlier week, those who were told aren't told
+  again.
+- A warning ends the mail, with a row for each zone and sensor, sorted by zone and then sensor. The
+  subject then reads like "1 new wet episode, 2 zones still wet". It doesn't matter whether the warden
+  was told of the episode, or whether it began before the first reported week.
+- A warning is fixed when its week's digest is first queued. Additions carry none, and late events
+  bring none. Each row goes to whoever has its zone when the mail is sent.
 - A run also mails any week that was missed since the earliest one that was asked for, if it had an
   episode. Episodes from before that earliest week are left out, with a notice at each run, until
   `--week` asks for them. Events of later weeks are kept until those are due.
+- A week that was missed since the latest one that was asked for is mailed to every warden if it has a
+  warning. "Latest" goes by the week's date.
+- Each run goes by the current site file, and errs toward telling: a warden whose zones have changed
+  may hear of an episode a second time, and so may one whose episode is cut in two.
 - If the cutoff changes, what isn't queued yet goes by the new weeks, and the earliest of those is the
   one that holds the old earliest week's first day. A new week may overlap one that was mailed, and
-  leaves out what that one told. A digest that's still unsent keeps its date and its episodes.
+  leaves out the episodes that one told, though its warning covers the whole week. A digest that's
+  still unsent keeps its date and its episodes.
 - If the relay's answer is lost, or the program dies before it has saved that answer, the digest is
   sent again with the same Message-ID. A second copy does less harm than none.
 - The relay counts as down, which ends the run, only if it fails before it's told whose mail it is.
@@ -67,7 +66,8 @@
   it counts as new until the end of the run after the one that sends that mail.
 - If a shorter gap or a lost neighbor cuts a reported episode in two, the part that's cut off is an
   episode of its own, and is told as one if it has a new event.
-- A zone can't be removed from the site file while it has events that aren't reported. Once it's
-  removed, its rows have to be left out of the exports too.
+- A zone can't be removed from the site file while it has events that aren't reported, or is in the
+  warning of an unfinished week. Once it's removed, it's in no warning, and its rows have to be left
+  out of the exports too.
 - The state folder keeps every event for good, at about 100 bytes each, to recognize it in later
   exports, and who was sent each episode. A run waits for any other that's using the folder.
