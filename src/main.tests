@@ -1,7 +1,8 @@
 // These tests run the real main on a simulated machine, whose date is Monday 1 March 2027, 09:00.
 import tasks
 import server/scenarios {
-  CommandResult, checkpoint, mail_relay_address, read_file, run_command, set_peer, write_file,
+  CommandResult, checkpoint, mail_relay_address, read_file, remove_file, run_command, set_peer,
+  write_file,
 }
 import ./samples { site_json }
 import ./weeks
@@ -343,5 +344,18 @@ test "the notice's week can be asked for, whatever the cutoff and the time zone"
         .replace("Europe/London", each("Etc/GMT+12", "Etc/GMT-14")),
     )
     expect_notice_can_be_followed(each("0001-01-01T00:00:00Z", "1970-01-01T00:00:00Z"))
+  })
+}
+
+test "receipts without a ledger are refused, and nothing changes" with scenarios {
+  with_tool(() => {
+    expect run_command(first_week).exit_code == 0
+    remove_file("state/ledger.json")
+    receipts = read_file("state/receipts.json")
+
+    result = run_command("{first_week}{each("", " --dry-run")}")
+    expect result.exit_code == 3 and result.stdout == "" and result.stderr.contains("ledger.json")
+    expect read_file("state/ledger.json") is none and read_file("state/receipts.json") == receipts
+    expect wardens.all(name => inbox(name).size == 1)
   })
 }
