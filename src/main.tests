@@ -359,3 +359,18 @@ test "receipts without a ledger are refused, and nothing changes" with scenarios
     expect wardens.all(name => inbox(name).size == 1)
   })
 }
+
+test "whichever file the state folder loses, a reported week isn't mailed again" with scenarios {
+  with_tool(() => {
+    expect run_command(first_week).exit_code == 0
+    if each(false, true) {
+      set_peer("smtp", each(:ok, :down))
+      _ = run_command("{command} log.csv")
+      set_peer("smtp", :ok, optional: true)
+    }
+
+    remove_file("state/{each("ledger.json", "receipts.json")}")
+    _ = run_command(first_week)
+    expect wardens.all(name => inbox(name).count(subject => subject.starts_with("2027-02-15")) == 1)
+  })
+}
