@@ -71,3 +71,5 @@
   out of the exports too.
 - The state folder keeps every event for good, at about 100 bytes each, to recognize it in later
   exports, and who was sent each episode. A run waits for any other that's using the folder.
+- A state folder with receipts.json but no ledger.json is refused, even in a dry run, and left as it
+  is. One that's missing or empty is a fresh start.

@@ -125,6 +125,7 @@ fn plan(job: Job, folder: Path) -> State {
     fail Failure.bad_state(match e {
       io.Error(problem) => "{problem.unquoted()}"
       state.Damaged { file, reason } => "the state folder's {file} is damaged: {reason}"
+      state.LostLedger(_) => "the state folder has receipts.json but no ledger.json: put that back, or empty the folder to start afresh and mail the week again"
     })
   }
 

@@ -13,11 +13,18 @@ data LedgerFile is Json { ledger: Ledger }
 data ReceiptsFile is Json { receipts: Set<Receipt> }
 
 pub data Damaged { file: Text, reason: Text }
+pub data LostLedger {}
 
-// A caller that goes on to save has to hold the folder's lock. A damaged file is never taken for an
-// empty one, which would mail everything again.
+// A caller that goes on to save has to hold the folder's lock. A damaged file or a lost ledger is
+// never taken for an empty one, which would mail everything again.
 pub fn load(folder: Path) -> State {
-  ledger = read<LedgerFile>(folder, "ledger.json")?.ledger else Ledger {}
+  // The ledger is saved before any receipt. So this looks at the receipts first, or a dry run could
+  // miss the ledger of a first run that's under way.
+  has_mailed = io.exists("{folder}/receipts.json")
+  saved = read<LedgerFile>(folder, "ledger.json")
+  if saved is none and has_mailed { fail LostLedger {} }
+
+  ledger = saved?.ledger else Ledger {}
   receipts = read<ReceiptsFile>(folder, "receipts.json")?.receipts else Set()
   var state = State { folder, ledger, receipts }
   state.drop_spent_receipts()

@@ -23,7 +23,8 @@ fn anns_receipt() -> Receipt {
   Receipt { week: january(4), batch: 1, warden: "ann@example.com", contents: "00" }
 }
 
-test "a folder that doesn't exist yet is an empty state" {
+test "a folder that's empty or doesn't exist yet is an empty state" {
+  if each(false, true) { io.make_folders("state") }
   expect load("state").ledger == Ledger {}
 }
 
