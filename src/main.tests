@@ -374,3 +374,21 @@ test "whichever file the state folder loses, a reported week isn't mailed again"
     expect wardens.all(name => inbox(name).count(subject => subject.starts_with("2027-02-15")) == 1)
   })
 }
+
+fn bodies(name: Str) -> List<Text> {
+  scenarios.Checkpoint {}.outgoing_calls("MAIL {name}@example.com").map(call => call.body)
+}
+
+test "a held digest keeps its week when the cutoff moves past its episode" with scenarios {
+  with_tool(() => {
+    write_file("early.csv", "{header}2027-02-15T07:00:00Z,1-lobby,p1,probe_trip\n")
+    set_peer("smtp", :status(550))
+    expect run_command("{command} --week 2027-02-15 early.csv").exit_code == 1
+
+    write_file("site.json", site_json.replace("06:00", "09:00"))
+    set_peer("smtp", :ok)
+    expect run_command("{command} --week 2027-02-15 early.csv").exit_code == 0
+    expect bodies("ann").last() is some(body)
+      and body.contains("Week:     Mon 15 Feb 06:00 GMT to Mon 22 Feb 06:00 GMT")
+  })
+}
