@@ -392,3 +392,25 @@ test "a held digest keeps its week when the cutoff moves past its episode" with 
       and body.contains("Week:     Mon 15 Feb 06:00 GMT to Mon 22 Feb 06:00 GMT")
   })
 }
+
+test "a held digest or addition reads the same, word for word, wherever the cutoff moves"
+    with scenarios {
+  with_tool(() => {
+    if each(false, true) {
+      expect run_command("{command} --week 2027-02-15 before.csv").exit_code == 0
+    }
+
+    set_peer("smtp", :down)
+    expect run_command(first_week).exit_code == 1
+    held = run_command("{first_week} --dry-run").stdout
+    expect held.contains("It ran past the weekly cutoff")
+
+    write_file(
+      "site.json",
+      site_json
+        .replace("monday", each("monday", "tuesday", "sunday"))
+        .replace("06:00", each("06:00", "05:00", "09:00")),
+    )
+    expect run_command("{first_week} --dry-run").stdout.contains(held)
+  })
+}
