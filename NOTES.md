@@ -52,7 +52,8 @@
 - If the cutoff changes, what isn't queued yet goes by the new weeks, and the earliest of those is the
   one that holds the old earliest week's first day. A new week may overlap one that was mailed, and
   leaves out the episodes that one told, though its warning covers the whole week. A digest that's
-  still unsent keeps its date and its episodes.
+  still unsent keeps its date, its episodes and its week's bounds. One from a version that didn't save
+  the bounds shows those of the current cutoff.
 - If the relay's answer is lost, or the program dies before it has saved that answer, the digest is
   sent again with the same Message-ID. A second copy does less harm than none.
 - The relay counts as down, which ends the run, only if it fails before it's told whose mail it is.

@@ -18,8 +18,7 @@ WillingRecords is Records {
 with Post = WillingPost {}, Records = WillingRecords {}
 
 fn dry_week() -> List<Digest> {
-  harbour_house().wardens
-    .map(warden => Digest { week: january(4), batch: 1, is_addition: false, warden, reports: [] })
+  harbour_house().wardens.map(warden => samples.dry_digest(warden))
 }
 
 fn deliver_dry_week(receipts: Set<Receipt> = Set()) -> Bool {

@@ -3,9 +3,11 @@ import time { Date }
 import ./ledger { Batch }
 import ./reports { Report }
 import ./site { Site, Warden }
+import ./weeks { Bounds }
 
 pub data Digest {
   week: Date,
+  bounds: Bounds,
   batch: Size,
   is_addition: Bool,
   warden: Warden,
@@ -19,6 +21,9 @@ pub fn digest_for(warden: Warden, batch: Batch, site: Site) -> Digest? {
   }
 
   claim if result is some(digest) { digest.is_addition == batch.is_addition }
+
+  // It keeps the bounds that it was queued with, wherever the cutoff is now.
+  claim if result is some(digest) and batch.bounds is some(queued) { digest.bounds == queued }
 
   // A warden sees only the episodes that touched their floor, and none that was reported there
   // unless it's queued for them by name.
@@ -42,7 +47,15 @@ pub fn digest_for(warden: Warden, batch: Batch, site: Site) -> Digest? {
 
   reports = batch.reports.filter(report => report.is_news_to(warden, site))
   if batch.is_addition and reports.is_empty() { return none }
-  Digest { week: batch.week, batch: batch.number, is_addition: batch.is_addition, warden, reports }
+
+  Digest {
+    week: batch.week,
+    bounds: batch.bounds else site.calendar.bounds(batch.week),
+    batch: batch.number,
+    is_addition: batch.is_addition,
+    warden,
+    reports,
+  }
 }
 
 spec fn is_owed(report: Report, warden: Warden, site: Site) -> Bool {

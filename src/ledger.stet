@@ -8,6 +8,7 @@ import ./episodes { Episode }
 import ./events { Event }
 import ./reports { Report, are_distinct, summarize }
 import ./site { Site, Warden }
+import ./weeks { Bounds }
 
 // Every event is kept, since the next export may repeat it, or carry on its episode.
 pub data Ledger {
@@ -22,7 +23,13 @@ pub data Ledger {
 
 // The episodes that one run found for one week. Each warden's digest is drawn from these, so a run
 // that finishes a failed one tells the same story.
-pub data Batch { number: Size, week: Date, is_addition: Bool, reports: List<Report> }
+pub data Batch {
+  number: Size,
+  week: Date,
+  bounds: Bounds? = none,  // As they were when it was queued. An earlier version didn't save them.
+  is_addition: Bool,
+  reports: List<Report>,
+}
 
 pub data RetiredZone { name: Text }
 
@@ -33,6 +40,9 @@ pub fn Ledger.plan(edit self, site: Site, events: [Event], week: Date, now: Mome
   claim every batch in @unsent {
     (old @unsent).has(batch) or all_began_in(batch.reports, batch.week, site)
   }
+
+  // The cutoff may move before the mail goes, so each batch that's added keeps its week's bounds.
+  claim every batch in @unsent[old @unsent.size..] { batch.has_bounds_of(site) }
 
   // No event is forgotten, and no batch is dropped before it's sent.
   claim if succeeds {
@@ -189,6 +199,7 @@ fn Ledger.queue(edit self, reports: [Report], site: Site, week: Date) {
   proved require are_distinct(reports)
   claim (old @unsent).is_prefix_of(@unsent)
   claim are_new_batches(@unsent[old @unsent.size..], old @batch_count)
+  claim every batch in @unsent[old @unsent.size..] { batch.has_bounds_of(site) }
   claim @reported_weeks.has(week) or any batch in @unsent { batch.week == week }
   claim every other in @reported_weeks {
     (old @reported_weeks).has(other)
@@ -237,6 +248,7 @@ fn Ledger.queue(edit self, reports: [Report], site: Site, week: Date) {
     @unsent.push(Batch {
       number: @batch_count,
       week: began,
+      bounds: site.calendar.bounds(began),
       is_addition: opened.has(began),
       reports: group,
     })
@@ -320,6 +332,12 @@ spec fn are_new_batches(batches: [Batch], earlier_count: Int) -> Bool {
       and are_distinct(batch.reports)
       and every i in 0..j { batches[i].week != batch.week }
   }
+}
+
+spec fn Batch.has_bounds_of(self, site: Site) -> Bool {
+  @bounds is some(bounds)
+    and bounds.start == site.calendar.start(@week)
+    and bounds.end == site.calendar.end(@week)
 }
 
 spec fn all_began_in(reports: [Report], week: Date, site: Site) -> Bool {

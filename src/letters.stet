@@ -43,7 +43,7 @@ fn body_of(digest: Digest, site: Site) -> Text {
 
     Building: {site.name}
     {if floors.size == 1 { "Floor: " } else { "Floors:" }}   {floors.join(", ")}
-    Week:     {long_time(site.calendar.start(digest.week), site)} to {long_time(site.calendar.end(digest.week), site)}
+    Week:     {long_time(digest.bounds.start, site)} to {long_time(digest.bounds.end, site)}
 
     """
 
@@ -61,7 +61,7 @@ fn body_of(digest: Digest, site: Site) -> Text {
 
 fn describe(report: Report, digest: Digest, site: Site) -> Text {
   var text = "Began {long_time(report.start, site)}, last event {long_time(report.end, site)}\n"
-  if report.end >= site.calendar.end(digest.week) {
+  if report.end >= digest.bounds.end {
     text.add("   It ran past the weekly cutoff, and is reported only under this week.\n")
   }
 

@@ -3,8 +3,7 @@ import ./events { Event }
 import ./samples { harbour_house, january, trip }
 
 fn to_ann(reports: List<Report>) -> Digest {
-  warden = harbour_house().wardens[0]
-  Digest { week: january(4), batch: 1, is_addition: false, warden, reports }
+  Digest { ..samples.dry_digest(harbour_house().wardens[0]), reports }
 }
 
 fn report_of(events: List<Event>, may_continue: Bool = false) -> Report {

@@ -414,3 +414,16 @@ test "a held digest or addition reads the same, word for word, wherever the cuto
     expect run_command("{first_week} --dry-run").stdout.contains(held)
   })
 }
+
+test "a digest that was queued without its bounds goes by the current cutoff" with scenarios {
+  with_tool(() => {
+    write_file(
+      "state/ledger.json",
+      `{"ledger":{"unsent":[{"number":1,"week":"2027-02-15","is_addition":false,"reports":[]}],"batch_count":1}}`,
+    )
+    write_file("site.json", site_json.replace("06:00", "09:00"))
+    write_file("dry.csv", header)
+    expect run_command("{command} --week 2027-02-15 dry.csv").exit_code == 0
+    expect bodies("ann") is [body] and body.contains("Mon 15 Feb 09:00 GMT to Mon 22 Feb 09:00 GMT")
+  })
+}

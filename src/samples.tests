@@ -1,7 +1,8 @@
 // What the tests of several modules start from.
 import time { Date }
+import ./digests { Digest }
 import ./events { Event }
-import ./site { Site }
+import ./site { Site, Warden }
 
 pub const site_json: Str = embed "../example/site.json"
 
@@ -21,4 +22,10 @@ pub fn at(day: Int, clock: Str) -> Moment {
 
 pub fn trip(zone: Str, day: Int, clock: Str) -> Event {
   Event { time: at(day, clock), zone, sensor: "probe", kind: :probe_trip }
+}
+
+// The first digest of the week of the 4th, with nothing in it.
+pub fn dry_digest(warden: Warden) -> Digest {
+  bounds = harbour_house().calendar.bounds(january(4))
+  Digest { week: january(4), bounds, batch: 1, is_addition: false, warden, reports: [] }
 }

@@ -8,6 +8,9 @@ pub type Weekday = monday | tuesday | wednesday | thursday | friday | saturday |
 // The cutoff is a time on the building's clocks, so a week in which they change isn't 168 hours.
 pub data Calendar { time_zone: zone.Zone, cutoff_day: Weekday, cutoff_time: time.TimeOfDay }
 
+// A week holds its start, and not its end.
+pub data Bounds { start: Moment, end: Moment }
+
 // A week begins on the cutoff's day, so other dates name none.
 pub spec fn Calendar.is_week(self, date: Date) -> Bool { date.weekday() == Int(@cutoff_day) + 1 }
 
@@ -79,6 +82,10 @@ pub fn Calendar.start(self, week: Date) -> Moment {
 }
 
 pub fn Calendar.end(self, week: Date) -> Moment { @start(plus_days(week, 7)) }
+
+pub fn Calendar.bounds(self, week: Date) -> Bounds {
+  Bounds { start: @start(week), end: @end(week) }
+}
 
 fn plus_days(date: Date, days: Int) -> Date {
   claim time.epoch_day(result) == time.epoch_day(date) + days
