@@ -427,3 +427,29 @@ test "a digest that was queued without its bounds goes by the current cutoff" wi
     expect bodies("ann") is [body] and body.contains("Mon 15 Feb 09:00 GMT to Mon 22 Feb 09:00 GMT")
   })
 }
+
+test "an event that's dated years ahead gets a notice at every run" with scenarios {
+  with_tool(() => {
+    write_file("ahead.csv", "{header}2099-01-01T12:00:00Z,1-lobby,probe-101,probe_trip\n")
+    write_file("dry.csv", header)
+    for arguments in ["--dry-run ahead.csv", "ahead.csv", "dry.csv", "--dry-run dry.csv"] {
+      result = run_command("{command} {arguments}")
+      expect result.exit_code == 0
+      expect result.stderr
+        == "wet-digest: 1 event is dated more than 24 hours ahead, so a clock may be wrong: the latest is 2099-01-01 12:00 GMT, in 1-lobby, from probe-101\n"
+    }
+  })
+}
+
+test "an event from 1970 doesn't hide that a real episode is left out too" with scenarios {
+  with_tool(() => {
+    write_file(
+      "old.csv",
+      "{header}1970-01-01T00:00:00Z,1-lobby,probe-101,probe_trip\n2026-10-27T10:00:00Z,3-plant,probe-301,probe_trip\n",
+    )
+    result = run_command("{command} --week 2026-11-02 --dry-run old.csv")
+    expect result.exit_code == 0
+    expect result.stderr
+      == "wet-digest: episodes that began before the first reported week are left out (2 in all, the latest in the week of 2026-10-26): to mail them, start with --week 1969-12-29\n"
+  })
+}
