@@ -453,3 +453,48 @@ test "an event from 1970 doesn't hide that a real episode is left out too" with 
       == "wet-digest: episodes that began before the first reported week are left out (2 in all, the latest in the week of 2026-10-26): to mail them, start with --week 1969-12-29\n"
   })
 }
+
+// When a trip may be dated, in order, and what a run for the week of 22 February does with it.
+table Dated | clock: Str         | left_out_week: Str | is_ahead: Bool {
+  never_set | "1970-01-01T00:00" | "1969-12-29"       | false
+  last_year | "2026-10-27T10:00" | "2026-10-26"       | false
+  next_day  | "2026-10-28T10:00" | "2026-10-26"       | false
+  in_week   | "2027-02-23T10:00" | ""                 | false
+  tomorrow  | "2027-03-02T08:55" | ""                 | false
+  too_soon  | "2027-03-02T09:05" | ""                 | true
+  far_ahead | "2099-01-01T12:00" | ""                 | true
+}
+
+fn rows_of(dates: [Dated]) -> Text {
+  header + dates.map(date => "{date.clock}:00Z,3-plant,{date.name},probe_trip\n").join("")
+}
+
+test "whatever the clocks say, the notices count all that's left out or dated ahead" (
+  earlier: List<Dated>,
+  later: List<Dated>,
+  is_dry_run: Bool,
+) with scenarios {
+  with_tool(() => {
+    write_file("earlier.csv", rows_of(earlier))
+    write_file("later.csv", rows_of(later))
+    expect run_command("{command} earlier.csv").exit_code == 0
+    result = run_command("{command} {if is_dry_run { "--dry-run " } else { "" }}later.csv")
+    expect result.exit_code == 0
+
+    known = Dated.all.filter(date => earlier.has(date) or later.has(date))
+    ahead = known.filter(date => date.is_ahead)
+    left_out = known.map(date => date.left_out_week).filter(week => week != "")
+    expect result.stderr.lines().size == min(ahead.size, 1) + min(left_out.size, 1)
+    if ahead.last() is some(latest) {
+      expect result.stderr.contains("wet-digest: {ahead.size} event")
+      expect result.stderr.contains(
+        "{latest.clock.replace("T", " ")} GMT, in 3-plant, from {latest.name}\n"
+      )
+    }
+
+    if left_out.last() is some(latest) {
+      expect result.stderr.contains("({left_out.size} in all, the latest in the week of {latest})")
+      expect result.stderr.contains("--week {left_out[0]}\n")
+    }
+  })
+}
