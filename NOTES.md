@@ -44,7 +44,11 @@
   bring none. Each row goes to whoever has its zone when the mail is sent.
 - A run also mails any week that was missed since the earliest one that was asked for, if it had an
   episode. Episodes from before that earliest week are left out, with a notice at each run, until
-  `--week` asks for them. Events of later weeks are kept until those are due.
+  `--week` asks for them. It says how many there are, and names the earliest and the latest of their
+  weeks. Events of later weeks are kept until those are due.
+- A sensor's times are believed. While any known event is dated more than 24 hours after the run, each
+  run that can read its inputs and its state gives a notice, dry or not. It has their number, and the
+  latest one's local date and time, zone and sensor. Notices go to standard error, and change no exit code.
 - A week that was missed since the latest one that was asked for is mailed to every warden if it has a
   warning. "Latest" goes by the week's date.
 - Each run goes by the current site file, and errs toward telling: a warden whose zones have changed

@@ -34,7 +34,7 @@ pub data Batch {
 pub data RetiredZone { name: Text }
 
 // Takes in new events, and adds the batches that are due up to and including `week`. Returns the
-// weeks that have episodes but are left out, because they're before any week that was asked for.
+// week of each episode that's left out, because it's before any week that was asked for.
 pub fn Ledger.plan(edit self, site: Site, events: [Event], week: Date, now: Moment) -> List<Date> {
   // An episode is only ever put under the week that contains its start.
   claim every batch in @unsent {
@@ -169,7 +169,7 @@ pub fn Ledger.plan(edit self, site: Site, events: [Event], week: Date, now: Mome
     }
   }
 
-  left_out = review.left_out.keys()
+  left_out = review.left_out
   prove every episode in merged, id: Text {
     if before.owes(episode, id, site)
         and not any report in review.reports { before.is_report_of(report, episode, site) } {
@@ -302,6 +302,18 @@ fn Ledger.known_with(self, events: [Event]) -> List<Event> {
   var known = @settled.union(@waiting)
   known.extend(events)
   known.keys()
+}
+
+// Returns the known events that are dated more than 24 hours from now.
+pub fn Ledger.dated_ahead(self, events: [Event], now: Moment) -> Set<Event> {
+  claim every event: Event {
+    result.has(event) == ((@remembers(event) or events.has(event)) and event.time - now > 24h)
+  }
+
+  var ahead = @settled.filter(event => event.time - now > 24h)
+  ahead.add_all(@waiting.filter(event => event.time - now > 24h))
+  ahead.extend(events.filter(event => event.time - now > 24h))
+  ahead
 }
 
 // An earlier version didn't save who was told. Its episodes are taken to have gone to the wardens

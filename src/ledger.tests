@@ -108,3 +108,10 @@ test "a late event of the first week is still mailed after the cutoff moves to a
   expect ledger.plan(site, [trip("2-hall", 5, "10:00")], january(8), at(15, "07:00")) == []
   expect ledger.unsent.map(batch => (batch.week.day, batch.reports.size)) == [(1, 1), (8, 0)]
 }
+
+test "an event is dated ahead only past 24 hours, even if its episode was reported" {
+  var ledger = Ledger {}
+  _ = ledger.run(4, [before_cutoff(), trip("2-hall", 11, "06:05")])
+  expect ledger.dated_ahead([], at(10, "06:05")).is_empty()
+  expect ledger.dated_ahead([], at(10, "06:05") - 1us).keys() == [trip("2-hall", 11, "06:05")]
+}

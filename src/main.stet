@@ -129,6 +129,9 @@ fn plan(job: Job, folder: Path) -> State {
     })
   }
 
+  // This comes first, since such an event may be why its zone can't be removed.
+  note_dated_ahead(planned.ledger.dated_ahead(job.events, job.now).keys(), job.site)
+
   planned.ledger.fill_in_told(job.site)
   left_out = planned.ledger.plan(
     job.site, job.events, job.week, job.now,
@@ -138,13 +141,24 @@ fn plan(job: Job, folder: Path) -> State {
     )
   }
 
-  if left_out.first() is some(earliest) {
-    Log.line(
-      "wet-digest: episodes that began before the first reported week are left out: to mail them, start with --week {earliest}"
-    )
-  }
-
+  note_left_out(left_out)
   planned
+}
+
+fn note_dated_ahead(ahead: [Event], building: Site) {
+  latest = ahead.max_by(event => (event.time, event.zone[..], event.sensor[..])) else return
+  count = ahead.size.with_noun("event is", "events are")
+  date = building.calendar.time_zone.format("%F %H:%M %Z", latest.time)
+  notice = "{count} dated more than 24 hours ahead, so a clock may be wrong: the latest is {date}, in {latest.zone}, from {latest.sensor}"
+  Log.line("wet-digest: {system.unquoted_line(notice)}")
+}
+
+// `weeks` has one entry for each episode.
+fn note_left_out(weeks: [Date]) {
+  (some(earliest), some(latest)) = (weeks.min(), weeks.max()) else return
+  Log.line(
+    "wet-digest: episodes that began before the first reported week are left out ({weeks.size} in all, the latest in the week of {latest}): to mail them, start with --week {earliest}"
+  )
 }
 
 fn preview(job: Job, folder: Path) {

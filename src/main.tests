@@ -498,3 +498,14 @@ test "whatever the clocks say, the notices count all that's left out or dated ah
     }
   })
 }
+
+test "a run that's refused for a removed zone still says what's dated ahead there" with scenarios {
+  with_tool(() => {
+    write_file("ahead.csv", rows_of([:far_ahead]))
+    expect run_command("{command} ahead.csv").exit_code == 0
+
+    write_file("site.json", site_json.replace("3-plant", "3-roof"))
+    result = run_command("{command} log.csv")
+    expect result.exit_code == 2 and result.stderr.contains("2099-01-01 12:00 GMT, in 3-plant")
+  })
+}

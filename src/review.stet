@@ -104,7 +104,7 @@ pub proof fn told_episode_is_not_repeated(
 // What a run makes of the episodes that have open events.
 data Review {
   reports: List<Report> = [],
-  left_out: Set<Date> = Set(),
+  left_out: List<Date> = [],  // The week of each episode that's left out.
   settled: List<Event> = [],
   waiting: Set<Event> = Set(),
 }
@@ -151,7 +151,7 @@ fn Ledger.review(
 
     began = site.calendar.week_of(episode.start())
     prove is_week_of(began, episode, site)
-    if began < first_week { review.left_out.add(began) }
+    if began < first_week { review.left_out.push(began) }
     if began < first_week or began > last_week {
       review.waiting.extend(open)
       continue
