@@ -56,6 +56,18 @@ assert result.returncode == 0, result
 assert to == "cy@example.com" and "2-kitchen" in mail.get_content()
 assert "Floors:   2, 3" in mail.get_content()
 
+# Ann loses floor 3 after her digest told her of a trip there. Whatever is left of it isn't news.
+for floor_1 in ["", "2026-12-30T10:00:00Z,1-lobby,probe-101,probe_trip\n"]:
+    shutil.rmtree("state")
+    trips = ("--week", "2026-12-28", "trips.csv")
+    Path("trips.csv").write_text(f"time,zone,sensor,kind\n{floor_1}2026-12-29T10:00:00Z,3-plant,probe-301,probe_trip\n")
+    Path("site.json").write_text(site.replace('["1"]', '["1", "3"]'))
+    result, mails = relay.run(*trips)
+    assert result.returncode == 1 and "3-plant" in dict(mails)["ann@example.com"].get_content(), result
+    Path("site.json").write_text(site)
+    result, mails = relay.run(*trips)
+    assert result.returncode == 1 and mails == [], result
+
 # A relay may want a login just for the mail that leaves its own domain. That holds up nobody else.
 shutil.rmtree("state")
 Path("site.json").write_text(site.replace("ann@example.com", "ann@example.org"))
