@@ -34,13 +34,14 @@ data Run { trips: List<Trip>, is_next_week: Bool = false, outage: Outage? = none
 type Runs = List<Run> where it.size <= 5 and it.all(run => run.trips.size <= 4)
 
 // One episode in one mail that the relay accepted. `trips` has their positions.
-data Telling { person: Person, week: Date, trips: List<Int> }
+data Telling { person: Person, week: Date, batch: Size, trips: List<Int> }
 
 data History {
   building: Building = Building {},
   day: Int = 4,
   trips: List<Trip> = [],
   tellings: List<Telling> = [],
+  mailed: Set<(Person, Size)> = Set(),  // Who has had a mail from each batch.
   past: List<PastRun> = [],
 }
 
@@ -94,11 +95,24 @@ fn History.run(edit self, run: Run) {
 
   for digest in relay.accepted {
     person = Person.from_name(digest.warden.name) else panic("only the model's people are mailed")
-    for report in digest.reports {
-      members = positions_in(report)
-      expect members.any(i => @building.has_zone(person, @trips[i].zone))
-      @tellings.push(Telling { person, week: digest.week, trips: members })
+    tellings = digest.reports.map(report => Telling {
+      person,
+      week: digest.week,
+      batch: digest.batch,
+      trips: positions_in(report),
+    })
+
+    for telling in tellings {
+      expect telling.trips.any(i => @building.has_zone(person, @trips[i].zone))
     }
+
+    // Whatever has changed, a digest only comes again if it has something new.
+    if @mailed.has((person, digest.batch)) {
+      expect tellings.any(telling => not @tellings.has(telling))
+    }
+
+    @mailed.add((person, digest.batch))
+    @tellings.append(tellings)
   }
 
   @past.push(PastRun {
@@ -274,6 +288,20 @@ test "no edit before an addition is queued, and none while it's unsent, can lose
   )
   history.expect_nobody_missed()
   history.expect_no_repeats()
+}
+
+test "no two edits while a week is unfinished bring a warden a digest with nothing new" {
+  set_time_limit(120s)
+  apart = [Trip { zone: 0, offset: -3 }, Trip { zone: 2, offset: -3 }]
+  history = history_of(
+    [:toggle_floor(:ann, 1)],
+    [
+      ([], run_of(apart, :refuses(:bo))),
+      ([each(all_changes())], run_of([], :refuses(:bo))),
+      ([each(all_changes())], run_of([])),
+    ],
+  )
+  history.expect_nobody_missed()
 }
 
 test "an episode is told if a wider gap hid its first event inside another" {
