@@ -63,7 +63,11 @@
 - The relay counts as down, which ends the run, only if it fails before it's told whose mail it is.
 - A refused mail holds up no other warden and no later week, but keeps its own week unreported, and
   each run tries it again. Until then the week goes to the wardens in the current site file, so a new
-  warden or a mended address gets it, and so does a warden whose new floors change what's in theirs.
+  warden or a mended address gets it.
+- Once a warden's digest is accepted, it's sent again only if it now holds an episode or a warning row
+  that they weren't sent. An episode is known by its first event, so it counts as another if a late
+  event moves its start. A receipt from a version that didn't save the warden's zones only vouches for
+  episodes if their mail was the digest as it was queued, or as it is now.
 - Otherwise, a new warden is told of an episode that was already reported only when it has a new event
   on their floor. The same goes for a warden who never had it and takes over a floor or a zone where
   it was reported. A new address counts as a new warden.

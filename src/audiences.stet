@@ -17,6 +17,13 @@ pub spec fn Audiences.covers(self, episode: Episode, id: Text) -> Bool {
   any event in episode.events { @has(event.time, event.zone, id) }
 }
 
+pub fn Audiences.includes(self, report: Report, id: Text) -> Bool {
+  claim result == @has(report.start, report.zones[0].name, id)
+
+  origin = Origin { start: report.start, zone: report.zones[0].name }
+  @ids_by_origin.get(origin) is some(ids) and ids.has(id)
+}
+
 pub fn Audiences.add(edit self, reports: [Report], warden: Warden) {
   claim every start: Moment, zone: Text, id: Text {
     @has(start, zone, id)

@@ -1,24 +1,8 @@
 // Sends a week's digests, and records how far that got.
-import codec
 import io
-import sha256
 import time { Date }
 import ./digests { Digest }
-
-// Shows that the relay accepted one warden's digest from one batch. `contents` stands for the
-// episodes in it, so that a warden who takes over a floor before the week is done still gets those
-// of that floor.
-pub data Receipt { week: Date, batch: Size, warden: Text, contents: Text }
-
-pub fn receipt_for(digest: Digest) -> Receipt {
-  // One warden's receipt never stands for another's digest, or for another batch.
-  claim result.week == digest.week and result.batch == digest.batch
-  claim result.warden == digest.warden.id()
-
-  origins = digest.reports.map(report => "{report.start.micros()} {report.zones[0].name}")
-  contents = codec.hex(sha256.sha256(origins.join("\n")))
-  Receipt { week: digest.week, batch: digest.batch, warden: digest.warden.id(), contents }
-}
+import ./receipts { Receipt, receipt_for }
 
 pub port Post {
   // `not_accepted` is about this mail, and `relay_down` would happen to any other too. The provider

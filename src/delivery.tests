@@ -1,5 +1,3 @@
-import ./episodes
-import ./reports
 import ./samples { harbour_house, january }
 
 type WillingPost {}
@@ -81,18 +79,4 @@ test "a mail that gets no answer has no receipt, and leaves the week unreported"
 test "a week isn't said to be reported if the mark may not have been saved" {
   Records.mark_reported.answer_next(each(:timed_out, :canceled, :malformed))
   expect deliver_dry_week() fails :interrupted
-}
-
-test "a receipt doesn't stand for a digest with other episodes" {
-  [first, second] = ["1-lobby", "1-office"].map(
-    zone => reports.summarize(
-      episodes.Episode { events: [samples.trip(zone, 5, "10:00")] },
-      Set(),
-      false,
-    )
-  ) else panic("there are two")
-  later = reports.Report { ..first, start: first.start + 1us }
-  choices: List<List<reports.Report>> = [[], [first], [second], [later], [first, second]]
-  receipts = choices.map(listed => receipt_for(Digest { ..dry_week()[0], reports: listed }))
-  expect Set.of(receipts).size == choices.size
 }

@@ -11,6 +11,7 @@ pub data Digest {
   batch: Size,
   is_addition: Bool,
   warden: Warden,
+  zones: List<Text>,  // All those on the warden's floors.
   reports: List<Report>,
 }
 
@@ -54,6 +55,7 @@ pub fn digest_for(warden: Warden, batch: Batch, site: Site) -> Digest? {
     batch: batch.number,
     is_addition: batch.is_addition,
     warden,
+    zones: site.zones_of(warden),
     reports,
   }
 }

@@ -6,6 +6,7 @@ import ./building_model { Building, Change, Person, Trip, all_changes, zones }
 import ./delivery { Post }
 import ./digests { Digest, digests_of }
 import ./events { Event }
+import ./receipts { in_force }
 import ./reports { Report }
 import ./samples { at, january }
 import ./state
@@ -82,7 +83,8 @@ fn History.run(edit self, run: Run) {
     }
   }
 
-  (weeks, batches, receipts) = (saved.ledger.unsent_weeks(), saved.ledger.unsent, saved.receipts)
+  (weeks, batches) = (saved.ledger.unsent_weeks(), saved.ledger.unsent)
+  receipts = in_force(saved.receipts, saved.ledger, site)
   var relay = FakeRelay { outage: run.outage }
   with Post = edit relay, delivery.Records = edit saved {
     for unsent in weeks {

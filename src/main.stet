@@ -3,11 +3,12 @@ import cli
 import io
 import system
 import time { Date }
-import ./delivery { Post, Records, receipt_for }
+import ./delivery { Post, Records }
 import ./digests { Digest, digests_of }
 import ./events { Event }
 import ./ledger
 import ./letters
+import ./receipts { in_force, receipt_for }
 import ./relay { Mailer }
 import ./site { Site }
 import ./state { State }
@@ -163,9 +164,10 @@ fn note_left_out(weeks: [Date]) {
 
 fn preview(job: Job, folder: Path) {
   planned = plan(job, folder)
+  receipts = in_force(planned.receipts, planned.ledger, job.site)
   for week in planned.ledger.unsent_weeks() {
     for digest in digests_of(week, planned.ledger.unsent, job.site) {
-      if planned.receipts.has(receipt_for(digest)) { continue }
+      if receipts.has(receipt_for(digest)) { continue }
 
       mail = letters.compose(digest, job.site)
       Console.print("To: {digest.warden.address.as_str()}\nSubject: {mail.subject}\n\n{mail.text}")
@@ -174,11 +176,11 @@ fn preview(job: Job, folder: Path) {
 }
 
 fn send(job: Job, folder: Path) {
-  // `deliver` is handed all of a week's planned digests, and the saved receipts.
+  // `deliver` is handed all of a week's planned digests, and the receipts that are in force.
   claim before delivery.deliver(week, digests, receipts, _) {
     last plan returned planned
       and digests == digests_of(week, planned.ledger.unsent, job.site)
-      and receipts == planned.receipts
+      and receipts == in_force(planned.receipts, planned.ledger, job.site)
   }
 
   claim before delivery.deliver(_, _, _, _) { State.save_ledger returned _ }
@@ -208,7 +210,7 @@ fn send(job: Job, folder: Path) {
 
   weeks = planned.ledger.unsent_weeks()
   batches = planned.ledger.unsent
-  receipts = planned.receipts
+  receipts = in_force(planned.receipts, planned.ledger, job.site)
   if weeks.is_empty() { Console.print("The week of {job.week} is already reported.") }
 
   var unreported = List<Date>()

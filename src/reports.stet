@@ -69,6 +69,12 @@ pub fn Report.is_news_to(self, warden: Warden, site: Site) -> Bool {
       or @owed_to.has(warden.id()))
 }
 
+// The same, for a warden who had these zones under some earlier site.
+pub fn Report.was_news_to(self, id: Text, theirs: Set<Text>) -> Bool {
+  @zones.any(zone => theirs.has(zone.name))
+    and (not @zones.any(zone => zone.was_reported and theirs.has(zone.name)) or @owed_to.has(id))
+}
+
 // Whether it reaches whoever has one of its zones, even if it wasn't queued for them by name.
 pub fn Report.is_for_any_warden(self) -> Bool {
   claim every warden: Warden, site: Site {

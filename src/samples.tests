@@ -1,7 +1,8 @@
 // What the tests of several modules start from.
 import time { Date }
-import ./digests { Digest }
+import ./digests { Digest, digest_for }
 import ./events { Event }
+import ./ledger { Batch }
 import ./site { Site, Warden }
 
 pub const site_json: Str = embed "../example/site.json"
@@ -26,6 +27,6 @@ pub fn trip(zone: Str, day: Int, clock: Str) -> Event {
 
 // The first digest of the week of the 4th, with nothing in it.
 pub fn dry_digest(warden: Warden) -> Digest {
-  bounds = harbour_house().calendar.bounds(january(4))
-  Digest { week: january(4), bounds, batch: 1, is_addition: false, warden, reports: [] }
+  batch = Batch { number: 1, week: january(4), is_addition: false, reports: [] }
+  digest_for(warden, batch, harbour_house()) else panic("everyone gets a first digest")
 }

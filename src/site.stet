@@ -28,6 +28,12 @@ pub fn Site.is_on_floor_of(self, zone: Text, warden: Warden) -> Bool {
   @floor_by_zone.get(zone) is some(floor) and warden.floors.has(floor)
 }
 
+pub fn Site.zones_of(self, warden: Warden) -> List<Text> {
+  claim every zone: Text { result.has(zone) == @is_on_floor_of(zone, warden) }
+
+  @floor_by_zone.keys().filter(zone => @is_on_floor_of(zone, warden))
+}
+
 // The site file, as it's written.
 data SiteFile is Json {
   name: Name,

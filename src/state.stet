@@ -3,9 +3,10 @@
 import io
 import json { Json }
 import time { Date }
-import ./delivery { Receipt, Records }
+import ./delivery { Records }
 import ./digests { Digest }
 import ./ledger { Ledger }
+import ./receipts { Receipt }
 
 pub type State { folder: Path, pub ledger: Ledger, pub readonly receipts: Set<Receipt> }
 

@@ -20,7 +20,7 @@ fn planned() -> State {
 }
 
 fn anns_receipt() -> Receipt {
-  Receipt { week: january(4), batch: 1, warden: "ann@example.com", contents: "00" }
+  Receipt { week: january(4), batch: 1, warden: "ann@example.com", zones: ["1-lobby"] }
 }
 
 test "a folder that's empty or doesn't exist yet is an empty state" {

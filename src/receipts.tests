@@ -1,0 +1,106 @@
+import ./events { Event }
+import ./samples { at, harbour_house, january, trip }
+
+// The site, with these floors given to Ann.
+fn site_with(floors: List<Text>) -> Site {
+  var site = harbour_house()
+  site.wardens[0].floors = floors
+  site
+}
+
+fn Ledger.plan_with(edit self, floors: List<Text>, events: [Event]) {
+  _ = @plan(site_with(floors), events, january(4), at(31, "12:00"))
+}
+
+// Ann's digest from the batch with this number, if she has these floors.
+fn Ledger.digest(self, batch: Size, floors: List<Text>) -> Digest {
+  digests_of(january(4), @unsent, site_with(floors))
+      .first_where(digest => digest.batch == batch and digest.warden.name == "Ann")
+    else panic("she has one")
+}
+
+fn Ledger.is_due(self, batch: Size, floors: List<Text>, receipts: [Receipt]) -> Bool {
+  valid = in_force(Set.of(receipts), self, site_with(floors))
+  not valid.has(receipt_for(@digest(batch, floors)))
+}
+
+// Floors 1 and 3 have an episode each, and Ann has both when they're queued.
+fn two_episodes(delay: Duration = 0s) -> Ledger {
+  var ledger = Ledger {}
+  plant = trip("3-plant", 5, "10:00")
+  ledger.plan_with(
+    ["1", "3"],
+    [trip("1-lobby", 5, "10:00"), Event { ..plant, time: plant.time + delay }],
+  )
+  ledger
+}
+
+fn some_floors() -> List<Text> {
+  choices: List<List<Text>> = [["1"], ["2"], ["3"], ["1", "2"], ["1", "3"]]
+  each(choices)
+}
+
+test "a digest goes again just if it has an episode that was in none of its earlier copies" {
+  ledger = two_episodes(each(0s, 1us))
+  (first, second, now) = (some_floors(), some_floors(), some_floors())
+  receipts = [first, second].map(floors => receipt_for(ledger.digest(1, floors)))
+  expect ledger.is_due(1, now, receipts)
+    == now.any(floor => floor != "2" and not first.has(floor) and not second.has(floor))
+}
+
+test "a receipt doesn't stand for another episode in the same zone, or at the same time" {
+  var ledger = Ledger {}, site = harbour_house()
+  site.gap = 0s
+  first = trip("1-office", 5, "10:00")
+  _ = ledger.plan(site, [first], january(4), at(31, "12:00"))
+  other = each(Event { ..first, time: first.time + 1us }, trip("3-plant", 5, "10:00"))
+  _ = ledger.plan(site, [other], january(4), at(31, "12:00"))
+  receipts = [
+    receipt_for(ledger.digest(1, ["1"])),
+    Receipt { ..receipt_for(ledger.digest(2, ["1", "3"])), zones: ["2-hall"] },
+  ]
+  expect ledger.is_due(2, ["1", "3"], receipts)
+}
+
+test "a dry digest is due until its own warden has had it, from its own batch" {
+  ledger = two_episodes()
+  own = receipt_for(ledger.digest(1, ["2"]))
+  expect not ledger.is_due(1, ["2"], [own])
+  expect ledger.is_due(
+    1,
+    ["2"],
+    [each(Receipt { ..own, warden: "bo@example.com" }, Receipt { ..own, batch: 2 })],
+  )
+}
+
+test "an episode that came in an addition is no reason to send the digest again" {
+  var ledger = Ledger {}
+  ledger.plan_with(["1"], [trip("2-kitchen", 5, "10:00")])
+  ledger.plan_with(["1"], [trip("1-office", 5, "10:05")])
+  receipts = [1, 2].map(batch => receipt_for(ledger.digest(batch, ["1"])))
+  expect ledger.is_due(1, ["1", "2"], receipts[..1])
+  expect not ledger.is_due(1, ["1", "2"], receipts)
+}
+
+test "an episode that came in the digest is no reason to send an addition again" {
+  var ledger = Ledger {}
+  ledger.plan_with(["1"], [trip("1-office", 5, "10:00")])
+  ledger.mark_reported(january(4), [ledger.digest(1, ["1"])])
+  ledger.plan_with(["1"], [trip("2-kitchen", 5, "10:05"), trip("1-lobby", 6, "10:00")])
+  expect not ledger.is_due(2, ["2"], [receipt_for(ledger.digest(2, ["1"]))])
+}
+
+// The hashes are those that the earlier version saved.
+fn old_receipt(contents: Text) -> Receipt {
+  Receipt { week: january(4), batch: 1, warden: "ann@example.com", contents }
+}
+
+test "an earlier version's receipt stands for the episodes that were in its mail, and no others" {
+  ledger = two_episodes()
+  both = old_receipt("0b01f72a1eada0325f7d93b05a142fe5deebe7814927af5c44fdaeba9af90683")
+  expect not ledger.is_due(1, some_floors(), [both])
+
+  lobby = old_receipt("9c72b3ac4395e289fb5fabcc6c6a78b7785e67e7927f9ddd7c2b253a33c749ab")
+  expect not ledger.is_due(1, ["1"], [lobby]) and not ledger.is_due(1, ["2"], [lobby])
+  expect ledger.is_due(1, ["3"], [lobby]) and ledger.is_due(1, ["1", "3"], [lobby])
+}
