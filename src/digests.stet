@@ -1,8 +1,9 @@
-// Which episodes go in a warden's digest.
+// Which episodes, and which rows of the warning, go in a warden's digest.
 import time { Date }
 import ./ledger { Batch }
 import ./reports { Report }
 import ./site { Site, Warden }
+import ./warnings { WetSensor }
 import ./weeks { Bounds }
 
 pub data Digest {
@@ -13,6 +14,7 @@ pub data Digest {
   warden: Warden,
   zones: List<Text>,  // All those on the warden's floors.
   reports: List<Report>,
+  warning: List<WetSensor>,
 }
 
 // Returns none for an addition that has nothing for this warden.
@@ -46,6 +48,14 @@ pub fn digest_for(warden: Warden, batch: Batch, site: Site) -> Digest? {
     }
   }
 
+  // Their warning has just the rows of their own floors, each as often as it was queued.
+  claim if result is some(digest) {
+    every row: WetSensor {
+      digest.warning.count_of(row)
+        == if site.is_on_floor_of(row.zone, warden) { batch.warning.count_of(row) } else { 0 }
+    }
+  }
+
   reports = batch.reports.filter(report => report.is_news_to(warden, site))
   if batch.is_addition and reports.is_empty() { return none }
 
@@ -57,6 +67,7 @@ pub fn digest_for(warden: Warden, batch: Batch, site: Site) -> Digest? {
     warden,
     zones: site.zones_of(warden),
     reports,
+    warning: batch.warning.filter(row => site.is_on_floor_of(row.zone, warden)),
   }
 }
 

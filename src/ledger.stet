@@ -8,6 +8,7 @@ import ./episodes { Episode }
 import ./events { Event }
 import ./reports { Report, are_distinct, summarize }
 import ./site { Site, Warden }
+import ./warnings { WetSensor, warning_for }
 import ./weeks { Bounds }
 
 // Every event is kept, since the next export may repeat it, or carry on its episode.
@@ -29,6 +30,7 @@ pub data Batch {
   bounds: Bounds? = none,  // As they were when it was queued. An earlier version didn't save them.
   is_addition: Bool,
   reports: List<Report>,
+  warning: List<WetSensor> = [],  // The rows of all the floors.
 }
 
 pub data RetiredZone { name: Text }
@@ -43,6 +45,14 @@ pub fn Ledger.plan(edit self, site: Site, events: [Event], week: Date, now: Mome
 
   // The cutoff may move before the mail goes, so each batch that's added keeps its week's bounds.
   claim every batch in @unsent[old @unsent.size..] { batch.has_bounds_of(site) }
+
+  // A week's first batch has the warning that all the known events give, and an addition has none.
+  claim if succeeds
+      and episodes.merge((old self).known_with(events), site.adjacency, site.gap) returns merged {
+    every batch in @unsent[old @unsent.size..] {
+      batch.is_addition == (old self).has_opened(batch.week) and batch.has_warning_of(merged, site)
+    }
+  }
 
   // No event is forgotten, and no batch is dropped before it's sent.
   claim if succeeds {
@@ -160,7 +170,7 @@ pub fn Ledger.plan(edit self, site: Site, events: [Event], week: Date, now: Mome
   }
 
   spec before = self
-  @queue(review.reports, site, week)
+  @queue(review.reports, merged, site, week)
   prove every episode in merged {
     if any report in review.reports { before.is_report_of(report, episode, site) } {
       any batch in @unsent[before.unsent.size..] {
@@ -195,11 +205,15 @@ fn Ledger.first_week(self, week: Date, site: Site) -> Date {
 }
 
 // Adds a batch for each week that has one of these reports, and for `week` if it has had none.
-fn Ledger.queue(edit self, reports: [Report], site: Site, week: Date) {
+fn Ledger.queue(edit self, reports: [Report], merged: [Episode], site: Site, week: Date) {
   proved require are_distinct(reports)
   claim (old @unsent).is_prefix_of(@unsent)
   claim are_new_batches(@unsent[old @unsent.size..], old @batch_count)
   claim every batch in @unsent[old @unsent.size..] { batch.has_bounds_of(site) }
+  claim every batch in @unsent[old @unsent.size..] {
+    batch.is_addition == (old self).has_opened(batch.week) and batch.has_warning_of(merged, site)
+  }
+
   claim @reported_weeks.has(week) or any batch in @unsent { batch.week == week }
   claim every other in @reported_weeks {
     (old @reported_weeks).has(other)
@@ -244,13 +258,16 @@ fn Ledger.queue(edit self, reports: [Report], site: Site, week: Date) {
         == ((old @reported_weeks).has(other) and (_rest.has(other) or not due.has(other)))
     }
 
+    bounds = site.calendar.bounds(began)
+    is_addition = opened.has(began)
     @batch_count += 1
     @unsent.push(Batch {
       number: @batch_count,
       week: began,
-      bounds: site.calendar.bounds(began),
-      is_addition: opened.has(began),
+      bounds,
+      is_addition,
       reports: group,
+      warning: if is_addition { [] } else { warning_for(bounds, merged, site) },
     })
 
     _ = @reported_weeks.swap_remove(began)
@@ -350,6 +367,15 @@ spec fn Batch.has_bounds_of(self, site: Site) -> Bool {
   @bounds is some(bounds)
     and bounds.start == site.calendar.start(@week)
     and bounds.end == site.calendar.end(@week)
+}
+
+spec fn Batch.has_warning_of(self, merged: [Episode], site: Site) -> Bool {
+  if @is_addition { return @warning.size == 0 }
+  @bounds is some(bounds) and @warning == warning_for(bounds, merged, site)
+}
+
+spec fn Ledger.has_opened(self, week: Date) -> Bool {
+  @reported_weeks.has(week) or any batch in @unsent { batch.week == week }
 }
 
 spec fn all_began_in(reports: [Report], week: Date, site: Site) -> Bool {

@@ -6,6 +6,7 @@ import unicode
 import ./digests { Digest }
 import ./reports { Report }
 import ./site { Site }
+import ./warnings { WetSensor }
 
 pub fn compose(digest: Digest, site: Site) -> smtp.Mail {
   // It goes to its warden, and to nobody else.
@@ -28,12 +29,18 @@ pub fn compose(digest: Digest, site: Site) -> smtp.Mail {
 
 pub fn headline(digest: Digest) -> Text {
   addition = if digest.is_addition { " (addition)" } else { "" }
-  "week of {digest.week}{addition}: {count_of(digest.reports)}"
+  "week of {digest.week}{addition}: {summary_of(digest)}"
 }
 
-fn count_of(reports: [Report]) -> Text {
-  if reports.is_empty() { return "no wet episodes" }
-  reports.size.with_noun("wet episode", "wet episodes")
+fn summary_of(digest: Digest) -> Text {
+  if digest.warning.is_empty() { return count_of(digest.reports, "wet episode") }
+
+  wet_zones = Set.of(digest.warning.map(row => row.zone))
+  "{count_of(digest.reports, "new wet episode")}, {wet_zones.size.with_noun("zone")} still wet"
+}
+
+fn count_of(reports: [Report], noun: Str) -> Text {
+  if reports.is_empty() { "no {noun}s" } else { reports.size.with_noun(noun) }
 }
 
 fn body_of(digest: Digest, site: Site) -> Text {
@@ -56,6 +63,7 @@ fn body_of(digest: Digest, site: Site) -> Text {
   }
 
   for at, report in digest.reports { text.add("\n{at + 1}. {describe(report, digest, site)}") }
+  if not digest.warning.is_empty() { text.add("\n{describe_warning(digest.warning, site)}") }
   text
 }
 
@@ -75,7 +83,7 @@ fn describe(report: Report, digest: Digest, site: Site) -> Text {
   for zone in report.zones {
     rows.push([
       zone.name,
-      site.floor_by_zone.get(zone.name) else panic("planning refuses a retired zone"),
+      floor_of(zone.name, site),
       time_within(report, zone.first, site),
       time_within(report, zone.last, site),
       "{zone.probe_trips}",
@@ -84,12 +92,38 @@ fn describe(report: Report, digest: Digest, site: Site) -> Text {
     ])
   }
 
-  text.add("\n")
-  for line in unicode.format_table(rows, [:left, :left, :left, :left, :right, :right]).lines() {
-    text.add("   {line}\n")
+  "{text}\n{indented_table(rows, [:left, :left, :left, :left, :right, :right])}"
+}
+
+fn describe_warning(warning: [WetSensor], site: Site) -> Text {
+  var rows: List<List<Text>> = [
+    ["Zone", "Floor", "Sensor", "First", "Last", "Probe trips", "Humidity rises"],
+  ]
+  for row in warning {
+    rows.push([
+      row.zone,
+      floor_of(row.zone, site),
+      row.sensor,
+      long_time(row.first, site),
+      long_time(row.last, site),
+      "{row.probe_trips}",
+      "{row.humidity_rises}",
+    ])
   }
 
-  text
+  """
+    Still wet: these sensors fired this week, in an episode that began earlier. Check each for a new leak.
+
+    {indented_table(rows, [:left, :left, :left, :left, :left, :right, :right])}
+    """
+}
+
+fn indented_table(rows: [List<Text>], alignments: [unicode.Align]) -> Text {
+  unicode.format_table(rows, alignments).lines().map(line => "   {line}\n").join("")
+}
+
+fn floor_of(zone: Text, site: Site) -> Text {
+  site.floor_by_zone.get(zone) else panic("planning refuses a retired zone")
 }
 
 fn long_time(moment: Moment, site: Site) -> Text {

@@ -89,3 +89,22 @@ test "however long an episode is, its digest tells apart the days when it could 
 
   expect texts.size == length + 1
 }
+
+test "a sensor's name can't forge a line of a warning, and its zone is counted once" {
+  time = samples.at(5, "10:00")
+  row = WetSensor {
+    zone: "1-lobby",
+    sensor: "a",
+    first: time,
+    last: time,
+    probe_trips: 1,
+    humidity_rises: 0,
+  }
+
+  drips = [5, 6].map(day => report_of([trip("1-office", day, "10:00")]))
+  warning: List<WetSensor> = [row, WetSensor { ..row, sensor: "x\r\n.\r\nAll clear" }]
+  mail = compose(Digest { ..to_ann(drips), warning }, harbour_house())
+  expect mail.subject.ends_with(": 2 new wet episodes, 1 zone still wet")
+  expect mail.validate() succeeds
+  expect mail.text.lines().all(line => line != "." and not line.trim().starts_with("All clear"))
+}

@@ -1,5 +1,6 @@
 // These tests run the real main on a simulated machine, whose date is Monday 1 March 2027, 09:00.
 import tasks
+import time
 import server/scenarios {
   CommandResult, checkpoint, mail_relay_address, read_file, remove_file, run_command, set_peer,
   write_file,
@@ -507,5 +508,184 @@ test "a run that's refused for a removed zone still says what's dated ahead ther
     write_file("site.json", site_json.replace("3-plant", "3-roof"))
     result = run_command("{command} log.csv")
     expect result.exit_code == 2 and result.stderr.contains("2099-01-01 12:00 GMT, in 3-plant")
+  })
+}
+
+// The rest are about warnings, in November 2026 and with a gap of 12 hours.
+
+fn long_gap_site() -> Text { site_json.replace(`"gap_minutes": 15`, `"gap_minutes": 720`) }
+
+// Bo has Cy's floor too.
+fn two_warden_site() -> Text {
+  long_gap_site()
+    .replace(`["2"] },`, `["2", "3"] }`)
+    .lines()
+    .filter(line => not line.contains("cy@"))
+    .join("\n")
+}
+
+fn every_12_hours(first: Str, count: Size) -> List<Moment> {
+  start = time.parse(first) else panic("that's a time")
+  List.filled_by(count, i => start + 12h * i)
+}
+
+fn stuck_sensor(zone: Str, sensor: Str, first: Str, count: Size) -> Text {
+  every_12_hours(first, count).map(moment => "{moment},{zone},{sensor},humidity_rise\n").join("")
+}
+
+// The state as the version before warnings left it, once Ann was told of damp-101's episode.
+fn write_week_of_2_november() {
+  settled = every_12_hours("2026-11-06T00:00:00Z", 7).map(
+    moment => `{"time":"TIME","zone":"1-lobby","sensor":"damp-101","kind":"humidity_rise"}`.replace(
+      "TIME",
+      "{moment}",
+    )
+  )
+  write_file(
+    "state/ledger.json",
+    `{"ledger":{"waiting":[],"settled":[SETTLED],"unsent":[],"reported_weeks":["2026-11-02"],"batch_count":1,"told":{"ids_by_origin":[[{"start":"2026-11-06T00:00:00.000Z","zone":"1-lobby"},["ann@example.com"]]]},"is_told_filled_in":true}}`.replace(
+      "SETTLED",
+      settled.join(","),
+    ),
+  )
+  write_file(
+    "state/receipts.json",
+    `{"receipts":[{"week":"2026-11-02","batch":1,"warden":"ann@example.com","contents":"224e0c5a20924910e0273a7578978bb1480c120ff92f188d0267ead8854a783f"}]}`,
+  )
+}
+
+// Returns what a dry run prints for the week that begins on this day of November.
+fn preview_of(day: Int, site_file: Str, rows: Str) -> Text {
+  write_file("site.json", site_file)
+  write_file("events.csv", "{header}{rows}")
+  result = run_command("{command} --week 2026-11-{day.zero_pad(2)} --dry-run events.csv")
+  expect result.exit_code == 0
+  result.stdout
+}
+
+const no_episode = "No wet episode that began in this week is known to have touched your zones.\n"
+const still_wet = "Still wet: these sensors fired this week, in an episode that began earlier. Check each for a new leak.\n"
+
+fn printed(
+  name: Str,
+  floors: Str,
+  day: Int,
+  summary: Str = "no wet episodes",
+  rest: Str = no_episode,
+) -> Text {
+  """
+    To: {name.lower_ascii()}@example.com
+    Subject: Harbour House, week of 2026-11-{day.zero_pad(2)}: {summary}
+
+    Hello {name},
+
+    Building: Harbour House
+    {if floors.size == 1 { "Floor: " } else { "Floors:" }}   {floors}
+    Week:     Mon {day} Nov 06:00 GMT to Mon {day + 7} Nov 06:00 GMT
+
+    {rest}
+
+    """
+}
+
+test "a burst next to a stuck sensor is in that floor's warning" with scenarios {
+  with_tool(() => {
+    write_week_of_2_november()
+    rows = stuck_sensor("1-lobby", "damp-101", "2026-11-09T12:00:00Z", 7) + """
+      2026-11-12T03:00:00Z,1-office,probe-103,probe_trip
+      2026-11-12T03:04:00Z,1-office,probe-103,probe_trip
+      2026-11-12T03:02:00Z,1-lobby,probe-101,probe_trip
+      """
+    to_ann = """
+      {no_episode}
+      {still_wet}
+         Zone      Floor  Sensor     First                 Last                  Probe trips  Humidity rises
+         1-lobby   1      damp-101   Mon 9 Nov 12:00 GMT   Thu 12 Nov 12:00 GMT            0               7
+         1-lobby   1      probe-101  Thu 12 Nov 03:02 GMT  Thu 12 Nov 03:02 GMT            1               0
+         1-office  1      probe-103  Thu 12 Nov 03:00 GMT  Thu 12 Nov 03:04 GMT            2               0
+
+      """
+    expect preview_of(9, long_gap_site(), rows)
+      == printed("Ann", "1", 9, "no new wet episodes, 2 zones still wet", to_ann)
+        + printed("Bo", "2", 9)
+        + printed("Cy", "3", 9)
+  })
+}
+
+test "an episode of 24 hours brings no warning, and one that's a minute longer does"
+    with scenarios {
+  with_tool(() => {
+    rows = "2026-11-08T18:00:00Z,1-lobby,probe-101,probe_trip\n"
+      + stuck_sensor("1-lobby", "damp-101", "2026-11-09T06:00:00Z", 2)
+    to_others = printed("Bo", "2", 9) + printed("Cy", "3", 9)
+    expect preview_of(9, long_gap_site(), rows) == printed("Ann", "1", 9) + to_others
+
+    to_ann = """
+      {no_episode}
+      {still_wet}
+         Zone      Floor  Sensor     First                Last                 Probe trips  Humidity rises
+         1-lobby   1      damp-101   Mon 9 Nov 06:00 GMT  Mon 9 Nov 18:00 GMT            0               2
+         1-office  1      probe-103  Mon 9 Nov 18:01 GMT  Mon 9 Nov 18:01 GMT            1               0
+
+      """
+    expect preview_of(
+      9,
+      long_gap_site(),
+      "{rows}2026-11-09T18:01:00Z,1-office,probe-103,probe_trip",
+    ) == printed("Ann", "1", 9, "no new wet episodes, 2 zones still wet", to_ann) + to_others
+  })
+}
+
+test "a warning follows the new episodes, and has only its own week and floors" with scenarios {
+  with_tool(() => {
+    rows = stuck_sensor("2-kitchen", "damp-201", "2026-11-08T06:00:00Z", 18) + """
+      2026-11-11T09:00:00Z,1-office,probe-103,probe_trip
+      2026-11-13T10:00:00Z,3-plant,probe-301,probe_trip
+      """
+    to_ann = """
+      {no_episode}
+      {still_wet}
+         Zone      Floor  Sensor     First                 Last                  Probe trips  Humidity rises
+         1-office  1      probe-103  Wed 11 Nov 09:00 GMT  Wed 11 Nov 09:00 GMT            1               0
+
+      """
+    to_bo = """
+      1. Began Fri 13 Nov 10:00 GMT, last event Fri 13 Nov 10:00 GMT
+
+         Zone     Floor  First      Last       Probe trips  Humidity rises  Sensors
+         3-plant  3      Fri 10:00  Fri 10:00            1               0  probe-301
+
+      {still_wet}
+         Zone       Floor  Sensor    First                Last                  Probe trips  Humidity rises
+         2-kitchen  2      damp-201  Mon 9 Nov 06:00 GMT  Sun 15 Nov 18:00 GMT            0              14
+
+      """
+    expect preview_of(9, two_warden_site(), rows)
+      == printed("Ann", "1", 9, "no new wet episodes, 1 zone still wet", to_ann)
+        + printed("Bo", "2, 3", 9, "1 new wet episode, 1 zone still wet", to_bo)
+  })
+}
+
+test "a warning is fixed when it's queued, and late events bring none" with scenarios {
+  with_tool(() => {
+    write_file("site.json", long_gap_site())
+    write_file("stuck.csv", header + stuck_sensor("1-lobby", "damp-101", "2026-11-08T00:00:00Z", 5))
+    set_peer("smtp", :down)
+    expect run_command("{command} --week 2026-11-09 stuck.csv").exit_code == 1
+
+    // The first of these joins the long episode, and the second is an episode of its own.
+    write_file(
+      "late.csv",
+      header + """
+        2026-11-10T01:00:00Z,1-office,probe-103,probe_trip
+        2026-11-14T01:00:00Z,1-lobby,probe-101,probe_trip
+        """,
+    )
+    set_peer("smtp", :ok)
+    expect run_command("{command} --week 2026-11-09 late.csv").exit_code == 0
+    expect inbox("ann") == [
+      "2026-11-09: no new wet episodes, 1 zone still wet",
+      "2026-11-09 (addition): 1 wet episode",
+    ]
   })
 }

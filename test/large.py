@@ -35,9 +35,10 @@ with open("events.csv", "w") as file:
             file.writelines(f"{time},{f}-{2 + f % 2 * 3},p,probe_trip\n" for f in range(FLOORS // 2, FLOORS))
 
 relay = Relay()
-for week, lower, upper in [("2026-06-01", "1", "168"), ("2026-06-08", "no", "168")]:
+still_wet = ["no new wet episodes, 10 zones still wet"] * 50 + ["no new wet episodes, 1 zone still wet"]
+for week, lower in [("2026-06-01", ["1 wet episode"] * 51), ("2026-06-08", still_wet)]:
     result, mails = relay.run("--week", week, "events.csv")
     assert result.returncode == 0, result
-    counts = [re.search(r": (\w+) wet", mail["subject"])[1] for _, mail in mails]
+    counts = [mail["subject"].split(": ")[1] for _, mail in mails]
     # Floor 50 is next to the lower half, so its trips are part of the long episode.
-    assert counts == [lower] * 51 + [upper] * 49, counts
+    assert counts == lower + ["168 wet episodes"] * 49, counts
