@@ -407,7 +407,7 @@ spec fn Ledger.needs_zone(self, name: Text) -> Bool {
   opaque
   (any event in @waiting { event.zone == name and not @settled.has(event) })
     or any batch in @unsent {
-      any report in batch.reports {
+      (any row in batch.warning { row.zone == name }) or any report in batch.reports {
         any zone in report.zones { zone.name == name }
       }
     }
@@ -426,6 +426,10 @@ fn Ledger.retired_zone(self, site: Site) -> Text? {
   }
 
   for batch in @unsent {
+    for row in batch.warning {
+      if not site.floor_by_zone.has(row.zone) { return row.zone }
+    }
+
     for next, report in batch.reports {
       invariant every done in batch.reports[..next] {
         every zone in done.zones { site.floor_by_zone.has(zone.name) }

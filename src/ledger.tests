@@ -115,3 +115,21 @@ test "an event is dated ahead only past 24 hours, even if its episode was report
   expect ledger.dated_ahead([], at(10, "06:05")).is_empty()
   expect ledger.dated_ahead([], at(10, "06:05") - 1us).keys() == [trip("2-hall", 11, "06:05")]
 }
+
+test "a zone can leave the site before its warning is queued, but not while that's unsent" {
+  var ledger = Ledger {}, site = harbour_house()
+  site.gap = 48h
+  stuck = [trip("3-plant", 10, "12:00"), trip("3-plant", 12, "12:00")]
+  _ = ledger.plan(site, stuck, january(4), at(13, "00:00"))
+  ledger.mark_reported(january(4), digests.digests_of(january(4), ledger.unsent, site))
+
+  is_queued = each(false, true)
+  if is_queued { _ = ledger.plan(site, [], january(11), at(19, "00:00")) }
+  _ = site.floor_by_zone.swap_remove("3-plant")
+  if is_queued {
+    expect ledger.plan(site, [], january(11), at(19, "00:00")) fails RetiredZone { name: "3-plant" }
+  } else {
+    expect ledger.plan(site, [], january(11), at(19, "00:00")) == []
+    expect ledger.unsent.map(batch => batch.warning.size) == [0]
+  }
+}

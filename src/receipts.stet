@@ -47,7 +47,8 @@ pub fn in_force(receipts: Set<Receipt>, ledger: Ledger, site: Site) -> Set<Recei
 fn was_sent(digest: Digest, receipts: [Receipt], ledger: Ledger, site: Site) -> Bool {
   id = digest.warden.id()
   theirs = receipts.filter(receipt => receipt.warden == id)
-  if not theirs.any(receipt => receipt.batch == digest.batch) { return false }
+  copies = theirs.filter(receipt => receipt.batch == digest.batch)
+  if copies.is_empty() { return false }
 
   var sent = Audiences {}
   for receipt in theirs {
@@ -59,6 +60,7 @@ fn was_sent(digest: Digest, receipts: [Receipt], ledger: Ledger, site: Site) -> 
   }
 
   digest.reports.all(report => sent.includes(report, id) or ledger.told.includes(report, id))
+    and digest.warning.all(row => copies.any(receipt => receipt.zones.has(row.zone)))
 }
 
 // Returns the episodes that were in the mail.

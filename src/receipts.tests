@@ -104,3 +104,16 @@ test "an earlier version's receipt stands for the episodes that were in its mail
   expect not ledger.is_due(1, ["1"], [lobby]) and not ledger.is_due(1, ["2"], [lobby])
   expect ledger.is_due(1, ["3"], [lobby]) and ledger.is_due(1, ["1", "3"], [lobby])
 }
+
+test "a digest goes again just if it has a warning row that was in none of its earlier copies" {
+  var ledger = Ledger {}, site = harbour_house()
+  site.gap = 48h
+  stuck = ["1-lobby", "3-plant"].flat_map(zone => [trip(zone, 3, "10:00"), trip(zone, 5, "10:00")])
+  _ = ledger.plan(site, stuck, january(4), at(31, "12:00"))
+
+  (first, second, now) = (some_floors(), some_floors(), some_floors())
+  receipts = [first, second].map(floors => receipt_for(ledger.digest(1, floors)))
+  from_an_addition = Receipt { ..receipt_for(ledger.digest(1, now)), batch: 2 }
+  expect ledger.is_due(1, now, receipts + [from_an_addition])
+    == now.any(floor => floor != "2" and not first.has(floor) and not second.has(floor))
+}
