@@ -204,7 +204,15 @@ fn Ledger.first_week(self, week: Date, site: Site) -> Date {
   site.calendar.week_from(min(week, @opened_weeks().keys().min() else week))
 }
 
-// Adds a batch for each week that has one of these reports, and for `week` if it has had none.
+// Returns the weeks that have a warning, and were missed since the latest one that was asked for.
+fn Ledger.missed_warnings(self, merged: [Episode], site: Site, week: Date) -> List<Date> {
+  latest = @opened_weeks().keys().max() else return []
+  site.calendar.weeks_between(latest, week)
+    .filter(missed => not warning_for(site.calendar.bounds(missed), merged, site).is_empty())
+}
+
+// Adds a batch for each week that has one of these reports or a missed warning, and for `week` if
+// it has had none.
 fn Ledger.queue(edit self, reports: [Report], merged: [Episode], site: Site, week: Date) {
   proved require are_distinct(reports)
   claim (old @unsent).is_prefix_of(@unsent)
@@ -242,6 +250,9 @@ fn Ledger.queue(edit self, reports: [Report], merged: [Episode], site: Site, wee
   opened = @opened_weeks()
   var due = group_by_week(reports, site)
   if not opened.has(week) and not due.has(week) { due[week] = [] }  // Even a dry week has a digest.
+  for missed in @missed_warnings(merged, site, week) {
+    if not due.has(missed) { due[missed] = [] }
+  }
 
   for began, group in due {
     invariant (old @unsent).is_prefix_of(@unsent)

@@ -133,3 +133,19 @@ test "a zone can leave the site before its warning is queued, but not while that
     expect ledger.unsent.map(batch => batch.warning.size) == [0]
   }
 }
+
+test "a week is caught up for its warning only if it's after the latest that was asked for" {
+  var ledger = Ledger {}, site = harbour_house()
+  site.gap = 24h * 7
+  asked: List<Int> = each([], [4], [4, 11], [18, 4], [4, 25])
+  for day in asked { _ = ledger.run(day, []) }
+
+  stuck = [1, 8, 15, 22].map(day => trip("3-plant", day, "12:00"))
+  _ = ledger.plan(site, stuck, january(25), at(31, "12:00") + 48h)
+  expect ledger.unsent_weeks().map(week => week.day) == match asked {
+    [4] => [11, 18, 25]
+    [4, 11] => [18, 25]
+    [4, 25] => []
+    else => [25]
+  }
+}

@@ -666,6 +666,25 @@ test "a warning follows the new episodes, and has only its own week and floors" 
   })
 }
 
+test "a missed week that has a warning is mailed to every warden" with scenarios {
+  with_tool(() => {
+    write_week_of_2_november()
+    rows = stuck_sensor("1-lobby", "damp-101", "2026-11-06T00:00:00Z", 14)
+    to_ann = """
+      {no_episode}
+      {still_wet}
+         Zone     Floor  Sensor    First                Last                  Probe trips  Humidity rises
+         1-lobby  1      damp-101  Mon 9 Nov 12:00 GMT  Thu 12 Nov 12:00 GMT            0               7
+
+      """
+    expect preview_of(16, two_warden_site(), rows)
+      == printed("Ann", "1", 9, "no new wet episodes, 1 zone still wet", to_ann)
+        + printed("Bo", "2, 3", 9)
+        + printed("Ann", "1", 16)
+        + printed("Bo", "2, 3", 16)
+  })
+}
+
 test "a warning is fixed when it's queued, and late events bring none" with scenarios {
   with_tool(() => {
     write_file("site.json", long_gap_site())

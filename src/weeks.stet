@@ -66,6 +66,21 @@ pub fn Calendar.last_ended_week(self, now: Moment) -> Date {
   plus_days(@week_of(now), -7)
 }
 
+// Returns the weeks that begin after `earlier` and before `later`, the last of them first.
+pub fn Calendar.weeks_between(self, earlier: Date, later: Date) -> List<Date> {
+  claim every week: Date {
+    result.has(week) == (@is_week(week) and earlier < week < later)
+  }
+
+  var weeks = List<Date>(), week = @week_from(later)
+  while week > earlier {
+    if week < later { weeks.push(week) }
+    week = plus_days(week, -7)
+  }
+
+  weeks
+}
+
 // If the clocks show the cutoff twice, the first counts. If they skip it, it comes as much later as
 // they jumped.
 pub fn Calendar.start(self, week: Date) -> Moment {
