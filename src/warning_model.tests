@@ -1,0 +1,135 @@
+// Compares the warnings of several runs with a model. The model calls none of the program's rules.
+import ./digests { Digest, digests_of }
+import ./events { Event, Kind }
+import ./ledger { Ledger }
+import ./samples { at, harbour_house, january }
+import ./warnings { WetSensor }
+
+const line_of_zones: List<Text> = ["1-lobby", "1-office", "2-kitchen", "2-hall", "3-plant"]
+
+// Time is counted in half days from the cutoff on the 4th.
+const week_length = 14
+const gap = 8
+
+type Position = Int where 0 <= it <= 4
+type Week = Int where 0 <= it <= 3
+type Offset = Int where -4 <= it <= 9
+type Sensor = a | b
+
+// An event at some offset from the start of a week.
+data Firing { position: Position, near: Week, offset: Offset, sensor: Sensor, kind: Kind }
+
+fn Firing.tick(self) -> Int { week_length * @near + @offset }
+
+fn Firing.event(self) -> Event {
+  time = at(4, "06:00") + 12h * @tick()
+  Event { time, zone: line_of_zones[@position], sensor: @sensor.name, kind: @kind }
+}
+
+// Returns the times of the events in this one's episode.
+fn ticks_of_episode(first: Firing, known: [Firing]) -> List<Int> {
+  var reached: List<Firing> = [first], next = 0
+  while next < reached.size {
+    from = reached[next]
+    for other in known {
+      if (other.position - from.position).abs() <= 1 and (other.tick() - from.tick()).abs() <= gap {
+        reached.push_unique(other)
+      }
+    }
+
+    next += 1
+  }
+
+  reached.map(firing => firing.tick()).sorted()
+}
+
+// Returns the week's rows for all the floors.
+fn model_warning(week: Int, known: [Firing]) -> List<WetSensor> {
+  warned = known
+    .filter(firing => {
+      ticks = ticks_of_episode(firing, known)
+      firing.tick().floor_div(week_length) == week
+        and ticks[0].floor_div(week_length) < week
+        and ticks[ticks.size - 1] - ticks[0] > 2
+    })
+    .map(firing => firing.event())
+
+  var rows = List<WetSensor>()
+  for zone in line_of_zones.sorted() {
+    for sensor in Sensor.all {
+      fired = warned.filter(event => event.zone == zone and event.sensor == sensor.name)
+      times = fired.map(event => event.time).sorted()
+      if times.is_empty() { continue }
+
+      rows.push(WetSensor {
+        zone,
+        sensor: sensor.name,
+        first: times[0],
+        last: times[times.size - 1],
+        probe_trips: fired.count(event => event.kind is :probe_trip),
+        humidity_rises: fired.count(event => event.kind is :humidity_rise),
+      })
+    }
+  }
+
+  rows
+}
+
+// Plans a week, has all of its mail accepted, and returns that mail.
+fn Ledger.run(edit self, week: Week, firings: [Firing]) -> List<Digest> {
+  var site = harbour_house(), sent = List<Digest>()
+  site.gap = 12h * gap
+  events = firings.map(firing => firing.event())
+  _ = @plan(site, events, january(4 + 7 * week), at(31, "12:00") + 48h)
+  for unsent in @unsent_weeks() {
+    digests = digests_of(unsent, @unsent, site)
+    @mark_reported(unsent, digests)
+    sent.append(digests)
+  }
+
+  sent
+}
+
+// The week that each run asks for, and its events, which may be early, late or repeated.
+type Runs = List<(Week, List<Firing>)> where it.size <= 5 and it.all(run => run.1.size <= 12)
+
+test "each week's first digests warn of just what the model does, and repeat no episode" (
+  runs: Runs,
+) {
+  var ledger = Ledger {}, known = List<Firing>(), asked = List<Int>(), mailed = Set<Int>()
+  var told = Set<(Text, Moment, Text)>()
+  for (week, firings) in runs {
+    for firing in firings { known.push_unique(firing) }
+    sent = ledger.run(week, firings)
+
+    for other in 0..4 {
+      rows = model_warning(other, known)
+      digests = sent.filter(digest => digest.week == january(4 + 7 * other))
+      if mailed.has(other) {
+        expect digests.all(digest => digest.warning.is_empty() and not digest.reports.is_empty())
+        continue
+      }
+
+      is_missed = asked.max() is some(latest) and latest < other < week
+      is_due = other == week
+        or (is_missed and not rows.is_empty())
+        or digests.any(digest => not digest.reports.is_empty())
+      expect digests.size == if is_due { 3 } else { 0 }
+      if is_due { mailed.add(other) }
+
+      for digest in digests {
+        expect digest.warning == rows.filter(row => row.zone.starts_with(digest.warden.floors[0]))
+      }
+    }
+
+    for digest in sent {
+      for report in digest.reports {
+        telling = (digest.warden.name, report.start, report.zones[0].name)
+        expect not told.has(telling) and digest.bounds.start <= report.start < digest.bounds.end
+        told.add(telling)
+      }
+    }
+
+    asked.push(week)
+  }
+}
