@@ -8,7 +8,7 @@ import ./episodes { Episode }
 import ./events { Event }
 import ./reports { Report, are_distinct, summarize }
 import ./site { Site, Warden }
-import ./warnings { WetSensor, warning_for }
+import ./warnings { WetSensor, warning_for, weeks_with_warning }
 import ./weeks { Bounds }
 
 // Every event is kept, since the next export may repeat it, or carry on its episode.
@@ -207,8 +207,7 @@ fn Ledger.first_week(self, week: Date, site: Site) -> Date {
 // Returns the weeks that have a warning, and were missed since the latest one that was asked for.
 fn Ledger.missed_warnings(self, merged: [Episode], site: Site, week: Date) -> List<Date> {
   latest = @opened_weeks().keys().max() else return []
-  site.calendar.weeks_between(latest, week)
-    .filter(missed => not warning_for(site.calendar.bounds(missed), merged, site).is_empty())
+  weeks_with_warning(site.calendar.weeks_between(latest, week), merged, site)
 }
 
 // Adds a batch for each week that has one of these reports or a missed warning, and for `week` if

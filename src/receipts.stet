@@ -3,7 +3,7 @@ import codec
 import sha256
 import time { Date }
 import ./audiences { Audiences }
-import ./digests { Digest, digest_for, digests_of }
+import ./digests { Digest, digest_for }
 import ./ledger { Batch, Ledger }
 import ./reports { Report }
 import ./site { Site, Warden }
@@ -31,39 +31,46 @@ pub fn receipt_for(digest: Digest) -> Receipt {
   }
 }
 
-// Returns a receipt for each digest that needn't be sent, as that digest is with today's site.
+// Returns the saved receipts, and one for each digest that a change of site has altered without
+// adding anything that its warden wasn't sent.
 pub fn in_force(receipts: Set<Receipt>, ledger: Ledger, site: Site) -> Set<Receipt> {
-  var valid = Set<Receipt>()
-  for week, saved in receipts.keys().group_by(receipt => receipt.week) {
-    for digest in digests_of(week, ledger.unsent, site) {
-      if was_sent(digest, saved, ledger, site) { valid.add(receipt_for(digest)) }
+  saved = receipts.keys()
+  var valid = copy receipts
+  for warden in site.wardens {
+    (id, zones) = (warden.id(), site.zones_of(warden))
+    theirs = saved.filter(receipt => receipt.warden == id)
+    if theirs.all(receipt => receipt.contents is none and receipt.zones == zones) { continue }
+
+    sent = episodes_sent(theirs, ledger.unsent, warden, site)
+    for batch in ledger.unsent {
+      digest = digest_for(warden, batch, site) else continue
+      copies =
+        theirs.filter(receipt => receipt.week == batch.week and receipt.batch == batch.number)
+      if not copies.is_empty()
+          and digest.reports.all(
+            report => sent.includes(report, id) or ledger.told.includes(report, id)
+          )
+          and digest.warning.all(row => copies.any(receipt => receipt.zones.has(row.zone))) {
+        valid.add(receipt_for(digest))
+      }
     }
   }
 
   valid
 }
 
-// Whether its warden has had this digest, and has been sent all that it now holds.
-fn was_sent(digest: Digest, receipts: [Receipt], ledger: Ledger, site: Site) -> Bool {
-  id = digest.warden.id()
-  theirs = receipts.filter(receipt => receipt.warden == id)
-  copies = theirs.filter(receipt => receipt.batch == digest.batch)
-  if copies.is_empty() { return false }
-
+// Returns the episodes that were in the mail for which this warden has these receipts.
+fn episodes_sent(receipts: [Receipt], batches: [Batch], warden: Warden, site: Site) -> Audiences {
   var sent = Audiences {}
-  for receipt in theirs {
-    for batch in ledger.unsent {
-      if batch.number == receipt.batch {
-        sent.add(receipt.reports_in(batch, digest.warden, site), digest.warden)
-      }
+  for receipt in receipts {
+    for batch in batches {
+      if batch.number == receipt.batch { sent.add(receipt.reports_in(batch, warden, site), warden) }
     }
   }
 
-  digest.reports.all(report => sent.includes(report, id) or ledger.told.includes(report, id))
-    and digest.warning.all(row => copies.any(receipt => receipt.zones.has(row.zone)))
+  sent
 }
 
-// Returns the episodes that were in the mail.
 fn Receipt.reports_in(self, batch: Batch, warden: Warden, site: Site) -> List<Report> {
   if @contents is some(hash) {
     // A hash can only confirm a guess: the digest as it is now, or as it was queued.

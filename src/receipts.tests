@@ -1,3 +1,4 @@
+import ./digests { digests_of }
 import ./events { Event }
 import ./samples { at, harbour_house, january, trip }
 

@@ -1,4 +1,5 @@
 // What a digest says of the long episodes that began before its week.
+import time { Date }
 import ./episodes { Episode }
 import ./events { Event }
 import ./site { Site }
@@ -23,6 +24,16 @@ pub fn warning_for(week: Bounds, merged: [Episode], site: Site) -> List<WetSenso
   tally(lingering_events(week, merged, site).keys())
 }
 
+pub fn weeks_with_warning(weeks: [Date], merged: [Episode], site: Site) -> List<Date> {
+  if weeks.is_empty() { return [] }
+
+  // There may be decades of weeks, so the short episodes are set aside just once.
+  long = merged.filter(episode => is_long(episode))
+  weeks.filter(week => not lingering_events(site.calendar.bounds(week), long, site).is_empty())
+}
+
+fn is_long(episode: Episode) -> Bool { episode.end() - episode.start() > 24h }
+
 fn lingering_events(week: Bounds, merged: [Episode], site: Site) -> Set<Event> {
   // These are just the week's events from earlier episodes of over 24 hours. A zone that has left
   // the site is on nobody's floor.
@@ -38,7 +49,7 @@ fn lingering_events(week: Bounds, merged: [Episode], site: Site) -> Set<Event> {
   }
 
   Set.of(merged.flat_map(episode => {
-    if episode.start() >= week.start or episode.end() - episode.start() <= 24h { return [] }
+    if episode.start() >= week.start or not is_long(episode) { return [] }
     episode.events.filter(
       event => week.start <= event.time < week.end and site.floor_by_zone.has(event.zone)
     )
