@@ -24,6 +24,7 @@ pub fn digest_for(warden: Warden, batch: Batch, site: Site) -> Digest? {
   }
 
   claim if result is some(digest) { digest.is_addition == batch.is_addition }
+  claim if result is some(digest) { digest.zones == site.zones_of(warden) }
 
   // It keeps the bounds that it was queued with, wherever the cutoff is now.
   claim if result is some(digest) and batch.bounds is some(queued) { digest.bounds == queued }

@@ -8,7 +8,7 @@ import ./episodes { Episode }
 import ./events { Event }
 import ./reports { Report, are_distinct, summarize }
 import ./site { Site, Warden }
-import ./warnings { WetSensor, warning_for, weeks_with_warning }
+import ./warnings { WetSensor, has_warning, warning_for, weeks_with_warning }
 import ./weeks { Bounds }
 
 // Every event is kept, since the next export may repeat it, or carry on its episode.
@@ -52,6 +52,14 @@ pub fn Ledger.plan(edit self, site: Site, events: [Event], week: Date, now: Mome
     every batch in @unsent[old @unsent.size..] {
       batch.is_addition == (old self).has_opened(batch.week) and batch.has_warning_of(merged, site)
     }
+  }
+
+  // A missed week that has a warning is queued. No other week is, unless it has an episode or is
+  // the one that's asked for.
+  claim if succeeds
+      and episodes.merge((old self).known_with(events), site.adjacency, site.gap) returns merged
+      and (old self).missed_warnings(merged, site, week) returns missed {
+    are_called_for(@unsent[old @unsent.size..], missed, week)
   }
 
   // No event is forgotten, and no batch is dropped before it's sent.
@@ -204,8 +212,19 @@ fn Ledger.first_week(self, week: Date, site: Site) -> Date {
   site.calendar.week_from(min(week, @opened_weeks().keys().min() else week))
 }
 
-// Returns the weeks that have a warning, and were missed since the latest one that was asked for.
+// Returns the weeks that have a warning, between the latest that was asked for and this run's.
 fn Ledger.missed_warnings(self, merged: [Episode], site: Site, week: Date) -> List<Date> {
+  claim every missed: Date {
+    result.has(missed)
+      == (site.calendar.is_week(missed)
+        and missed < week
+        and (any asked: Date { @has_opened(asked) })
+        and (every asked: Date {
+          if @has_opened(asked) { asked < missed }
+        })
+        and has_warning(site.calendar.bounds(missed), merged, site))
+  }
+
   latest = @opened_weeks().keys().max() else return []
   weeks_with_warning(site.calendar.weeks_between(latest, week), merged, site)
 }
@@ -219,6 +238,10 @@ fn Ledger.queue(edit self, reports: [Report], merged: [Episode], site: Site, wee
   claim every batch in @unsent[old @unsent.size..] { batch.has_bounds_of(site) }
   claim every batch in @unsent[old @unsent.size..] {
     batch.is_addition == (old self).has_opened(batch.week) and batch.has_warning_of(merged, site)
+  }
+
+  claim if (old self).missed_warnings(merged, site, week) returns missed {
+    are_called_for(@unsent[old @unsent.size..], missed, week)
   }
 
   claim @reported_weeks.has(week) or any batch in @unsent { batch.week == week }
@@ -247,11 +270,9 @@ fn Ledger.queue(edit self, reports: [Report], merged: [Episode], site: Site, wee
   })
 
   opened = @opened_weeks()
-  var due = group_by_week(reports, site)
-  if not opened.has(week) and not due.has(week) { due[week] = [] }  // Even a dry week has a digest.
-  for missed in @missed_warnings(merged, site, week) {
-    if not due.has(missed) { due[missed] = [] }
-  }
+  var required = @missed_warnings(merged, site, week)
+  if not opened.has(week) { required.push(week) }  // Even a dry week has a digest.
+  due = group_by_week(reports, required, site)
 
   for began, group in due {
     invariant (old @unsent).is_prefix_of(@unsent)
@@ -284,8 +305,11 @@ fn Ledger.queue(edit self, reports: [Report], merged: [Episode], site: Site, wee
   }
 }
 
-fn group_by_week(reports: [Report], site: Site) -> Map<Date, List<Report>> {
+// Each of the `required` weeks gets a group, even if it's empty.
+fn group_by_week(reports: [Report], required: [Date], site: Site) -> Map<Date, List<Report>> {
   proved require are_distinct(reports)
+  claim every week in required { result.has(week) }
+  claim every week, group in result { group.size > 0 or required.has(week) }
   claim every _, group in result { are_distinct(group) }
   claim every week, group in result {
     all_began_in(group, week, site) and every report in group {
@@ -316,6 +340,10 @@ fn group_by_week(reports: [Report], site: Site) -> Map<Date, List<Report>> {
     week = site.calendar.week_of(report.start)
     groups.get_or_insert(week, []).push(report)
     prove groups.get(week) is some(grown) and grown.has(report)
+  }
+
+  for week in required {
+    if not groups.has(week) { groups[week] = [] }
   }
 
   groups
@@ -371,6 +399,15 @@ spec fn are_new_batches(batches: [Batch], earlier_count: Int) -> Bool {
       and are_distinct(batch.reports)
       and every i in 0..j { batches[i].week != batch.week }
   }
+}
+
+spec fn are_called_for(batches: [Batch], missed: [Date], asked: Date) -> Bool {
+  (every week in missed {
+    any batch in batches { batch.week == week }
+  })
+    and every batch in batches {
+      batch.reports.size > 0 or batch.week == asked or missed.has(batch.week)
+    }
 }
 
 spec fn Batch.has_bounds_of(self, site: Site) -> Bool {

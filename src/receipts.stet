@@ -31,47 +31,153 @@ pub fn receipt_for(digest: Digest) -> Receipt {
   }
 }
 
+// A receipt stands for just the episodes and the warning rows that were in its mail.
+pub proof fn receipt_stands_for_its_mail(
+  warden: Warden,
+  batch: Batch,
+  site: Site,
+  later_site: Site,
+) {
+  claim if digest_for(warden, batch, site) returns some(digest)
+      and receipt_for(digest).reports_in(batch, warden, later_site) returns reports {
+    (every report: Report { reports.has(report) == digest.reports.has(report) })
+      and every row in batch.warning {
+        receipt_for(digest).zones.has(row.zone) == digest.warning.has(row)
+      }
+  }
+}
+
+fn Receipt.is_for(self, digest: Digest) -> Bool {
+  @week == digest.week and @batch == digest.batch and @warden == digest.warden.id()
+}
+
+// Whether its warden has had this digest, and has been sent all that it now holds.
+spec fn was_sent(digest: Digest, receipts: [Receipt], ledger: Ledger, site: Site) -> Bool {
+  opaque
+  (any receipt in receipts { receipt.is_for(digest) })
+    and (every row in digest.warning {
+      any receipt in receipts { receipt.is_for(digest) and receipt.zones.has(row.zone) }
+    })
+    and every report in digest.reports {
+      ledger.told.includes(report, digest.warden.id()) or any receipt in receipts {
+        receipt.warden == digest.warden.id()
+          and receipt.vouches_for(
+            report.start,
+            report.zones[0].name,
+            ledger.unsent,
+            digest.warden,
+            site,
+          )
+      }
+    }
+}
+
+spec fn Receipt.vouches_for(
+  self,
+  start: Moment,
+  zone: Text,
+  batches: [Batch],
+  warden: Warden,
+  site: Site,
+) -> Bool {
+  opaque
+  any batch in batches {
+    batch.number == @batch
+      and any report in @reports_in(batch, warden, site) { report.began_at(start, zone) }
+  }
+}
+
 // Returns the saved receipts, and one for each digest that a change of site has altered without
 // adding anything that its warden wasn't sent.
 pub fn in_force(receipts: Set<Receipt>, ledger: Ledger, site: Site) -> Set<Receipt> {
-  saved = receipts.keys()
-  var valid = copy receipts
-  for warden in site.wardens {
-    (id, zones) = (warden.id(), site.zones_of(warden))
-    theirs = saved.filter(receipt => receipt.warden == id)
-    if theirs.all(receipt => receipt.contents is none and receipt.zones == zones) { continue }
-
-    sent = episodes_sent(theirs, ledger.unsent, warden, site)
-    for batch in ledger.unsent {
-      digest = digest_for(warden, batch, site) else continue
-      copies =
-        theirs.filter(receipt => receipt.week == batch.week and receipt.batch == batch.number)
-      if not copies.is_empty()
-          and digest.reports.all(
-            report => sent.includes(report, id) or ledger.told.includes(report, id)
-          )
-          and digest.warning.all(row => copies.any(receipt => receipt.zones.has(row.zone))) {
-        valid.add(receipt_for(digest))
-      }
+  // A digest that has been accepted, and has nothing new, isn't sent again.
+  claim every receipt in receipts { result.has(receipt) }
+  claim every warden in site.wardens, batch in ledger.unsent {
+    if digest_for(warden, batch, site) is some(digest)
+        and was_sent(digest, receipts.keys(), ledger, site) {
+      result.has(receipt_for(digest))
     }
   }
 
-  valid
+  // No other is held back.
+  claim every receipt in result {
+    receipts.has(receipt) or any warden in site.wardens, batch in ledger.unsent {
+      digest_for(warden, batch, site) is some(digest)
+        and was_sent(digest, receipts.keys(), ledger, site)
+        and receipt == receipt_for(digest)
+    }
+  }
+
+  saved = receipts.keys()
+  receipts.union(Set.of(site.wardens.flat_map(warden => renewed(saved, warden, ledger, site))))
+}
+
+fn renewed(receipts: [Receipt], warden: Warden, ledger: Ledger, site: Site) -> List<Receipt> {
+  claim every batch in ledger.unsent {
+    if digest_for(warden, batch, site) is some(digest)
+        and was_sent(digest, receipts, ledger, site) {
+      result.has(receipt_for(digest)) or receipts.has(receipt_for(digest))
+    }
+  }
+
+  claim every receipt in result {
+    any batch in ledger.unsent {
+      digest_for(warden, batch, site) is some(digest)
+        and was_sent(digest, receipts, ledger, site)
+        and receipt == receipt_for(digest)
+    }
+  }
+
+  // With the same zones, each digest is the same, and its saved receipt will do.
+  (id, zones) = (warden.id(), site.zones_of(warden))
+  theirs = receipts.filter(receipt => receipt.warden == id)
+  if theirs.all(receipt => receipt.contents is none and receipt.zones == zones) { return [] }
+
+  sent = episodes_sent(theirs, ledger.unsent, warden, site)
+  prove every digest: Digest {
+    if digest.warden == warden {
+      has_nothing_new(digest, theirs, sent, ledger.told) == was_sent(digest, receipts, ledger, site)
+    }
+  }
+
+  ledger.unsent
+    .filter_map(batch => digest_for(warden, batch, site))
+    .filter(digest => has_nothing_new(digest, theirs, sent, ledger.told))
+    .map(digest => receipt_for(digest))
+}
+
+fn has_nothing_new(digest: Digest, receipts: [Receipt], sent: Audiences, told: Audiences) -> Bool {
+  id = digest.warden.id()
+  copies = receipts.filter(receipt => receipt.is_for(digest))
+  not copies.is_empty()
+    and digest.reports.all(report => sent.includes(report, id) or told.includes(report, id))
+    and digest.warning.all(row => copies.any(receipt => receipt.zones.has(row.zone)))
 }
 
 // Returns the episodes that were in the mail for which this warden has these receipts.
 fn episodes_sent(receipts: [Receipt], batches: [Batch], warden: Warden, site: Site) -> Audiences {
-  var sent = Audiences {}
-  for receipt in receipts {
-    for batch in batches {
-      if batch.number == receipt.batch { sent.add(receipt.reports_in(batch, warden, site), warden) }
-    }
+  claim every start: Moment, zone: Text {
+    result.has(start, zone, warden.id())
+      == any receipt in receipts { receipt.vouches_for(start, zone, batches, warden, site) }
   }
 
+  reports = receipts.flat_map(receipt => batches.flat_map(batch => {
+    if batch.number == receipt.batch { receipt.reports_in(batch, warden, site) } else { [] }
+  }))
+
+  var sent = Audiences {}
+  sent.add(reports, warden)
   sent
 }
 
 fn Receipt.reports_in(self, batch: Batch, warden: Warden, site: Site) -> List<Report> {
+  claim every report: Report {
+    if @contents is none {
+      result.has(report)
+        == (batch.reports.has(report) and report.was_news_to(@warden, Set.of(@zones)))
+    }
+  }
+
   if @contents is some(hash) {
     // A hash can only confirm a guess: the digest as it is now, or as it was queued.
     current = batch.reports.filter(report => report.is_news_to(warden, site))

@@ -71,6 +71,14 @@ pub fn Report.is_news_to(self, warden: Warden, site: Site) -> Bool {
 
 // The same, for a warden who had these zones under some earlier site.
 pub fn Report.was_news_to(self, id: Text, theirs: Set<Text>) -> Bool {
+  claim every warden: Warden, site: Site {
+    if warden.id() == id and every zone in @zones {
+      theirs.has(zone.name) == site.is_on_floor_of(zone.name, warden)
+    } {
+      result == @is_news_to(warden, site)
+    }
+  }
+
   @zones.any(zone => theirs.has(zone.name))
     and (not @zones.any(zone => zone.was_reported and theirs.has(zone.name)) or @owed_to.has(id))
 }

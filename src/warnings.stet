@@ -15,6 +15,23 @@ pub data WetSensor {
   humidity_rises: Size,
 }
 
+// Whether it's one of the week's events, from an earlier episode of over 24 hours. A zone that has
+// left the site is on nobody's floor.
+spec fn is_lingering(event: Event, week: Bounds, merged: [Episode], site: Site) -> Bool {
+  week.start <= event.time < week.end
+    and site.floor_by_zone.has(event.zone)
+    and any episode in merged {
+      episode.events.has(event)
+        and episode.start() < week.start
+        and episode.end() - episode.start() > 24h
+    }
+}
+
+pub spec fn has_warning(week: Bounds, merged: [Episode], site: Site) -> Bool {
+  opaque
+  any event: Event { is_lingering(event, week, merged, site) }
+}
+
 // Returns the week's rows for all of the site's floors.
 pub fn warning_for(week: Bounds, merged: [Episode], site: Site) -> List<WetSensor> {
   claim if lingering_events(week, merged, site) returns events {
@@ -25,28 +42,26 @@ pub fn warning_for(week: Bounds, merged: [Episode], site: Site) -> List<WetSenso
 }
 
 pub fn weeks_with_warning(weeks: [Date], merged: [Episode], site: Site) -> List<Date> {
+  claim every week: Date {
+    result.has(week) == (weeks.has(week) and has_warning(site.calendar.bounds(week), merged, site))
+  }
+
   if weeks.is_empty() { return [] }
 
   // There may be decades of weeks, so the short episodes are set aside just once.
   long = merged.filter(episode => is_long(episode))
+  prove every week: Bounds {
+    has_warning(week, long, site) == has_warning(week, merged, site)
+  }
+
   weeks.filter(week => not lingering_events(site.calendar.bounds(week), long, site).is_empty())
 }
 
 fn is_long(episode: Episode) -> Bool { episode.end() - episode.start() > 24h }
 
 fn lingering_events(week: Bounds, merged: [Episode], site: Site) -> Set<Event> {
-  // These are just the week's events from earlier episodes of over 24 hours. A zone that has left
-  // the site is on nobody's floor.
-  claim every event: Event {
-    result.has(event)
-      == (week.start <= event.time < week.end
-        and site.floor_by_zone.has(event.zone)
-        and any episode in merged {
-          episode.events.has(event)
-            and episode.start() < week.start
-            and episode.end() - episode.start() > 24h
-        })
-  }
+  claim every event: Event { result.has(event) == is_lingering(event, week, merged, site) }
+  claim result.is_empty() != has_warning(week, merged, site)
 
   Set.of(merged.flat_map(episode => {
     if episode.start() >= week.start or not is_long(episode) { return [] }

@@ -74,6 +74,11 @@ pub fn Calendar.weeks_between(self, earlier: Date, later: Date) -> List<Date> {
 
   var weeks = List<Date>(), week = @week_from(later)
   while week > earlier {
+    invariant @is_week(week) and week <= later
+    invariant every other: Date {
+      weeks.has(other) == (@is_week(other) and earlier < other < later and week < other)
+    }
+
     if week < later { weeks.push(week) }
     week = plus_days(week, -7)
   }
