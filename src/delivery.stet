@@ -62,7 +62,11 @@ pub fn deliver(
   }
 
   var is_complete = true
-  for digest in digests {
+  for at, digest in digests {
+    invariant every done in digests[..at] {
+      not is_complete or receipts.has(receipt_for(done)) or Post.send(done) returned :accepted
+    }
+
     if receipts.has(receipt_for(digest)) { continue }
 
     match Post.send(digest) {

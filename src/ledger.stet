@@ -198,6 +198,13 @@ pub fn Ledger.plan(edit self, site: Site, events: [Event], week: Date, now: Mome
   }
 
   @settled.extend(review.settled)
+  prove every report in review.reports {
+    any episode in merged {
+      before.is_report_of(report, episode, site)
+        and every event in episode.events { @settled.has(event) }
+    }
+  }
+
   @waiting = review.waiting
   left_out
 }
