@@ -48,7 +48,8 @@
   weeks. Events of later weeks are kept until those are due.
 - A sensor's times are believed. While any known event is dated more than 24 hours after the run, each
   run that can read its inputs and its state gives a notice, dry or not. It has their number, and the
-  latest one's local date and time, zone and sensor. Notices go to standard error, and change no exit code.
+  latest one's local date and time, zone and sensor. Notices go to standard error, and change no exit
+  code.
 - A week that was missed since the latest one that was asked for is mailed to every warden if it has a
   warning. "Latest" goes by the week's date.
 - Each run goes by the current site file, and errs toward telling: a warden whose zones have changed
