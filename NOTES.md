@@ -1,10 +1,9 @@
 # Notes
 
 ## Open questions
-- **Does a digest that's sent again for a new warning row still list its episodes?** A warden who takes
-  over a floor while its week is unfinished gets the digest again, yet a warning must never have an
-  episode reported again. It's taken to be the same report, and goes whole: without its episodes it
-  would contradict the first copy.
+- **Should a silence be listed if it ends between two weeks?** Moving the cutoff from 06:00 to 09:00
+  leaves three hours that are in no week. A digest lists only the silences that end after its week's
+  start, so one that ends in those hours is listed only if it was already too long at 06:00.
 
 ## Rules that must always hold
 1. Every event belongs to exactly one episode.
@@ -17,6 +16,10 @@
 7. When a week's digest is queued, every known event of that week on my floors, from an earlier
    episode of over 24 hours, is counted in my warning once, and nothing else is.
 8. A warning changes no episode, and never makes one be reported again.
+9. When a week is checked, each of its silences on my floors is in my digest once, and nothing else
+   is. No listed silence has a row of that sensor inside it that was known by then, however the rows
+   were split between exports.
+10. Check-ins change no episode and no warning.
 
 ## Other rules
 - A step of exactly the gap still links two events.
@@ -42,6 +45,19 @@
   was told of the episode, or whether it began before the first reported week.
 - A warning is fixed when its week's digest is first queued. Additions carry none, and late events
   bring none. Each row goes to whoever has its zone when the mail is sent.
+- The silences come after any warning, sorted by zone, sensor and time, and the subject then ends like
+  ", 2 sensors silent", which counts each sensor once. "Last heard" is "not this week" if no row begins
+  the silence, and so is "Heard again" if no row in the week ends it. A silence that goes on past the
+  cutoff is listed again in the next week.
+- Like a warning's rows, silences are fixed when their week's digest is first queued, and go to whoever
+  has the zone when it's sent. A held one still goes if late rows fill it, or its sensor is taken off
+  the list.
+- Once a run has queued a week, later runs queue no silence that ends by that week's end, even if they
+  go back or the cutoff has moved. An addition doesn't move that end. If an earlier version queued the
+  week and its end isn't on record, it's taken to be seven days after its date, at the current cutoff's
+  time.
+- A run that's refused for a stale export keeps none of its rows, and doesn't send held mail either.
+  A row at the very end of the week is in the next one, so it doesn't show that the export is fresh.
 - A run also mails any week that was missed since the earliest one that was asked for, if it had an
   episode. Episodes from before that earliest week are left out, with a notice at each run, until
   `--week` asks for them. It says how many there are, and names the earliest and the latest of their
@@ -51,7 +67,7 @@
   latest one's local date and time, zone and sensor. Notices go to standard error, and change no exit
   code.
 - A week that was missed since the latest one that was asked for is mailed to every warden if it has a
-  warning. "Latest" goes by the week's date.
+  warning or a silence. "Latest" goes by the week's date, here and for a stale export.
 - Each run goes by the current site file, and errs toward telling: a warden whose zones have changed
   may hear of an episode a second time, and so may one whose episode is cut in two.
 - If the cutoff changes, what isn't queued yet goes by the new weeks, and the earliest of those is the
@@ -65,10 +81,11 @@
 - A refused mail holds up no other warden and no later week, but keeps its own week unreported, and
   each run tries it again. Until then the week goes to the wardens in the current site file, so a new
   warden or a mended address gets it.
-- Once a warden's digest is accepted, it's sent again only if it now holds an episode or a warning row
-  that they weren't sent. An episode is known by its first event, so it counts as another if a late
-  event moves its start. A receipt from a version that didn't save the warden's zones only vouches for
-  episodes if their mail was the digest as it was queued, or as it is now.
+- Once a warden's digest is accepted, it's sent again only if it now holds an episode, a warning row or
+  a silence that they weren't sent. It then goes whole, as the same report. An episode is known by its
+  first event, so it counts as another if a late event moves its start. A receipt from a version that
+  didn't save the warden's zones only vouches for episodes if their mail was the digest as it was
+  queued, or as it is now.
 - Otherwise, a new warden is told of an episode that was already reported only when it has a new event
   on their floor. The same goes for a warden who never had it and takes over a floor or a zone where
   it was reported. A new address counts as a new warden.
@@ -77,9 +94,10 @@
 - If a shorter gap or a lost neighbor cuts a reported episode in two, the part that's cut off is an
   episode of its own, and is told as one if it has a new event.
 - A zone can't be removed from the site file while it has events that aren't reported, or is in the
-  warning of an unfinished week. Once it's removed, it's in no warning, and its rows have to be left
-  out of the exports too.
+  warning or the silences of an unfinished week. Saved check-ins never hold it. Once it's removed, it's
+  in no warning, and its rows have to be left out of the exports too.
 - The state folder keeps every event for good, at about 100 bytes each, to recognize it in later
   exports, and who was sent each episode. A run waits for any other that's using the folder.
+- Check-ins are kept for unlisted sensors too, so one that's listed later is measured from its last row.
 - A state folder with receipts.json but no ledger.json is refused, even in a dry run, and left as it
   is. One that's missing or empty is a fresh start.
