@@ -15,7 +15,14 @@ pub data Site {
   floor_by_zone: Map<Text, Text>,
   adjacency: Adjacency,
   wardens: List<Warden>,
+  sensors: Set<Sensor>,  // Only these can be called silent.
+  silence_limit: SilenceLimit,
 }
+
+pub data Sensor { zone: Text, name: Text }
+
+// The longest that a sensor may go unheard.
+pub type SilenceLimit = Duration where it > 0s
 
 pub data Warden { name: Text, address: smtp.Address, floors: List<Text> }
 
@@ -41,14 +48,16 @@ data SiteFile is Json {
   time_zone: Text,
   cutoff: CutoffEntry,
   gap_minutes: u32,
+  silence_hours: SilenceHours = 24,
   zones: List<ZoneEntry>,
   wardens: List<WardenEntry>,
 }
 
 data CutoffEntry { day: Weekday, time: time.TimeOfDay }
-data ZoneEntry { name: Name, floor: Name, adjacent: List<Name> = [] }
+data ZoneEntry { name: Name, floor: Name, adjacent: List<Name> = [], sensors: List<Name> = [] }
 data WardenEntry { name: Name, email: Text, floors: List<Name> }
 
+type SilenceHours = Int where 1 <= it <= 120, "must be from 1 to 120"
 type Name = Text where is_name(it), "must be one line of text, with no space at either end"
 
 fn is_name(text: Str) -> Bool {
@@ -82,6 +91,13 @@ pub fn parse(source: [u8]) -> Site {
     last json.decode_strict<SiteFile> returned file and are_as_listed(result.wardens, file.wardens)
   }
 
+  // So are the sensors, and how long one may go unheard.
+  claim if succeeds {
+    last json.decode_strict<SiteFile> returned file
+      and result.silence_limit == 1h * file.silence_hours
+      and every sensor: Sensor { result.sensors.has(sensor) == is_listed(sensor, file.zones) }
+  }
+
   // No two wardens can be mistaken for each other, in a receipt or in who has been told.
   claim if succeeds { have_own_ids(result.wardens) }
 
@@ -104,6 +120,8 @@ pub fn parse(source: [u8]) -> Site {
     adjacency: read_adjacency(file.zones, floor_by_zone),
     floor_by_zone,
     wardens,
+    sensors: read_sensors(file.zones),
+    silence_limit: 1h * file.silence_hours,
   }
 }
 
@@ -113,6 +131,12 @@ spec fn are_listed(a: Text, b: Text, zones: [ZoneEntry]) -> Bool {
 
 spec fn are_listed_by(a: Text, b: Text, zone: Text, adjacent: [Name]) -> Bool {
   any other in adjacent { (a == zone and b == other) or (b == zone and a == other) }
+}
+
+spec fn is_listed(sensor: Sensor, zones: [ZoneEntry]) -> Bool {
+  any zone in zones {
+    zone.name == sensor.zone and any name in zone.sensors { name == sensor.name }
+  }
 }
 
 spec fn are_as_listed(wardens: [Warden], entries: [WardenEntry]) -> Bool {
@@ -177,6 +201,26 @@ fn read_adjacency(zones: [ZoneEntry], floor_by_zone: Map<Text, Text>) -> Adjacen
   }
 
   adjacency
+}
+
+fn read_sensors(zones: [ZoneEntry]) -> Set<Sensor> {
+  claim if succeeds {
+    every sensor: Sensor { result.has(sensor) == is_listed(sensor, zones) }
+  }
+
+  var sensors = Set<Sensor>()
+  for zone in zones {
+    for name in zone.sensors {
+      sensor = Sensor { zone: zone.name, name }
+      if sensors.has(sensor) {
+        fail InvalidSite { reason: "the sensor \"{name}\" is listed twice in \"{zone.name}\"" }
+      }
+
+      sensors.add(sensor)
+    }
+  }
+
+  sensors
 }
 
 fn read_wardens(entries: [WardenEntry], known_floors: Set<Text>) -> List<Warden> {

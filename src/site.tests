@@ -34,3 +34,25 @@ test "a misspelled field, a negative gap and a name of two lines are refused" {
   expect complaint("15", "-1").contains("gap_minutes")
   expect complaint("Harbour House", `a\nBcc: eve`).contains("must be one line")
 }
+
+test "a sensor is known by its zone and name, and is listed once" {
+  expect parse(example).sensors.is_empty()
+  expect parse(example.replace(`"floor": "1"`, `"floor": "1", "sensors": ["p"]`)).sensors.keys()
+    == ["1-lobby", "1-office"].map(zone => Sensor { zone, name: "p" })
+  expect complaint(`"floor": "3"`, `"floor": "3", "sensors": ["p", "q", "p"]`)
+    == `the sensor "p" is listed twice in "3-plant"`
+
+  // No row could ever be from one of these.
+  expect complaint(`"floor": "3"`, `"floor": "3", "sensors": ` + each(`[""]`, `["p "]`))
+    .contains("must be one line")
+}
+
+test "silence_hours is a whole number from 1 to 120, and 24 by default" {
+  expect parse(example).silence_limit == 24h
+
+  hours = each(1, 120)
+  expect parse(example.replace("15", "15, \"silence_hours\": {hours}")).silence_limit == 1h * hours
+
+  other = each("0", "121", "-1", "1.5", `"24"`, "null", "true")
+  expect complaint("15", "15, \"silence_hours\": {other}").contains("silence_hours")
+}
