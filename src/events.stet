@@ -1,4 +1,4 @@
-// Sensor events, and the CSV files that they come in.
+// Sensor events and check-ins, and the CSV files that they come in.
 import csv
 import time
 
@@ -7,29 +7,34 @@ pub type Kind = probe_trip | humidity_rise
 // Two rows that agree in every field are the same event, so exports may overlap.
 pub data Event { time: Moment, zone: Text, sensor: Text, kind: Kind }
 
+// It shows that a sensor is working, and says nothing about water.
+pub data CheckIn { time: Moment, zone: Text, sensor: Text }
+
+pub data Rows { events: List<Event> = [], check_ins: List<CheckIn> = [] }
+
 pub data InvalidFile { line: Int, reason: Text }
 
 const columns: List<Text> = ["time", "zone", "sensor", "kind"]
 
 // Refuses the whole file for one bad row, since a row that was skipped could be a leak.
-pub fn parse(text: Str, is_known_zone: fn(Str) -> Bool) -> List<Event> {
+pub fn parse(text: Str, is_known_zone: fn(Str) -> Bool) -> Rows {
   parse_rows(text, is_known_zone) catch csv.ParseError(e) {
     fail InvalidFile { line: e.line, reason: "{e.kind.message()}" }
   }
 }
 
-fn parse_rows(text: Str, is_known_zone: fn(Str) -> Bool) -> List<Event> {
+fn parse_rows(text: Str, is_known_zone: fn(Str) -> Bool) -> Rows {
   var rows = csv.named_reader(text, ',')
   if columns.first_where(name => not rows.names.has(name)) is some(missing) {
     fail InvalidFile { line: 1, reason: "the header has no column named {missing}" }
   }
 
-  var events = List<Event>()
-  while rows.next() { events.push(parse_row(rows, is_known_zone)) }
-  events
+  var parsed = Rows {}
+  while rows.next() { parsed.add(rows, is_known_zone) }
+  parsed
 }
 
-fn parse_row(row: csv.Reader, is_known_zone: fn(Str) -> Bool) -> Event {
+fn Rows.add(edit self, row: csv.Reader, is_known_zone: fn(Str) -> Bool) {
   moment = time.parse(cell(row, "time")) else fail invalid_cell(
     row,
     "time",
@@ -47,10 +52,15 @@ fn parse_row(row: csv.Reader, is_known_zone: fn(Str) -> Bool) -> Event {
   sensor = cell(row, "sensor")
   if sensor.is_empty() { fail invalid_cell(row, "sensor", "is blank") }
 
-  kind = Kind.from_name(cell(row, "kind"))
-    else fail invalid_cell(row, "kind", "isn't probe_trip or humidity_rise")
+  if cell(row, "kind") == "check_in" {
+    @check_ins.push(CheckIn { time: moment, zone, sensor })
+    return
+  }
 
-  Event { time: moment, zone, sensor, kind }
+  kind = Kind.from_name(cell(row, "kind"))
+    else fail invalid_cell(row, "kind", "isn't probe_trip, humidity_rise or check_in")
+
+  @events.push(Event { time: moment, zone, sensor, kind })
 }
 
 fn cell(row: csv.Reader, column: Str) -> Str {

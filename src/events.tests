@@ -1,4 +1,4 @@
-fn read(text: Str) -> List<Event> { parse(text, zone => zone == "hall") }
+fn read(text: Str) -> List<Event> { parse(text, zone => zone == "hall").events }
 
 // What's said of a file whose third line is `row`.
 fn complaint(row: Str) -> Text {
@@ -24,15 +24,21 @@ test "a dry week is a header with no rows, and not an empty file" {
   }
 }
 
+test "a check-in isn't an event" {
+  expect parse("time,zone,sensor,kind\n1970-01-01T00:00:00Z,hall,p1, check_in \n", _ => true)
+    == Rows { check_ins: [CheckIn { time: Moment.epoch(), zone: "hall", sensor: "p1" }] }
+}
+
 test "a bad row is refused, with its line" {
-  expect complaint("2027-01-04T09:30:00,hall,p1,probe_trip")
+  kind = each("probe_trip", "check_in")
+  expect complaint("2027-01-04T09:30:00,hall,p1,{kind}")
     .starts_with(`3: the time "2027-01-04T09:30:00" isn't like`)
-  expect complaint("9999-12-31T00:00:00Z,hall,p1,probe_trip")
+  expect complaint("9999-12-31T00:00:00Z,hall,p1,{kind}")
     == `3: the time "9999-12-31T00:00:00Z" isn't in the years 1 to 9998`
-  expect complaint("2027-01-04T09:30:00Z,Hall,p1,probe_trip")
+  expect complaint("2027-01-04T09:30:00Z,Hall,p1,{kind}")
     == `3: the zone "Hall" isn't in the site file`
-  expect complaint("2027-01-04T09:30:00Z,hall, ,probe_trip") == `3: the sensor "" is blank`
+  expect complaint("2027-01-04T09:30:00Z,hall, ,{kind}") == `3: the sensor "" is blank`
   expect complaint("2027-01-04T09:30:00Z,hall,p1,smoke")
-    == `3: the kind "smoke" isn't probe_trip or humidity_rise`
+    == `3: the kind "smoke" isn't probe_trip, humidity_rise or check_in`
   expect complaint("2027-01-04T09:30:00Z,hall").starts_with("3: ")
 }

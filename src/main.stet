@@ -5,7 +5,7 @@ import system
 import time { Date }
 import ./delivery { Post, Records }
 import ./digests { Digest, digests_of }
-import ./events { Event }
+import ./events { CheckIn, Event, Rows }
 import ./ledger
 import ./letters
 import ./receipts { in_force, receipt_for }
@@ -67,7 +67,7 @@ fn run(options: Options) {
 }
 
 // All that a run is asked to do, once it has been checked.
-data Job { site: Site, events: List<Event>, week: Date, now: Moment }
+data Job { site: Site, events: List<Event>, check_ins: List<CheckIn>, week: Date, now: Moment }
 
 fn read_job(options: Options) -> Job {
   // No week is reported before it's over.
@@ -89,11 +89,17 @@ fn read_job(options: Options) -> Job {
     fail Failure.bad_input("the week of {week} doesn't end until {cutoff}")
   }
 
-  all_events = options.events.flat_map(file => read_events(file, building))
-  Job { site: building, events: all_events, week, now }
+  var rows = Rows {}
+  for file in options.events {
+    Rows { events: more_events, check_ins } = read_rows(file, building)
+    rows.events.append(more_events)
+    rows.check_ins.append(check_ins)
+  }
+
+  Job { site: building, events: rows.events, check_ins: rows.check_ins, week, now }
 }
 
-fn read_events(file: cli.File, building: Site) -> List<Event> {
+fn read_rows(file: cli.File, building: Site) -> Rows {
   events.parse(
     read_input(file),
     zone => building.floor_by_zone.has(zone),

@@ -708,3 +708,52 @@ test "a warning is fixed when it's queued, and late events bring none" with scen
     ]
   })
 }
+
+// The rest are about check-ins and silences, in November 2026 too.
+
+test "a check-in links no events, and doesn't show that an episode is over" with scenarios {
+  with_tool(() => {
+    rows = """
+      2026-11-10T10:00:00Z,1-lobby,probe-101,probe_trip
+      2026-11-10T10:10:00Z,1-lobby,probe-101,check_in
+      2026-11-10T10:20:00Z,1-lobby,probe-101,probe_trip
+      2026-11-11T10:00:00Z,2-kitchen,probe-201,check_in
+      2026-11-16T05:55:00Z,3-plant,damp-301,humidity_rise
+      2026-11-16T06:05:00Z,3-plant,damp-301,check_in
+      2026-11-16T08:00:00Z,3-plant,damp-301,check_in
+      2026-11-16T09:00:00Z,2-kitchen,probe-201,check_in
+      """
+    to_ann = """
+      1. Began Tue 10 Nov 10:00 GMT, last event Tue 10 Nov 10:00 GMT
+
+         Zone     Floor  First      Last       Probe trips  Humidity rises  Sensors
+         1-lobby  1      Tue 10:00  Tue 10:00            1               0  probe-101
+
+      2. Began Tue 10 Nov 10:20 GMT, last event Tue 10 Nov 10:20 GMT
+
+         Zone     Floor  First      Last       Probe trips  Humidity rises  Sensors
+         1-lobby  1      Tue 10:20  Tue 10:20            1               0  probe-101
+
+      """
+    to_cy = """
+      1. Began Mon 16 Nov 05:55 GMT, last event Mon 16 Nov 05:55 GMT
+         It may still be going, and won't be reported to you again.
+
+         Zone     Floor  First      Last       Probe trips  Humidity rises  Sensors
+         3-plant  3      Mon 05:55  Mon 05:55            0               1  damp-301
+
+      """
+    expect preview_of(9, site_json, rows)
+      == printed("Ann", "1", 9, "2 wet episodes", to_ann)
+        + printed("Bo", "2", 9)
+        + printed("Cy", "3", 9, "1 wet episode", to_cy)
+  })
+}
+
+test "a check-in brings no notice, whatever its date" with scenarios {
+  with_tool(() => {
+    write_file("odd.csv", rows_of(Dated.all).replace("probe_trip", "check_in"))
+    result = run_command("{command} odd.csv")
+    expect result.exit_code == 0 and result.stderr == ""
+  })
+}
