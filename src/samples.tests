@@ -1,9 +1,9 @@
 // What the tests of several modules start from.
 import time { Date }
 import ./digests { Digest, digest_for }
-import ./events { Event }
+import ./events { CheckIn, Event }
 import ./ledger { Batch }
-import ./site { Site, Warden }
+import ./site { Sensor, Site, Warden }
 
 pub const site_json: Str = embed "../example/site.json"
 
@@ -29,4 +29,13 @@ pub fn trip(zone: Str, day: Int, clock: Str) -> Event {
 pub fn dry_digest(warden: Warden) -> Digest {
   batch = Batch { number: 1, week: january(4), is_addition: false, reports: [] }
   digest_for(warden, batch, harbour_house()) else panic("everyone gets a first digest")
+}
+
+pub fn check_in(zone: Str, day: Int, clock: Str) -> CheckIn {
+  CheckIn { time: at(day, clock), zone, sensor: "probe" }
+}
+
+// Harbour House, with a sensor named "probe" listed in each of these zones.
+pub fn watching(zones: [Str]) -> Site {
+  Site { ..harbour_house(), sensors: Set.of(zones.map(zone => Sensor { zone, name: "probe" })) }
 }
