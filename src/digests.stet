@@ -1,7 +1,8 @@
-// Which episodes, and which rows of the warning, go in a warden's digest.
+// Which episodes, rows of the warning and silences go in a warden's digest.
 import time { Date }
 import ./ledger { Batch }
 import ./reports { Report }
+import ./silences { Silence }
 import ./site { Site, Warden }
 import ./warnings { WetSensor }
 import ./weeks { Bounds }
@@ -15,6 +16,7 @@ pub data Digest {
   zones: List<Text>,  // All those on the warden's floors.
   reports: List<Report>,
   warning: List<WetSensor>,
+  silences: List<Silence>,
 }
 
 // Returns none for an addition that has nothing for this warden.
@@ -57,6 +59,18 @@ pub fn digest_for(warden: Warden, batch: Batch, site: Site) -> Digest? {
     }
   }
 
+  // So have their silences.
+  claim if result is some(digest) {
+    every row: Silence {
+      digest.silences.count_of(row)
+        == if site.is_on_floor_of(row.sensor.zone, warden) {
+          batch.silences.count_of(row)
+        } else {
+          0
+        }
+    }
+  }
+
   reports = batch.reports.filter(report => report.is_news_to(warden, site))
   if batch.is_addition and reports.is_empty() { return none }
 
@@ -69,6 +83,7 @@ pub fn digest_for(warden: Warden, batch: Batch, site: Site) -> Digest? {
     zones: site.zones_of(warden),
     reports,
     warning: batch.warning.filter(row => site.is_on_floor_of(row.zone, warden)),
+    silences: batch.silences.filter(row => site.is_on_floor_of(row.sensor.zone, warden)),
   }
 }
 

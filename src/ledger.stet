@@ -5,8 +5,9 @@ import time { Date }
 import ./audiences { Audiences }
 import ./digests { Digest }
 import ./episodes { Episode }
-import ./events { Event }
+import ./events { CheckIn, Event }
 import ./reports { Report, are_distinct, summarize }
+import ./silences { Silence, Watch }
 import ./site { Site, Warden }
 import ./warnings { WetSensor, has_warning, warning_for, weeks_with_warning }
 import ./weeks { Bounds }
@@ -20,6 +21,7 @@ pub data Ledger {
   batch_count: Size = 0,
   told: Audiences = Audiences {},  // Whom the episodes of the reported weeks were sent to.
   is_told_filled_in: Bool = false,
+  check_ins: Set<CheckIn> = Set(),
 }
 
 // The episodes that one run found for one week. Each warden's digest is drawn from these, so a run
@@ -31,6 +33,7 @@ pub data Batch {
   is_addition: Bool,
   reports: List<Report>,
   warning: List<WetSensor> = [],  // The rows of all the floors.
+  silences: List<Silence> = [],   // So are these.
 }
 
 pub data RetiredZone { name: Text }
@@ -169,6 +172,7 @@ pub fn Ledger.plan(edit self, site: Site, events: [Event], week: Date, now: Mome
   if @retired_zone(site) is some(name) { fail RetiredZone { name } }
 
   merged = episodes.merge(@known_with(events), site.adjacency, site.gap)
+  watch = @watch(site, events)
   review = @review(merged, site, @first_week(week, site), week, now)
 
   prove every event: Event {
@@ -178,7 +182,7 @@ pub fn Ledger.plan(edit self, site: Site, events: [Event], week: Date, now: Mome
   }
 
   spec before = self
-  @queue(review.reports, merged, site, week)
+  @queue(review.reports, merged, watch, site, week)
   prove every episode in merged {
     if any report in review.reports { before.is_report_of(report, episode, site) } {
       any batch in @unsent[before.unsent.size..] {
@@ -238,7 +242,14 @@ fn Ledger.missed_warnings(self, merged: [Episode], site: Site, week: Date) -> Li
 
 // Adds a batch for each week that has one of these reports or a missed warning, and for `week` if
 // it has had none.
-fn Ledger.queue(edit self, reports: [Report], merged: [Episode], site: Site, week: Date) {
+fn Ledger.queue(
+  edit self,
+  reports: [Report],
+  merged: [Episode],
+  watch: Watch,
+  site: Site,
+  week: Date,
+) {
   proved require are_distinct(reports)
   claim (old @unsent).is_prefix_of(@unsent)
   claim are_new_batches(@unsent[old @unsent.size..], old @batch_count)
@@ -306,6 +317,7 @@ fn Ledger.queue(edit self, reports: [Report], merged: [Episode], site: Site, wee
       is_addition,
       reports: group,
       warning: if is_addition { [] } else { warning_for(bounds, merged, site) },
+      silences: if is_addition { [] } else { watch.silences(bounds) },
     })
 
     _ = @reported_weeks.swap_remove(began)
@@ -364,6 +376,10 @@ fn Ledger.known_with(self, events: [Event]) -> List<Event> {
   var known = @settled.union(@waiting)
   known.extend(events)
   known.keys()
+}
+
+fn Ledger.watch(self, site: Site, events: [Event]) -> Watch {
+  Watch(site, @known_with(events), @check_ins.keys())
 }
 
 // Returns the known events that are dated more than 24 hours from now.

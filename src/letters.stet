@@ -5,6 +5,7 @@ import smtp
 import unicode
 import ./digests { Digest }
 import ./reports { Report }
+import ./silences { Silence }
 import ./site { Site }
 import ./warnings { WetSensor }
 
@@ -29,7 +30,9 @@ pub fn compose(digest: Digest, site: Site) -> smtp.Mail {
 
 pub fn headline(digest: Digest) -> Text {
   addition = if digest.is_addition { " (addition)" } else { "" }
-  "week of {digest.week}{addition}: {summary_of(digest)}"
+  sensors = Set.of(digest.silences.map(row => row.sensor))
+  silent = if sensors.is_empty() { "" } else { ", {sensors.size.with_noun("sensor")} silent" }
+  "week of {digest.week}{addition}: {summary_of(digest)}{silent}"
 }
 
 fn summary_of(digest: Digest) -> Text {
@@ -64,6 +67,7 @@ fn body_of(digest: Digest, site: Site) -> Text {
 
   for at, report in digest.reports { text.add("\n{at + 1}. {describe(report, digest, site)}") }
   if not digest.warning.is_empty() { text.add("\n{describe_warning(digest.warning, site)}") }
+  if not digest.silences.is_empty() { text.add("\n{describe_silences(digest.silences, site)}") }
   text
 }
 
@@ -116,6 +120,29 @@ fn describe_warning(warning: [WetSensor], site: Site) -> Text {
 
     {indented_table(rows, [:left, :left, :left, :left, :left, :right, :right])}
     """
+}
+
+fn describe_silences(silences: [Silence], site: Site) -> Text {
+  var rows: List<List<Text>> = [["Zone", "Floor", "Sensor", "Last heard", "Heard again"]]
+  for row in silences {
+    rows.push([
+      row.sensor.zone,
+      floor_of(row.sensor.zone, site),
+      row.sensor.name,
+      time_heard(row.last_heard, site),
+      time_heard(row.heard_again, site),
+    ])
+  }
+
+  """
+    Silent: these sensors went unheard for too long, so a leak could have been missed. Check each one and its zone.
+
+    {indented_table(rows, [])}
+    """
+}
+
+fn time_heard(heard: Moment?, site: Site) -> Text {
+  if heard is some(moment) { long_time(moment, site) } else { "not this week" }
 }
 
 fn indented_table(rows: [List<Text>], alignments: [unicode.Align]) -> Text {

@@ -139,6 +139,7 @@ fn plan(job: Job, folder: Path) -> State {
   // This comes first, since such an event may be why its zone can't be removed.
   note_dated_ahead(planned.ledger.dated_ahead(job.events, job.now).keys(), job.site)
 
+  planned.ledger.check_ins.extend(job.check_ins)
   planned.ledger.fill_in_told(job.site)
   left_out = planned.ledger.plan(
     job.site, job.events, job.week, job.now,

@@ -757,3 +757,179 @@ test "a check-in brings no notice, whatever its date" with scenarios {
     expect result.exit_code == 0 and result.stderr == ""
   })
 }
+
+// The example site, with this limit and these pairs of a zone and its sensors.
+fn site_listing(sensors: [(Str, Str)], hours: Int? = none) -> Text {
+  var text = copy site_json
+  for (zone, names) in sensors {
+    text = text.replace("\"name\": \"{zone}\"", "\"name\": \"{zone}\", \"sensors\": [{names}]")
+  }
+
+  if hours is some(limit) { text.replace("15,", "15, \"silence_hours\": {limit},") } else { text }
+}
+
+// A check-in at this time on each of these days of November.
+fn check_ins(source: Str, clock: Str, days: [Int]) -> Text {
+  days.map(day => "2026-11-{day.zero_pad(2)}T{clock}:00Z,{source},check_in\n").join("")
+}
+
+const silent = "Silent: these sensors went unheard for too long, so a leak could have been missed. Check each one and its zone.\n"
+
+test "each warden is told which of their listed sensors went silent" with scenarios {
+  with_tool(() => {
+    site_file = site_listing(
+      [
+        ("1-lobby", `"probe-101", "damp-101"`),
+        ("2-kitchen", `"probe-201"`),
+        ("2-hall", `"damp-202"`),
+        ("3-plant", `"damp-301"`),
+      ],
+      30,
+    )
+    rows = check_ins("1-lobby,damp-101", "12:00", [9, 10, 11, 12, 13, 14, 15])
+      + check_ins("1-lobby,probe-101", "12:00", [9, 10, 11])
+      + check_ins("2-kitchen,probe-201", "12:00", [9, 10, 13, 14, 15])
+      + check_ins("3-plant,damp-301", "12:00", [9, 10, 11, 12, 13, 14, 15])
+      + check_ins("3-plant,spare-302", "12:00", [9])
+      + "2026-11-12T03:00:00Z,1-office,probe-103,probe_trip\n"
+    to_ann = """
+      1. Began Thu 12 Nov 03:00 GMT, last event Thu 12 Nov 03:00 GMT
+
+         Zone      Floor  First      Last       Probe trips  Humidity rises  Sensors
+         1-office  1      Thu 03:00  Thu 03:00            1               0  probe-103
+
+      {silent}
+         Zone     Floor  Sensor     Last heard            Heard again
+         1-lobby  1      probe-101  Wed 11 Nov 12:00 GMT  not this week
+
+      """
+    to_bo = """
+      {no_episode}
+      {silent}
+         Zone       Floor  Sensor     Last heard            Heard again
+         2-hall     2      damp-202   not this week         not this week
+         2-kitchen  2      probe-201  Tue 10 Nov 12:00 GMT  Fri 13 Nov 12:00 GMT
+
+      """
+    expect preview_of(9, site_file, rows)
+      == printed("Ann", "1", 9, "1 wet episode, 1 sensor silent", to_ann)
+        + printed("Bo", "2", 9, "no wet episodes, 2 sensors silent", to_bo)
+        + printed("Cy", "3", 9)
+  })
+}
+
+test "a silence is over 24 hours by default, and a sensor with two is counted once" with scenarios {
+  with_tool(() => {
+    site_file = site_listing([
+      ("1-lobby", `"p"`),
+      ("1-office", `"p"`),
+      ("2-hall", `"damp-202"`),
+      ("3-plant", `"damp-301"`),
+    ])
+    rows = check_ins("1-lobby,p", "06:00", [10, 11, 12, 13, 14, 15])
+      + check_ins("1-office,p", "06:00", [9, 11, 12, 13, 14, 16])
+      + check_ins("2-hall,damp-202", "12:00", [9, 10, 11, 13, 14, 15])
+      + check_ins("3-plant,damp-301", "06:01", [10, 11, 12, 13, 14, 15])
+      + "2026-11-10T06:00:01Z,1-office,p,check_in\n"
+      + "2026-11-12T12:00:00Z,2-hall,damp-202,humidity_rise\n"
+    to_ann = """
+      {no_episode}
+      {silent}
+         Zone      Floor  Sensor  Last heard            Heard again
+         1-office  1      p       Mon 9 Nov 06:00 GMT   Tue 10 Nov 06:00 GMT
+         1-office  1      p       Sat 14 Nov 06:00 GMT  not this week
+
+      """
+    to_bo = """
+      1. Began Thu 12 Nov 12:00 GMT, last event Thu 12 Nov 12:00 GMT
+
+         Zone    Floor  First      Last       Probe trips  Humidity rises  Sensors
+         2-hall  2      Thu 12:00  Thu 12:00            0               1  damp-202
+
+      """
+    to_cy = """
+      {no_episode}
+      {silent}
+         Zone     Floor  Sensor    Last heard     Heard again
+         3-plant  3      damp-301  not this week  Tue 10 Nov 06:01 GMT
+
+      """
+    expect preview_of(9, site_file, rows)
+      == printed("Ann", "1", 9, "no wet episodes, 1 sensor silent", to_ann)
+        + printed("Bo", "2", 9, "1 wet episode", to_bo)
+        + printed("Cy", "3", 9, "no wet episodes, 1 sensor silent", to_cy)
+  })
+}
+
+test "a silence may begin in an earlier week, and is elapsed time when the clocks change"
+    with scenarios {
+  with_tool(() => {
+    site_file = site_listing(
+      [
+        ("1-lobby", `"probe-101"`),
+        ("1-office", `"probe-103"`),
+        ("2-hall", `"damp-202"`),
+        ("3-plant", `"damp-301"`),
+      ],
+      72,
+    )
+    write_file("site.json", site_file.replace("monday", "friday"))
+    write_file(
+      "events.csv",
+      header + """
+        2026-10-10T09:00:00Z,3-plant,damp-301,humidity_rise
+        2026-10-19T12:00:00Z,1-office,probe-103,check_in
+        2026-10-21T12:00:00Z,1-lobby,probe-101,check_in
+        2026-10-23T05:00:00Z,1-office,probe-103,check_in
+        2026-10-23T11:00:00Z,2-hall,damp-202,check_in
+        2026-10-24T18:00:00Z,1-lobby,probe-101,check_in
+        2026-10-25T09:00:00Z,3-plant,damp-301,check_in
+        2026-10-26T05:00:00Z,1-office,probe-103,check_in
+        2026-10-26T11:30:00Z,2-hall,damp-202,check_in
+        2026-10-27T12:00:00Z,1-lobby,probe-101,check_in
+        2026-10-28T09:00:00Z,3-plant,damp-301,check_in
+        2026-10-29T05:00:00Z,1-office,probe-103,check_in
+        2026-10-29T11:00:00Z,2-hall,damp-202,check_in
+        """,
+    )
+    result = run_command("{command} --week 2026-10-23 --dry-run events.csv")
+    expect result.exit_code == 0
+    expect result.stdout.lines().filter(line => line.starts_with("   ")) == [
+      "   Zone     Floor  Sensor     Last heard            Heard again",
+      "   1-lobby  1      probe-101  Wed 21 Oct 13:00 BST  Sat 24 Oct 19:00 BST",
+      "   Zone    Floor  Sensor    Last heard            Heard again",
+      "   2-hall  2      damp-202  Fri 23 Oct 12:00 BST  Mon 26 Oct 11:30 GMT",
+    ]
+  })
+}
+
+test "the silences come after the warning" with scenarios {
+  with_tool(() => {
+    site_file = site_listing([("1-lobby", `"damp-101"`), ("1-office", `"probe-103"`)], 96)
+    rows = stuck_sensor("1-lobby", "damp-101", "2026-11-08T00:00:00Z", 4) + """
+      2026-11-05T12:00:00Z,1-office,probe-103,check_in
+      2026-11-09T09:00:00Z,1-lobby,damp-101,check_in
+      2026-11-12T12:00:00Z,1-lobby,damp-101,check_in
+      2026-11-14T03:00:00Z,1-office,probe-103,probe_trip
+      """
+    to_ann = """
+      1. Began Sat 14 Nov 03:00 GMT, last event Sat 14 Nov 03:00 GMT
+
+         Zone      Floor  First      Last       Probe trips  Humidity rises  Sensors
+         1-office  1      Sat 03:00  Sat 03:00            1               0  probe-103
+
+      {still_wet}
+         Zone     Floor  Sensor    First                Last                 Probe trips  Humidity rises
+         1-lobby  1      damp-101  Mon 9 Nov 12:00 GMT  Mon 9 Nov 12:00 GMT            0               1
+
+      {silent}
+         Zone      Floor  Sensor     Last heard           Heard again
+         1-office  1      probe-103  Thu 5 Nov 12:00 GMT  Sat 14 Nov 03:00 GMT
+
+      """
+    expect preview_of(9, site_file.replace(`"gap_minutes": 15`, `"gap_minutes": 720`), rows)
+      == printed("Ann", "1", 9, "1 new wet episode, 1 zone still wet, 1 sensor silent", to_ann)
+        + printed("Bo", "2", 9)
+        + printed("Cy", "3", 9)
+  })
+}
