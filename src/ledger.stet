@@ -477,9 +477,11 @@ spec fn Ledger.needs_zone(self, name: Text) -> Bool {
   opaque
   (any event in @waiting { event.zone == name and not @settled.has(event) })
     or any batch in @unsent {
-      (any row in batch.warning { row.zone == name }) or any report in batch.reports {
-        any zone in report.zones { zone.name == name }
-      }
+      (any row in batch.warning { row.zone == name })
+        or (any row in batch.silences { row.sensor.zone == name })
+        or any report in batch.reports {
+          any zone in report.zones { zone.name == name }
+        }
     }
 }
 
@@ -498,6 +500,10 @@ fn Ledger.retired_zone(self, site: Site) -> Text? {
   for batch in @unsent {
     for row in batch.warning {
       if not site.floor_by_zone.has(row.zone) { return row.zone }
+    }
+
+    for row in batch.silences {
+      if not site.floor_by_zone.has(row.sensor.zone) { return row.sensor.zone }
     }
 
     for next, report in batch.reports {

@@ -144,8 +144,11 @@ fn plan(job: Job, folder: Path) -> State {
   left_out = planned.ledger.plan(
     job.site, job.events, job.week, job.now,
   ) catch ledger.RetiredZone { name } {
+    is_silent =
+      planned.ledger.unsent.any(batch => batch.silences.any(row => row.sensor.zone == name))
+    unreported = if is_silent { "a silence that isn't" } else { "events that aren't" }
     fail Failure.bad_input(
-      "the zone \"{name}\" has events that aren't reported yet, so it has to stay in the site file"
+      "the zone \"{name}\" has {unreported} reported yet, so it has to stay in the site file"
     )
   }
 

@@ -933,3 +933,51 @@ test "the silences come after the warning" with scenarios {
         + printed("Cy", "3", 9)
   })
 }
+
+// Writes a site with the plant room's sensor, and its rows for the week of the 9th. It's silent
+// from the 10th to the 15th.
+fn write_silent_plant_room() {
+  write_file("site.json", site_listing([("3-plant", `"damp-301"`)], 72))
+  write_file("events.csv", header + check_ins("3-plant,damp-301", "12:00", [10, 15]))
+  write_file("dry.csv", header)
+}
+
+test "a silence is fixed when it's queued, and goes to whoever has its zone by then"
+    with scenarios {
+  with_tool(() => {
+    write_silent_plant_room()
+    set_peer("smtp", :down)
+    expect run_command("{command} --week 2026-11-09 events.csv").exit_code == 1
+
+    // This fills the silence, and its sensor is no longer listed.
+    write_file("late.csv", "{header}2026-11-13T00:00:00Z,3-plant,damp-301,probe_trip\n")
+    write_file("site.json", site_json.replace("cy@", "dee@"))
+    set_peer("smtp", :ok)
+    expect run_command("{command} --week 2026-11-09 late.csv").exit_code == 0
+    expect inbox("dee")
+      == ["2026-11-09: no wet episodes, 1 sensor silent", "2026-11-09 (addition): 1 wet episode"]
+    expect bodies("dee")[0].contains("damp-301  Tue 10 Nov 12:00 GMT  Sun 15 Nov 12:00 GMT")
+  })
+}
+
+test "an unsent silence keeps its zone in the site file, and a saved check-in doesn't"
+    with scenarios {
+  with_tool(() => {
+    write_silent_plant_room()
+    write_file("next.csv", header + check_ins("3-plant,damp-301", "12:00", [17, 30]))
+    is_held = each(false, true)
+    if is_held { set_peer("smtp", :down) }
+    _ = run_command("{command} --week 2026-11-09 events.csv next.csv")
+
+    write_file("site.json", site_json.replace("3-plant", "3-roof"))
+    result = run_command("{command} --week 2026-11-16 dry.csv")
+    if is_held {
+      expect result == refusal(
+        2,
+        `the zone "3-plant" has a silence that isn't reported yet, so it has to stay in the site file`,
+      )
+    } else {
+      expect result.exit_code == 0 and inbox("cy").last() == "2026-11-16: no wet episodes"
+    }
+  })
+}

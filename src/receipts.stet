@@ -31,7 +31,7 @@ pub fn receipt_for(digest: Digest) -> Receipt {
   }
 }
 
-// A receipt stands for just the episodes and the warning rows that were in its mail.
+// A receipt stands for just the episodes, warning rows and silences that were in its mail.
 pub proof fn receipt_stands_for_its_mail(
   warden: Warden,
   batch: Batch,
@@ -41,8 +41,11 @@ pub proof fn receipt_stands_for_its_mail(
   claim if digest_for(warden, batch, site) returns some(digest)
       and receipt_for(digest).reports_in(batch, warden, later_site) returns reports {
     (every report: Report { reports.has(report) == digest.reports.has(report) })
-      and every row in batch.warning {
+      and (every row in batch.warning {
         receipt_for(digest).zones.has(row.zone) == digest.warning.has(row)
+      })
+      and every row in batch.silences {
+        receipt_for(digest).zones.has(row.sensor.zone) == digest.silences.has(row)
       }
   }
 }
@@ -57,6 +60,11 @@ spec fn was_sent(digest: Digest, receipts: [Receipt], ledger: Ledger, site: Site
   (any receipt in receipts { receipt.is_for(digest) })
     and (every row in digest.warning {
       any receipt in receipts { receipt.is_for(digest) and receipt.zones.has(row.zone) }
+    })
+    and (every row in digest.silences {
+      any receipt in receipts {
+        receipt.is_for(digest) and receipt.zones.has(row.sensor.zone)
+      }
     })
     and every report in digest.reports {
       ledger.told.includes(report, digest.warden.id()) or any receipt in receipts {
@@ -152,6 +160,7 @@ fn has_nothing_new(digest: Digest, receipts: [Receipt], sent: Audiences, told: A
   not copies.is_empty()
     and digest.reports.all(report => sent.includes(report, id) or told.includes(report, id))
     and digest.warning.all(row => copies.any(receipt => receipt.zones.has(row.zone)))
+    and digest.silences.all(row => copies.any(receipt => receipt.zones.has(row.sensor.zone)))
 }
 
 // Returns the episodes that were in the mail for which this warden has these receipts.

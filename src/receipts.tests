@@ -118,3 +118,14 @@ test "a digest goes again just if it has a warning row that was in none of its e
   expect ledger.is_due(1, now, receipts + [from_an_addition])
     == now.any(floor => floor != "2" and not first.has(floor) and not second.has(floor))
 }
+
+test "a digest goes again just if it has a silence that was in none of its earlier copies" {
+  var ledger = Ledger {}
+  _ = ledger.plan(samples.watching(["1-lobby", "3-plant"]), [], january(4), at(31, "12:00"))
+
+  (first, second, now) = (some_floors(), some_floors(), some_floors())
+  receipts = [first, second].map(floors => receipt_for(ledger.digest(1, floors)))
+  from_an_addition = Receipt { ..receipt_for(ledger.digest(1, now)), batch: 2 }
+  expect ledger.is_due(1, now, receipts + [from_an_addition])
+    == now.any(floor => floor != "2" and not first.has(floor) and not second.has(floor))
+}
