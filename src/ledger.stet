@@ -57,11 +57,12 @@ pub fn Ledger.plan(edit self, site: Site, events: [Event], week: Date, now: Mome
     }
   }
 
-  // A missed week that has a warning is queued. No other week is, unless it has an episode or is
-  // the one that's asked for.
+  // A missed week that has a warning or a silence is queued. No other week is, unless it has an
+  // episode or is the one that's asked for.
   claim if succeeds
       and episodes.merge((old self).known_with(events), site.adjacency, site.gap) returns merged
-      and (old self).missed_warnings(merged, site, week) returns missed {
+      and (old self).watch(site, events) returns watch
+      and (old self).missed_weeks(merged, watch, site, week) returns missed {
     are_called_for(@unsent[old @unsent.size..], missed, week)
   }
 
@@ -223,8 +224,15 @@ fn Ledger.first_week(self, week: Date, site: Site) -> Date {
   site.calendar.week_from(min(week, @opened_weeks().keys().min() else week))
 }
 
-// Returns the weeks that have a warning, between the latest that was asked for and this run's.
-fn Ledger.missed_warnings(self, merged: [Episode], site: Site, week: Date) -> List<Date> {
+// Returns the weeks that have a warning or a silence, between the latest that was asked for and
+// this run's.
+fn Ledger.missed_weeks(
+  self,
+  merged: [Episode],
+  watch: Watch,
+  site: Site,
+  week: Date,
+) -> List<Date> {
   claim every missed: Date {
     result.has(missed)
       == (site.calendar.is_week(missed)
@@ -233,15 +241,18 @@ fn Ledger.missed_warnings(self, merged: [Episode], site: Site, week: Date) -> Li
         and (every asked: Date {
           if @has_opened(asked) { asked < missed }
         })
-        and has_warning(site.calendar.bounds(missed), merged, site))
+        and (has_warning(site.calendar.bounds(missed), merged, site)
+          or watch.silences(site.calendar.bounds(missed)).size > 0))
   }
 
   latest = @opened_weeks().keys().max() else return []
-  weeks_with_warning(site.calendar.weeks_between(latest, week), merged, site)
+  weeks = site.calendar.weeks_between(latest, week)
+  weeks_with_warning(weeks, merged, site)
+    + weeks.filter(missed => not watch.silences(site.calendar.bounds(missed)).is_empty())
 }
 
-// Adds a batch for each week that has one of these reports or a missed warning, and for `week` if
-// it has had none.
+// Adds a batch for each week that has one of these reports or is one of the `missed_weeks`, and for
+// `week` if it has had none.
 fn Ledger.queue(
   edit self,
   reports: [Report],
@@ -258,7 +269,7 @@ fn Ledger.queue(
     batch.is_addition == (old self).has_opened(batch.week) and batch.has_warning_of(merged, site)
   }
 
-  claim if (old self).missed_warnings(merged, site, week) returns missed {
+  claim if (old self).missed_weeks(merged, watch, site, week) returns missed {
     are_called_for(@unsent[old @unsent.size..], missed, week)
   }
 
@@ -288,7 +299,7 @@ fn Ledger.queue(
   })
 
   opened = @opened_weeks()
-  var required = @missed_warnings(merged, site, week)
+  var required = @missed_weeks(merged, watch, site, week)
   if not opened.has(week) { required.push(week) }  // Even a dry week has a digest.
   due = group_by_week(reports, required, site)
 

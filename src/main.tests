@@ -981,3 +981,53 @@ test "an unsent silence keeps its zone in the site file, and a saved check-in do
     }
   })
 }
+
+test "a missed week that has a silence is mailed to every warden, and an addition has none"
+    with scenarios {
+  with_tool(() => {
+    // The version before check-ins left these.
+    write_file(
+      "state/ledger.json",
+      `{"ledger":{"waiting":[],"settled":[{"time":"2026-11-03T10:00:00.000Z","zone":"1-lobby","sensor":"probe-101","kind":"probe_trip"}],"unsent":[],"reported_weeks":["2026-11-02"],"batch_count":1,"told":{"ids_by_origin":[[{"start":"2026-11-03T10:00:00.000Z","zone":"1-lobby"},["ann@example.com"]]]},"is_told_filled_in":true}}`,
+    )
+    write_file(
+      "state/receipts.json",
+      `{"receipts":[{"week":"2026-11-02","batch":1,"warden":"ann@example.com","zones":["1-lobby","1-office"]},{"week":"2026-11-02","batch":1,"warden":"bo@example.com","zones":["2-kitchen","2-hall"]},{"week":"2026-11-02","batch":1,"warden":"cy@example.com","zones":["3-plant"]}]}`,
+    )
+    site_file = site_listing([("2-hall", `"damp-202"`), ("3-plant", `"damp-301"`)], 72)
+    rows = check_ins("2-hall,damp-202", "12:00", [2, 9, 12, 15, 18, 21])
+      + check_ins("3-plant,damp-301", "12:00", [9, 15, 18, 21])
+      + "2026-11-05T10:00:00Z,2-kitchen,probe-201,probe_trip\n"
+    addition = """
+      This adds to that week's digest, from events that have come in since.
+
+      1. Began Thu 5 Nov 10:00 GMT, last event Thu 5 Nov 10:00 GMT
+
+         Zone       Floor  First      Last       Probe trips  Humidity rises  Sensors
+         2-kitchen  2      Thu 10:00  Thu 10:00            1               0  probe-201
+
+      """
+    to_bo = """
+      {no_episode}
+      {silent}
+         Zone    Floor  Sensor    Last heard           Heard again
+         2-hall  2      damp-202  Mon 2 Nov 12:00 GMT  Mon 9 Nov 12:00 GMT
+
+      """
+    to_cy = """
+      {no_episode}
+      {silent}
+         Zone     Floor  Sensor    Last heard           Heard again
+         3-plant  3      damp-301  Mon 9 Nov 12:00 GMT  Sun 15 Nov 12:00 GMT
+
+      """
+    expect preview_of(16, site_file, rows)
+      == printed("Bo", "2", 2, "1 wet episode", addition).replace("11-02:", "11-02 (addition):")
+        + printed("Ann", "1", 9)
+        + printed("Bo", "2", 9, "no wet episodes, 1 sensor silent", to_bo)
+        + printed("Cy", "3", 9, "no wet episodes, 1 sensor silent", to_cy)
+        + printed("Ann", "1", 16)
+        + printed("Bo", "2", 16)
+        + printed("Cy", "3", 16)
+  })
+}
