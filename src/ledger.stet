@@ -22,6 +22,7 @@ pub data Ledger {
   told: Audiences = Audiences {},  // Whom the episodes of the reported weeks were sent to.
   is_told_filled_in: Bool = false,
   check_ins: Set<CheckIn> = Set(),
+  checked_until: Moment? = none,  // The latest queued week's end, as it was when it was queued.
 }
 
 // The episodes that one run found for one week. Each warden's digest is drawn from these, so a run
@@ -174,6 +175,7 @@ pub fn Ledger.plan(edit self, site: Site, events: [Event], week: Date, now: Mome
 
   merged = episodes.merge(@known_with(events), site.adjacency, site.gap)
   watch = @watch(site, events)
+  earlier_end = @latest_end(site)
   review = @review(merged, site, @first_week(week, site), week, now)
 
   prove every event: Event {
@@ -211,6 +213,7 @@ pub fn Ledger.plan(edit self, site: Site, events: [Event], week: Date, now: Mome
   }
 
   @waiting = review.waiting
+  @checked_until = latest_first_end(@unsent, earlier_end)
   left_out
 }
 
@@ -390,7 +393,24 @@ fn Ledger.known_with(self, events: [Event]) -> List<Event> {
 }
 
 fn Ledger.watch(self, site: Site, events: [Event]) -> Watch {
-  Watch(site, @known_with(events), @check_ins.keys())
+  Watch(site, @known_with(events), @check_ins.keys(), @latest_end(site))
+}
+
+// Returns the end of the latest week that has been queued.
+fn Ledger.latest_end(self, site: Site) -> Moment? {
+  if @checked_until is some(end) { return end }
+
+  // An earlier version didn't save it, though a batch that's still unsent may have it.
+  latest = try @opened_weeks().keys().max()
+  @unsent.first_where(batch => batch.week == latest)?.bounds?.end else site.calendar.end(latest)
+}
+
+// Returns the latest of `earlier_end` and the ends of these batches' weeks. An addition doesn't
+// count, since it checks nothing, and has other bounds than its week had if the cutoff has moved.
+fn latest_first_end(batches: [Batch], earlier_end: Moment?) -> Moment? {
+  var ends = batches.filter_map(batch => if batch.is_addition { none } else { batch.bounds?.end })
+  if earlier_end is some(end) { ends.push(end) }
+  ends.max()
 }
 
 // Returns the known events that are dated more than 24 hours from now.

@@ -1,4 +1,4 @@
-import ./samples { at, harbour_house, january, trip }
+import ./samples { at, check_in, harbour_house, january, trip, watching }
 
 // Plans the week that begins on this day of January, and has all of its mail accepted. Returns a
 // line for each batch, with the week, a + for an addition, and each episode's zones and audience.
@@ -148,4 +148,49 @@ test "a week is caught up for its warning only if it's after the latest that was
     [4, 25] => []
     else => [25]
   }
+}
+
+// Takes in the check-ins and plans a week. Returns when each silence that it queued was over.
+fn Ledger.check(edit self, site: Site, day: Int, check_ins: [CheckIn] = []) -> List<Moment?> {
+  earlier = @unsent.size
+  @check_ins.extend(check_ins)
+  _ = @plan(site, [], january(day), at(31, "12:00"))
+  @unsent[earlier..].flat_map(batch => batch.silences.map(row => row.heard_again))
+}
+
+test "a run that goes back queues no silence, and doesn't let a later one do so" {
+  var ledger = Ledger {}
+  site = watching(["1-lobby"])
+  expect ledger.check(site, 18) == [none]
+  if each(false, true) { ledger.mark_reported(january(18), []) }
+  expect ledger.check(site, 4) == [] and ledger.check(site, 11) == []
+  expect ledger.unsent_weeks()[..2] == [january(4), january(11)]
+}
+
+test "a week that overlaps a queued one has only the silences that end after that one did" {
+  var ledger = Ledger {}, site = watching(["1-lobby"])
+  _ = ledger.check(site, 4)
+  is_reported = each(false, true)
+  if is_reported { ledger.mark_reported(january(4), []) }
+
+  // An earlier version didn't save the end, so it comes from the batch or else the calendar.
+  is_from_earlier_version = each(false, true)
+  if is_from_earlier_version { ledger.checked_until = none }
+  if not (is_reported and is_from_earlier_version) {
+    site.calendar.cutoff_time = time.TimeOfDay.parse(each("03:00", "09:00")) else panic("a time")
+  }
+
+  site.calendar.cutoff_day = :friday
+  heard = check_in("1-lobby", 11, each("06:00", "06:01"))
+  expect ledger.check(site, 8, [heard])
+    == if heard.time == at(11, "06:00") { [none] } else { [heard.time, none] }
+}
+
+test "an addition under a later cutoff doesn't use up hours that were never checked" {
+  var ledger = Ledger {}, later = watching(["1-lobby"])
+  site = watching(["1-lobby"])
+  _ = ledger.check(site, 4, [check_in("1-lobby", 10, "06:30")])
+  later.calendar.cutoff_time = time.TimeOfDay.parse("09:00") else panic("that's a time")
+  _ = ledger.plan(later, [trip("2-hall", 5, "10:00")], january(4), at(31, "12:00"))
+  expect ledger.check(site, 11, [check_in("1-lobby", 11, "07:00")]) == [at(11, "07:00"), none]
 }

@@ -11,12 +11,20 @@ pub data Silence {
 }
 
 // When each listed sensor was heard. A run may check years of weeks, so this is worked out once.
-pub type Watch { histories: List<History>, limit: SilenceLimit }
+pub type Watch { histories: List<History>, limit: SilenceLimit, checked_until: Moment? }
 
 data History { sensor: Sensor, times: List<Moment>, first_check_in: Moment? }
 
-pub fn Watch.new(site: Site, events: [Event], check_ins: [CheckIn]) -> Watch {
-  if site.sensors.is_empty() { return Watch { histories: [], limit: site.silence_limit } }
+// It finds no silence that ends by `checked_until`.
+pub fn Watch.new(
+  site: Site,
+  events: [Event],
+  check_ins: [CheckIn],
+  checked_until: Moment?,
+) -> Watch {
+  if site.sensors.is_empty() {
+    return Watch { histories: [], limit: site.silence_limit, checked_until }
+  }
 
   events_by_sensor = events.group_by(row => Sensor { zone: row.zone, name: row.sensor })
   check_ins_by_sensor = check_ins.group_by(row => Sensor { zone: row.zone, name: row.sensor })
@@ -27,15 +35,16 @@ pub fn Watch.new(site: Site, events: [Event], check_ins: [CheckIn]) -> Watch {
     History { sensor, times: (fired + checked_in).sorted(), first_check_in: checked_in.min() }
   })
 
-  Watch { histories, limit: site.silence_limit }
+  Watch { histories, limit: site.silence_limit, checked_until }
 }
 
 // Returns the week's silences for all of the site's floors, by zone, sensor and time.
 pub fn Watch.silences(self, week: Bounds) -> List<Silence> {
-  @histories.flat_map(history => history.silences(week, @limit))
+  after = max(week.start, @checked_until else week.start)
+  @histories.flat_map(history => history.silences(week, @limit, after))
 }
 
-fn History.silences(self, week: Bounds, limit: SilenceLimit) -> List<Silence> {
+fn History.silences(self, week: Bounds, limit: SilenceLimit, after: Moment) -> List<Silence> {
   first = @times.partition_point(time => time < week.start)
   stop = @times.partition_point(time => time < week.end)
 
@@ -47,7 +56,7 @@ fn History.silences(self, week: Bounds, limit: SilenceLimit) -> List<Silence> {
   for at in first..=stop {
     heard_again: Moment? = if at < stop { @times[at] } else { none }
     (start, end) = (last_heard else week.start, heard_again else week.end)
-    if end - start > limit and end > week.start {
+    if end - start > limit and end > after {
       silences.push(Silence { sensor: @sensor, last_heard, heard_again })
     }
 

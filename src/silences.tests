@@ -4,7 +4,7 @@ import ./samples { at, check_in, january, trip, watching }
 // of five days.
 fn spans(check_ins: [CheckIn], events: [Event] = []) -> List<(Moment?, Moment?)> {
   site = Site { ..watching(["1-lobby"]), silence_limit: 120h }
-  Watch(site, events, check_ins)
+  Watch(site, events, check_ins, none)
     .silences(site.calendar.bounds(january(11)))
     .map(silence => (silence.last_heard, silence.heard_again))
 }
@@ -52,7 +52,7 @@ test "with no check-in from before the week, a sensor is measured from the week'
 test "only listed sensors are silent, in order of zone, sensor and time" {
   var site = watching(["2-hall", "1-lobby"])
   site.sensors.add(Sensor { zone: "1-lobby", name: "damp" })
-  silences = Watch(site, [], [lobby(14, "10:00"), check_in("3-plant", 14, "10:00")])
+  silences = Watch(site, [], [lobby(14, "10:00"), check_in("3-plant", 14, "10:00")], none)
     .silences(site.calendar.bounds(january(11)))
   expect silences.map(row => (row.sensor.zone, row.sensor.name, row.last_heard)) == [
     ("1-lobby", "damp", none),
