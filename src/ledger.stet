@@ -7,7 +7,7 @@ import ./digests { Digest }
 import ./episodes { Episode }
 import ./events { CheckIn, Event }
 import ./reports { Report, are_distinct, summarize }
-import ./silences { Silence, Watch }
+import ./silences { Silence, Watch, still_needed }
 import ./site { Site, Warden }
 import ./warnings { WetSensor, has_warning, warning_for, weeks_with_warning }
 import ./weeks { Bounds }
@@ -21,8 +21,8 @@ pub data Ledger {
   batch_count: Size = 0,
   told: Audiences = Audiences {},  // Whom the episodes of the reported weeks were sent to.
   is_told_filled_in: Bool = false,
-  check_ins: Set<CheckIn> = Set(),
-  checked_until: Moment? = none,  // The latest queued week's end, as it was when it was queued.
+  check_ins: Set<CheckIn> = Set(),  // Planning drops those that no later week needs.
+  checked_until: Moment? = none,    // The latest queued week's end, as it was when it was queued.
 }
 
 // The episodes that one run found for one week. Each warden's digest is drawn from these, so a run
@@ -214,6 +214,7 @@ pub fn Ledger.plan(edit self, site: Site, events: [Event], week: Date, now: Mome
 
   @waiting = review.waiting
   @checked_until = latest_first_end(@unsent, earlier_end)
+  if @checked_until is some(end) { @check_ins = still_needed(@check_ins, end) }
   left_out
 }
 

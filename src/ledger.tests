@@ -194,3 +194,22 @@ test "an addition under a later cutoff doesn't use up hours that were never chec
   _ = ledger.plan(later, [trip("2-hall", 5, "10:00")], january(4), at(31, "12:00"))
   expect ledger.check(site, 11, [check_in("1-lobby", 11, "07:00")]) == [at(11, "07:00"), none]
 }
+
+test "of the check-ins before the latest queued week's end, only each sensor's last is kept" {
+  var ledger = Ledger {}
+  site = watching(["1-lobby"])
+  kept = [
+    check_in("1-lobby", 18, "05:59"),
+    check_in("1-lobby", 18, "06:00"),
+    check_in("1-lobby", 19, "06:00"),
+    CheckIn { ..check_in("1-lobby", 2, "10:00"), sensor: "unlisted" },
+    check_in("2-hall", 12, "10:00"),
+  ]
+  spent = [check_in("1-lobby", 17, "10:00"), check_in("2-hall", 11, "10:00")]
+  _ = ledger.check(site, 11, kept[..] + spent + kept)
+  expect ledger.check_ins == Set.of(kept)
+
+  // They don't come back with an old export, whichever week it's for.
+  _ = ledger.check(site, each(4, 11), spent)
+  expect ledger.check_ins == Set.of(kept)
+}

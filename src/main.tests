@@ -1031,3 +1031,31 @@ test "a missed week that has a silence is mailed to every warden, and an additio
         + printed("Cy", "3", 16)
   })
 }
+
+test "a silence is measured from the check-ins of an earlier run" with scenarios {
+  with_tool(() => {
+    write_silent_plant_room()
+    write_file("early.csv", header + check_ins("3-plant,damp-301", "12:00", [19]))
+    write_file("next.csv", header + check_ins("3-plant,damp-301", "12:00", [22]))
+    expect run_command("{command} --week 2026-11-09 events.csv early.csv").exit_code == 0
+    expect read_file("state/ledger.json") is some(saved) and not saved.contains("2026-11-10")
+
+    expect run_command("{command} --week 2026-11-16 next.csv").exit_code == 0
+    expect bodies("cy")[1]
+      .trim()
+      .ends_with(
+        "Heard again\n   3-plant  3      damp-301  Sun 15 Nov 12:00 GMT  Thu 19 Nov 12:00 GMT"
+      )
+  })
+}
+
+test "whatever fails, a silence is in just one message" with scenarios {
+  with_tool(() => {
+    write_silent_plant_room()
+    arguments = "{command} --week 2026-11-09 events.csv"
+    _ = simulate(() => run_command(arguments))
+    expect run_command(arguments).exit_code == 0
+    expect distinct_mails("cy")
+      == ["Harbour House, week of 2026-11-09: no wet episodes, 1 sensor silent"]
+  })
+}

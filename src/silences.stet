@@ -65,3 +65,19 @@ fn History.silences(self, week: Bounds, limit: SilenceLimit, after: Moment) -> L
 
   silences
 }
+
+// Of the check-ins before `checked_until`, only each sensor's last can bear on a silence that ends
+// after it.
+pub fn still_needed(check_ins: Set<CheckIn>, checked_until: Moment) -> Set<CheckIn> {
+  var latest = Map<Sensor, Moment>()
+  for row in check_ins {
+    sensor = Sensor { zone: row.zone, name: row.sensor }
+    if row.time < checked_until {
+      latest[sensor] = max(row.time, latest.get(sensor) else row.time)
+    }
+  }
+
+  check_ins.filter(row => {
+    row.time >= checked_until or latest.get(Sensor { zone: row.zone, name: row.sensor }) == row.time
+  })
+}
