@@ -414,6 +414,15 @@ fn latest_first_end(batches: [Batch], earlier_end: Moment?) -> Moment? {
   ends.max()
 }
 
+// Whether the week would be checked without a row from any sensor in its last hours.
+pub fn Ledger.is_stale(self, site: Site, events: [Event], week: Date) -> Bool {
+  if site.sensors.is_empty() or @opened_weeks().any(opened => opened >= week) { return false }
+
+  end = site.calendar.end(week)
+  not @check_ins.any(row => 0s < end - row.time <= site.silence_limit)
+    and not @known_with(events).any(row => 0s < end - row.time <= site.silence_limit)
+}
+
 // Returns the known events that are dated more than 24 hours from now.
 pub fn Ledger.dated_ahead(self, events: [Event], now: Moment) -> Set<Event> {
   claim every event: Event {

@@ -213,3 +213,28 @@ test "of the check-ins before the latest queued week's end, only each sensor's l
   _ = ledger.check(site, each(4, 11), spent)
   expect ledger.check_ins == Set.of(kept)
 }
+
+test "one row in the week's last hours, from any sensor or run, shows that an export isn't stale" {
+  var ledger = Ledger {}, events = List<Event>()
+  site = watching(["1-lobby"])
+  lead = each(24h + 1us, 24h, 1us, 0s)
+  time = at(18, "06:00") - lead
+  if each(false, true) {
+    events.push(Event { time, zone: "2-hall", sensor: "unlisted", kind: :probe_trip })
+  } else {
+    ledger.check_ins.add(CheckIn { time, zone: "2-hall", sensor: "unlisted" })
+  }
+
+  if each(false, true) { _ = ledger.run(4, replace(edit events, [])) }
+  expect ledger.is_stale(site, events, january(11)) == (lead == 0s or lead > 24h)
+}
+
+test "an export is stale only if a sensor is listed and the week is later than any that's queued" {
+  var ledger = Ledger {}, site = watching(["1-lobby"])
+  expect not ledger.is_stale(harbour_house(), [], january(11))
+
+  _ = ledger.check(site, 11)
+  if each(false, true) { ledger.mark_reported(january(11), []) }
+  site.calendar.cutoff_time = time.TimeOfDay.parse(each("06:00", "09:00")) else panic("a time")
+  expect [4, 11, 18].map(day => ledger.is_stale(site, [], january(day))) == [false, false, true]
+}

@@ -1,4 +1,4 @@
-// wet-digest --site FILE --state FOLDER [--week DATE] [--dry-run] EVENTS...
+// wet-digest --site FILE --state FOLDER [--week DATE] [--dry-run] [--allow-silence] EVENTS...
 import cli
 import io
 import system
@@ -16,11 +16,12 @@ import ./state { State }
 // Merges sensor events into wet episodes, and mails each floor warden their weekly digest through
 // the relay in SMTP (HOST:PORT). If that needs a login, set SMTP_LOGIN to USER:PASSWORD@HOST.
 data Options {
-  site: cli.File,      // the JSON file of zones, wardens and the cutoff
-  state: cli.File,     // the folder that remembers what has been reported
-  week: WeekDate?,     // the date on which the week began (default: the last week to have ended)
-  dry_run: Bool,       // print the digests, and neither send nor save anything
-  events: EventFiles,  // CSV files with the columns time, zone, sensor and kind
+  site: cli.File,       // the JSON file of zones, wardens and the cutoff
+  state: cli.File,      // the folder that remembers what has been reported
+  week: WeekDate?,      // the date on which the week began (default: the last week to have ended)
+  dry_run: Bool,        // print the digests, and neither send nor save anything
+  allow_silence: Bool,  // go ahead even if no sensor was heard in the week's last silence_hours
+  events: EventFiles,   // CSV files with the columns time, zone, sensor and kind
 }
 
 Options is cli.Cli {
@@ -67,7 +68,14 @@ fn run(options: Options) {
 }
 
 // All that a run is asked to do, once it has been checked.
-data Job { site: Site, events: List<Event>, check_ins: List<CheckIn>, week: Date, now: Moment }
+data Job {
+  site: Site,
+  events: List<Event>,
+  check_ins: List<CheckIn>,
+  week: Date,
+  now: Moment,
+  allows_silence: Bool,
+}
 
 fn read_job(options: Options) -> Job {
   // No week is reported before it's over.
@@ -96,7 +104,14 @@ fn read_job(options: Options) -> Job {
     rows.check_ins.append(check_ins)
   }
 
-  Job { site: building, events: rows.events, check_ins: rows.check_ins, week, now }
+  Job {
+    site: building,
+    events: rows.events,
+    check_ins: rows.check_ins,
+    week,
+    now,
+    allows_silence: options.allow_silence,
+  }
 }
 
 fn read_rows(file: cli.File, building: Site) -> Rows {
@@ -122,6 +137,15 @@ fn plan(job: Job, folder: Path) -> State {
       and not ledger.Ledger.plan called
   }
 
+  // A stale export gets no further, unless that's allowed.
+  claim before ledger.Ledger.plan(_, _, _, _, _) {
+    job.allows_silence
+      or (last ledger.Ledger.is_stale(_, building, all_events, week) returned false
+        and identical(building, job.site)
+        and all_events == job.events
+        and week == job.week)
+  }
+
   claim if succeeds {
     any ledger.Ledger.plan(after_plan, _, _, _, _) returned _ {
       identical(result.ledger, after_plan)
@@ -140,6 +164,13 @@ fn plan(job: Job, folder: Path) -> State {
   note_dated_ahead(planned.ledger.dated_ahead(job.events, job.now).keys(), job.site)
 
   planned.ledger.check_ins.extend(job.check_ins)
+  if not job.allows_silence and planned.ledger.is_stale(job.site, job.events, job.week) {
+    hours = (job.site.silence_limit.seconds() / 3600).with_noun("hour")
+    fail Failure.bad_input(
+      "no sensor was heard in the last {hours} of the week of {job.week}, so the export may be stale: give a newer one, or add --allow-silence if there was a real outage"
+    )
+  }
+
   planned.ledger.fill_in_told(job.site)
   left_out = planned.ledger.plan(
     job.site, job.events, job.week, job.now,
@@ -194,6 +225,7 @@ fn send(job: Job, folder: Path) {
   }
 
   claim before delivery.deliver(_, _, _, _) { State.save_ledger returned _ }
+  claim before State.save_ledger(_) { plan returned _ }
   claim before plan(planned_job, _) { identical(planned_job, job) and io.lock returned _ }
 
   // A run succeeds only if every week that had something queued is reported.

@@ -1059,3 +1059,64 @@ test "whatever fails, a silence is in just one message" with scenarios {
       == ["Harbour House, week of 2026-11-09: no wet episodes, 1 sensor silent"]
   })
 }
+
+// Writes last week's export, whose last row is two hours into the week of the 9th.
+fn write_stale_export() {
+  write_file("site.json", site_listing([("1-lobby", `"probe-101"`), ("3-plant", `"damp-301"`)]))
+  write_file(
+    "stale.csv",
+    header
+      + check_ins("1-lobby,probe-101", "08:00", [2, 3, 4, 5, 6, 7, 8, 9])
+      + check_ins("3-plant,damp-301", "20:00", [2, 3, 4, 5, 6, 7, 8]),
+  )
+}
+
+test "a stale export is refused, and nothing is sent or saved" with scenarios {
+  with_tool(() => {
+    write_stale_export()
+    if each(false, true) {
+      set_peer("smtp", :down)
+      expect run_command("{command} --week 2026-11-02 stale.csv").exit_code == 1
+      set_peer("smtp", :ok)
+    }
+
+    saved = read_file("state/ledger.json")
+    expect run_command("{command} --week 2026-11-09{each("", " --dry-run")} stale.csv") == refusal(
+      2,
+      "no sensor was heard in the last 24 hours of the week of 2026-11-09, so the export may be stale: give a newer one, or add --allow-silence if there was a real outage",
+    )
+    expect read_file("state/ledger.json") == saved and inbox("ann") == []
+  })
+}
+
+test "--allow-silence reports an outage, and isn't needed to finish its week" with scenarios {
+  with_tool(() => {
+    write_stale_export()
+    to_ann = """
+      {no_episode}
+      {silent}
+         Zone     Floor  Sensor     Last heard           Heard again
+         1-lobby  1      probe-101  Mon 9 Nov 08:00 GMT  not this week
+
+      """
+    to_cy = """
+      {no_episode}
+      {silent}
+         Zone     Floor  Sensor    Last heard           Heard again
+         3-plant  3      damp-301  Sun 8 Nov 20:00 GMT  not this week
+
+      """
+    arguments = "{command} --week 2026-11-09 stale.csv"
+    expect run_command("{arguments} --dry-run --allow-silence") == CommandResult {
+      stdout: printed("Ann", "1", 9, "no wet episodes, 1 sensor silent", to_ann)
+        + printed("Bo", "2", 9)
+        + printed("Cy", "3", 9, "no wet episodes, 1 sensor silent", to_cy),
+    }
+
+    set_peer("smtp", :down)
+    expect run_command("{arguments} --allow-silence").exit_code == 1
+    set_peer("smtp", :ok)
+    expect run_command(arguments).exit_code == 0
+    expect inbox("cy") == ["2026-11-09: no wet episodes, 1 sensor silent"]
+  })
+}
