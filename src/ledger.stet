@@ -62,7 +62,7 @@ pub fn Ledger.plan(edit self, site: Site, events: [Event], week: Date, now: Mome
   // episode or is the one that's asked for.
   claim if succeeds
       and episodes.merge((old self).known_with(events), site.adjacency, site.gap) returns merged
-      and (old self).watch(site, events) returns watch
+      and (old self).watch(site, (old self).known_with(events)) returns watch
       and (old self).missed_weeks(merged, watch, site, week) returns missed {
     are_called_for(@unsent[old @unsent.size..], missed, week)
   }
@@ -173,8 +173,9 @@ pub fn Ledger.plan(edit self, site: Site, events: [Event], week: Date, now: Mome
 
   if @retired_zone(site) is some(name) { fail RetiredZone { name } }
 
-  merged = episodes.merge(@known_with(events), site.adjacency, site.gap)
-  watch = @watch(site, events)
+  known = @known_with(events)
+  watch = @watch(site, known)
+  merged = episodes.merge(known, site.adjacency, site.gap)
   earlier_end = @latest_end(site)
   review = @review(merged, site, @first_week(week, site), week, now)
 
@@ -393,8 +394,8 @@ fn Ledger.known_with(self, events: [Event]) -> List<Event> {
   known.keys()
 }
 
-fn Ledger.watch(self, site: Site, events: [Event]) -> Watch {
-  Watch(site, @known_with(events), @check_ins.keys(), @latest_end(site))
+fn Ledger.watch(self, site: Site, known: [Event]) -> Watch {
+  Watch(site, known, @check_ins.keys(), @latest_end(site))
 }
 
 // Returns the end of the latest week that has been queued.
