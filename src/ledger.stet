@@ -7,7 +7,7 @@ import ./digests { Digest }
 import ./episodes { Episode }
 import ./events { CheckIn, Event }
 import ./reports { Report, are_distinct, summarize }
-import ./silences { Silence, Watch, still_needed }
+import ./silences { Silence, Watch, has_no_repeats, is_silence, still_needed }
 import ./site { Site, Warden }
 import ./warnings { WetSensor, has_warning, warning_for, weeks_with_warning }
 import ./weeks { Bounds }
@@ -55,6 +55,37 @@ pub fn Ledger.plan(edit self, site: Site, events: [Event], week: Date, now: Mome
       and episodes.merge((old self).known_with(events), site.adjacency, site.gap) returns merged {
     every batch in @unsent[old @unsent.size..] {
       batch.is_addition == (old self).has_opened(batch.week) and batch.has_warning_of(merged, site)
+    }
+  }
+
+  // It also has each of the week's silences once, by all the known rows, and an addition has none.
+  claim if succeeds
+      and (old self).known_with(events) returns known
+      and (old self).latest_end(site) returns checked_until {
+    every batch in @unsent[old @unsent.size..] {
+      has_no_repeats(batch.silences) and batch.bounds is some(bounds) and every row: Silence {
+        batch.silences.has(row)
+          == (not batch.is_addition
+            and is_silence(row, bounds, site, known, (old @check_ins).keys(), checked_until))
+      }
+    }
+  }
+
+  // No later run queues a silence that ends by the end of a week that has been queued, so it needs
+  // few of the check-ins from before then.
+  claim if succeeds {
+    @checked_until is some(until)
+      and (if old @checked_until is some(earlier) { earlier <= until })
+      and (every batch in @unsent {
+        if not batch.is_addition and batch.bounds is some(bounds) { bounds.end <= until }
+      })
+      and @check_ins == still_needed(old @check_ins, until)
+  }
+
+  // That mark only moves to the end of a week that has been checked.
+  claim if succeeds {
+    @checked_until == (old self).latest_end(site) or any batch in @unsent {
+      not batch.is_addition and batch.bounds is some(bounds) and @checked_until == bounds.end
     }
   }
 
@@ -247,13 +278,12 @@ fn Ledger.missed_weeks(
           if @has_opened(asked) { asked < missed }
         })
         and (has_warning(site.calendar.bounds(missed), merged, site)
-          or watch.silences(site.calendar.bounds(missed)).size > 0))
+          or watch.finds_any(site.calendar.bounds(missed))))
   }
 
   latest = @opened_weeks().keys().max() else return []
   weeks = site.calendar.weeks_between(latest, week)
-  weeks_with_warning(weeks, merged, site)
-    + weeks.filter(missed => not watch.silences(site.calendar.bounds(missed)).is_empty())
+  weeks_with_warning(weeks, merged, site) + watch.weeks_with_silence(weeks, site)
 }
 
 // Adds a batch for each week that has one of these reports or is one of the `missed_weeks`, and for
@@ -274,6 +304,7 @@ fn Ledger.queue(
     batch.is_addition == (old self).has_opened(batch.week) and batch.has_warning_of(merged, site)
   }
 
+  claim every batch in @unsent[old @unsent.size..] { batch.has_silences_of(watch) }
   claim if (old self).missed_weeks(merged, watch, site, week) returns missed {
     are_called_for(@unsent[old @unsent.size..], missed, week)
   }
@@ -395,11 +426,21 @@ fn Ledger.known_with(self, events: [Event]) -> List<Event> {
 }
 
 fn Ledger.watch(self, site: Site, known: [Event]) -> Watch {
+  claim if @latest_end(site) returns checked_until {
+    every row: Silence, week: Bounds {
+      result.finds(row, week)
+        == is_silence(row, week, site, known, @check_ins.keys(), checked_until)
+    }
+  }
+
   Watch(site, known, @check_ins.keys(), @latest_end(site))
 }
 
 // Returns the end of the latest week that has been queued.
 fn Ledger.latest_end(self, site: Site) -> Moment? {
+  claim if @checked_until is some(end) { result == end }
+  claim (result is none) == (@checked_until is none and not any week: Date { @has_opened(week) })
+
   if @checked_until is some(end) { return end }
 
   // An earlier version didn't save it, though a batch that's still unsent may have it.
@@ -417,6 +458,20 @@ fn latest_first_end(batches: [Batch], earlier_end: Moment?) -> Moment? {
 
 // Whether the week would be checked without a row from any sensor in its last hours.
 pub fn Ledger.is_stale(self, site: Site, events: [Event], week: Date) -> Bool {
+  claim if site.calendar.end(week) returns end {
+    result
+      == (site.sensors.size > 0
+        and (every other: Date {
+          if @has_opened(other) { other < week }
+        })
+        and (every row in @check_ins { row.time >= end or end - row.time > site.silence_limit })
+        and every row: Event {
+          if @remembers(row) or events.has(row) {
+            row.time >= end or end - row.time > site.silence_limit
+          }
+        })
+  }
+
   if site.sensors.is_empty() or @opened_weeks().any(opened => opened >= week) { return false }
 
   end = site.calendar.end(week)
@@ -484,6 +539,13 @@ spec fn Batch.has_bounds_of(self, site: Site) -> Bool {
 spec fn Batch.has_warning_of(self, merged: [Episode], site: Site) -> Bool {
   if @is_addition { return @warning.size == 0 }
   @bounds is some(bounds) and @warning == warning_for(bounds, merged, site)
+}
+
+spec fn Batch.has_silences_of(self, watch: Watch) -> Bool {
+  opaque
+  has_no_repeats(@silences) and @bounds is some(bounds) and every row: Silence {
+    @silences.has(row) == (not @is_addition and watch.finds(row, bounds))
+  }
 }
 
 spec fn Ledger.has_opened(self, week: Date) -> Bool {
