@@ -266,8 +266,6 @@ pub proof fn dropped_check_ins_change_no_silence(
   if still_needed(saved, dropped_until) returns needed
       and (every other: CheckIn { all.has(other) == (saved.has(other) or added.has(other)) })
       and (every other: CheckIn { kept.has(other) == (needed.has(other) or added.has(other)) }) {
-    prove every other in kept { all.has(other) }
-    prove every other in all { kept.has(other) or is_superseded(other, kept, checked_until) }
     superseded_check_ins_change_no_silence(all, kept, row, week, site, events, checked_until)
   }
 }

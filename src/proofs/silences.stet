@@ -59,9 +59,6 @@ proof fn superseded_check_ins_change_no_silence(
     == is_silence(row, week, site, events, all, until)
 
   sensor = row.sensor
-  prove every time: Moment {
-    if was_heard(sensor, time, events, kept) { was_heard(sensor, time, events, all) }
-  }
 
   prove every time: Moment {
     if was_heard(sensor, time, events, all) {
@@ -71,7 +68,6 @@ proof fn superseded_check_ins_change_no_silence(
     }
   }
 
-  prove if has_checked_in(sensor, week.start, kept) { has_checked_in(sensor, week.start, all) }
   prove if has_checked_in(sensor, week.start, all) {
     has_checked_in(sensor, week.start, kept) or any later in kept {
       was_heard(sensor, later.time, events, kept) and week.start <= later.time < until
