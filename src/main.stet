@@ -263,6 +263,8 @@ fn send(job: Job, folder: Path) {
         not unreported.is_empty() or delivery.deliver(week: done) returned true
       }
 
+      invariant every done in weeks[..at] { delivery.deliver(week: done) called }
+
       is_reported = delivery.deliver(
         week,
         digests_of(week, batches, job.site),
