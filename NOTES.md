@@ -67,7 +67,8 @@
   latest one's local date and time, zone and sensor. Notices go to standard error, and change no exit
   code.
 - A week that was missed since the latest one that was asked for is mailed to every warden if it has a
-  warning or a silence. "Latest" goes by the week's date, here and for a stale export.
+  warning or a silence. That fixes its warning, as any first digest does. "Latest" goes by the week's
+  date, here and for a stale export.
 - Each run goes by the current site file, and errs toward telling: a warden whose zones have changed
   may hear of an episode a second time, and so may one whose episode is cut in two.
 - If the cutoff changes, what isn't queued yet goes by the new weeks, and the earliest of those is the
@@ -98,6 +99,6 @@
   in no warning, and its rows have to be left out of the exports too.
 - The state folder keeps every event for good, at about 100 bytes each, to recognize it in later
   exports, and who was sent each episode. A run waits for any other that's using the folder.
-- Check-ins are kept for unlisted sensors too, so one that's listed later is measured from its last row.
+- Check-ins are kept for unlisted sensors too, and count once the sensor is listed.
 - A state folder with receipts.json but no ledger.json is refused, even in a dry run, and left as it
   is. One that's missing or empty is a fresh start.
