@@ -1,9 +1,7 @@
 # Notes
 
 ## Open questions
-- **Should a silence be listed if it ends between two weeks?** Moving the cutoff from 06:00 to 09:00
-  leaves three hours that are in no week. A digest lists only the silences that end after its week's
-  start, so one that ends in those hours is listed only if it was already too long at 06:00.
+None.
 
 ## Rules that must always hold
 1. Every event belongs to exactly one episode.
@@ -20,12 +18,14 @@
    is. No listed silence has a row of that sensor inside it that was known by then, however the rows
    were split between exports.
 10. Check-ins change no episode and no warning.
+11. The mail is the same whichever of a zone's names a row gives.
+12. A site file with no former names changes no zone's name, in a row or in the state folder.
 
 ## Other rules
 - A step of exactly the gap still links two events.
 - An event at the very instant of the cutoff is in the new week. A cutoff that the clocks repeat
   counts the first time, and one that they skip comes as much later as they jumped.
-- Rows with the same time, zone, sensor and kind are one event.
+- Rows with the same time, zone, sensor and kind are one event, whichever of the zone's names they give.
 - One bad row, such as a zone that isn't in the site file or a year outside 1 to 9998, stops the run
   before anything is sent.
 - Every floor needs a warden. A floor may have several, and a warden with several floors gets one
@@ -84,9 +84,10 @@
   warden or a mended address gets it.
 - Once a warden's digest is accepted, it's sent again only if it now holds an episode, a warning row or
   a silence that they weren't sent. It then goes whole, as the same report. An episode is known by its
-  first event, so it counts as another if a late event moves its start. A receipt from a version that
-  didn't save the warden's zones only vouches for episodes if their mail was the digest as it was
-  queued, or as it is now.
+  first event, so it counts as another if a late event moves its start. Of events at the same instant,
+  the first goes by zone name, so a warden whose zones have changed may get a second copy after a rename
+  too. A receipt from a version that didn't save the warden's zones only vouches for episodes if their
+  mail was the digest as it was queued, or as it is now.
 - Otherwise, a new warden is told of an episode that was already reported only when it has a new event
   on their floor. The same goes for a warden who never had it and takes over a floor or a zone where
   it was reported. A new address counts as a new warden.
@@ -94,6 +95,10 @@
   it counts as new until the end of the run after the one that sends that mail.
 - If a shorter gap or a lost neighbor cuts a reported episode in two, the part that's cut off is an
   episode of its own, and is told as one if it has a new event.
+- A renamed zone keeps all that the state folder knows of it: its events and check-ins, who was told,
+  and which digests were accepted. So a rename alone brings no addition and no second copy.
+- Mail that's held across a rename shows the new name, and is sorted by it. Its text has changed, so it
+  has a new Message-ID.
 - A zone can't be removed from the site file while it has events that aren't reported, or is in the
   warning or the silences of an unfinished week. Saved check-ins never hold it. Once it's removed, it's
   in no warning, and its rows have to be left out of the exports too.
