@@ -13,6 +13,7 @@ pub data Site {
   calendar: Calendar,
   gap: Gap,
   floor_by_zone: Map<Text, Text>,
+  zone_by_former_name: Map<Text, Text>,
   adjacency: Adjacency,
   wardens: List<Warden>,
   sensors: Set<Sensor>,  // Only these can be called silent.
@@ -41,6 +42,9 @@ pub fn Site.zones_of(self, warden: Warden) -> List<Text> {
   @floor_by_zone.keys().filter(zone => @is_on_floor_of(zone, warden))
 }
 
+// Returns the name that a zone has now. Any name that isn't a former one is returned as it is.
+pub fn Site.current_name(self, name: Text) -> Text { @zone_by_former_name.get(name) else name }
+
 // The site file, as it's written.
 data SiteFile is Json {
   name: Name,
@@ -54,7 +58,15 @@ data SiteFile is Json {
 }
 
 data CutoffEntry { day: Weekday, time: time.TimeOfDay }
-data ZoneEntry { name: Name, floor: Name, adjacent: List<Name> = [], sensors: List<Name> = [] }
+
+data ZoneEntry {
+  name: Name,
+  floor: Name,
+  formerly: List<Name> = [],
+  adjacent: List<Name> = [],
+  sensors: List<Name> = [],
+}
+
 data WardenEntry { name: Name, email: Text, floors: List<Name> }
 
 type SilenceHours = Int where 1 <= it <= 120, "must be from 1 to 120"
@@ -118,6 +130,7 @@ pub fn parse(source: [u8]) -> Site {
     calendar: Calendar { time_zone, cutoff_day: file.cutoff.day, cutoff_time: file.cutoff.time },
     gap: 1m * Int(file.gap_minutes),
     adjacency: read_adjacency(file.zones, floor_by_zone),
+    zone_by_former_name: read_former_names(file.zones, floor_by_zone),
     floor_by_zone,
     wardens,
     sensors: read_sensors(file.zones),
@@ -170,6 +183,25 @@ fn read_floors(zones: [ZoneEntry]) -> Map<Text, Text> {
   }
 
   floor_by_zone
+}
+
+fn read_former_names(zones: [ZoneEntry], floor_by_zone: Map<Text, Text>) -> Map<Text, Text> {
+  var zone_by_former_name = Map<Text, Text>()
+  for zone in zones {
+    for name in zone.formerly {
+      if floor_by_zone.has(name) {
+        fail InvalidSite { reason: "the former name \"{name}\" is also a zone's current name" }
+      }
+
+      if zone_by_former_name.has(name) {
+        fail InvalidSite { reason: "the former name \"{name}\" is listed twice" }
+      }
+
+      zone_by_former_name[name] = zone.name
+    }
+  }
+
+  zone_by_former_name
 }
 
 fn read_adjacency(zones: [ZoneEntry], floor_by_zone: Map<Text, Text>) -> Adjacency {

@@ -56,3 +56,39 @@ test "silence_hours is a whole number from 1 to 120, and 24 by default" {
   other = each("0", "121", "-1", "1.5", `"24"`, "null", "true")
   expect complaint("15", "15, \"silence_hours\": {other}").contains("silence_hours")
 }
+
+// The example, with these as the former names of both zones on floor 1.
+fn complaint_of_floor_1(names: Str) -> Text {
+  complaint(`"floor": "1"`, `"floor": "1", "formerly": ` + names)
+}
+
+fn complaint_of_plant(names: Str) -> Text {
+  complaint(`"floor": "3"`, `"floor": "3", "formerly": ` + names)
+}
+
+test "each former name stands for its zone, and is matched exactly" {
+  site = parse(example.replace(`"floor": "3"`, `"floor": "3", "formerly": ["3-tank", "3-Plant"]`))
+  names: List<Text> = ["3-tank", "3-Plant", "3-plant", "3-Tank", "1-lobby"]
+  expect names.map(name => site.current_name(name))
+    == ["3-plant", "3-plant", "3-plant", "3-Tank", "1-lobby"]
+
+  expect complaint_of_floor_1("[]") == "accepted"
+  expect complaint_of_plant(each(`[""]`, `["tank "]`, `["a\nb"]`)).contains("must be one line")
+}
+
+test "a former name is no zone's current name, and is listed once" {
+  current = each("3-plant", "1-lobby")
+  expect complaint_of_plant("[\"{current}\"]")
+    == "the former name \"{current}\" is also a zone's current name"
+  expect complaint_of_floor_1(`["3-plant"]`)
+    == `the former name "3-plant" is also a zone's current name`
+
+  expect complaint_of_plant(`["store", "tank", "store"]`)
+    == `the former name "store" is listed twice`
+  expect complaint_of_floor_1(`["store"]`) == `the former name "store" is listed twice`
+}
+
+test "a neighbor is given by its current name" {
+  expect complaint(`"name": "1-office"`, `"name": "1-annex", "formerly": ["1-office"]`)
+    == `"1-lobby" is adjacent to "1-office", which isn't a zone`
+}
