@@ -16,25 +16,26 @@ pub data InvalidFile { line: Int, reason: Text }
 
 const columns: List<Text> = ["time", "zone", "sensor", "kind"]
 
-// Refuses the whole file for one bad row, since a row that was skipped could be a leak.
-pub fn parse(text: Str, is_known_zone: fn(Str) -> Bool) -> Rows {
-  parse_rows(text, is_known_zone) catch csv.ParseError(e) {
+// Refuses the whole file for one bad row, since a row that was skipped could be a leak. Each row
+// gets the name that `zone_named` returns for its zone.
+pub fn parse(text: Str, zone_named: fn(Str) -> Text?) -> Rows {
+  parse_rows(text, zone_named) catch csv.ParseError(e) {
     fail InvalidFile { line: e.line, reason: "{e.kind.message()}" }
   }
 }
 
-fn parse_rows(text: Str, is_known_zone: fn(Str) -> Bool) -> Rows {
+fn parse_rows(text: Str, zone_named: fn(Str) -> Text?) -> Rows {
   var rows = csv.named_reader(text, ',')
   if columns.first_where(name => not rows.names.has(name)) is some(missing) {
     fail InvalidFile { line: 1, reason: "the header has no column named {missing}" }
   }
 
   var parsed = Rows {}
-  while rows.next() { parsed.add(rows, is_known_zone) }
+  while rows.next() { parsed.add(rows, zone_named) }
   parsed
 }
 
-fn Rows.add(edit self, row: csv.Reader, is_known_zone: fn(Str) -> Bool) {
+fn Rows.add(edit self, row: csv.Reader, zone_named: fn(Str) -> Text?) {
   moment = time.parse(cell(row, "time")) else fail invalid_cell(
     row,
     "time",
@@ -46,8 +47,7 @@ fn Rows.add(edit self, row: csv.Reader, is_known_zone: fn(Str) -> Bool) {
     fail invalid_cell(row, "time", "isn't in the years 1 to 9998")
   }
 
-  zone = cell(row, "zone")
-  if not is_known_zone(zone) { fail invalid_cell(row, "zone", "isn't in the site file") }
+  zone = zone_named(cell(row, "zone")) else fail invalid_cell(row, "zone", "isn't in the site file")
 
   sensor = cell(row, "sensor")
   if sensor.is_empty() { fail invalid_cell(row, "sensor", "is blank") }

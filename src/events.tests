@@ -1,4 +1,8 @@
-fn read(text: Str) -> List<Event> { parse(text, zone => zone == "hall").events }
+fn only_hall(name: Str) -> Text? {
+  if name == "hall" { name } else { none }
+}
+
+fn read(text: Str) -> List<Event> { parse(text, only_hall).events }
 
 // What's said of a file whose third line is `row`.
 fn complaint(row: Str) -> Text {
@@ -25,7 +29,7 @@ test "a dry week is a header with no rows, and not an empty file" {
 }
 
 test "a check-in isn't an event" {
-  expect parse("time,zone,sensor,kind\n1970-01-01T00:00:00Z,hall,p1, check_in \n", _ => true)
+  expect parse("time,zone,sensor,kind\n1970-01-01T00:00:00Z,hall,p1, check_in \n", only_hall)
     == Rows { check_ins: [CheckIn { time: Moment.epoch(), zone: "hall", sensor: "p1" }] }
 }
 

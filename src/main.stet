@@ -117,7 +117,7 @@ fn read_job(options: Options) -> Job {
 fn read_rows(file: cli.File, building: Site) -> Rows {
   events.parse(
     read_input(file),
-    zone => building.floor_by_zone.has(zone),
+    name => building.zone_named(name),
   ) catch events.InvalidFile { line, reason } {
     fail Failure.bad_input("{file.text()}: line {line}: {reason}")
   }

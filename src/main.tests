@@ -1120,3 +1120,143 @@ test "--allow-silence reports an outage, and isn't needed to finish its week" wi
     expect inbox("cy") == ["2026-11-09: no wet episodes, 1 sensor silent"]
   })
 }
+
+// The rest are about renamed zones.
+
+// The site, once 1-office has become 1-annex. The new name is sorted before 1-lobby.
+fn with_annex(site_file: Str = site_json, formerly: Str = `"1-office"`) -> Text {
+  site_file
+    .replace("1-office", "1-annex")
+    .replace(`"name": "1-annex"`, "\"name\": \"1-annex\", \"formerly\": [{formerly}]")
+}
+
+test "an export may mix a zone's names, and the mail shows the current one" with scenarios {
+  with_tool(() => {
+    site_file = with_annex().replace(`"name": "2-hall"`, `"name": "2-hall", "formerly": []`)
+    rows = """
+      2026-11-03T10:00:00Z,2-kitchen,probe-201,probe_trip
+      2026-11-03T10:10:00Z,1-office,damp-102,humidity_rise
+      2026-11-03T10:25:00Z,1-annex,probe-102,probe_trip
+      2026-11-05T14:00:00Z,1-office,probe-102,probe_trip
+
+      """
+    to_bo = """
+      1. Began Tue 3 Nov 10:00 GMT, last event Tue 3 Nov 10:25 GMT
+
+         Zone       Floor  First      Last       Probe trips  Humidity rises  Sensors
+         2-kitchen  2      Tue 10:00  Tue 10:00            1               0  probe-201
+         1-annex    1      Tue 10:10  Tue 10:25            1               1  damp-102, probe-102
+
+      """
+    to_ann = """
+      {to_bo}
+      2. Began Thu 5 Nov 14:00 GMT, last event Thu 5 Nov 14:00 GMT
+
+         Zone     Floor  First      Last       Probe trips  Humidity rises  Sensors
+         1-annex  1      Thu 14:00  Thu 14:00            1               0  probe-102
+
+      """
+
+    // A row that's given under both names is one event.
+    repeats = each("", rows.replace("1-office", "1-annex"))
+    expect preview_of(2, site_file, rows + repeats)
+      == printed("Ann", "1", 2, "2 wet episodes", to_ann)
+        + printed("Bo", "2", 2, "1 wet episode", to_bo)
+        + printed("Cy", "3", 2)
+  })
+}
+
+test "a warning has one row for a sensor under all its zone's names, sorted by the current one"
+    with scenarios {
+  with_tool(() => {
+    site_file = with_annex(site_json.replace("15,", "1440,"), `"1-office", "1-store"`)
+    rows = """
+      2026-11-01T08:00:00Z,1-store,damp-102,humidity_rise
+      2026-11-02T07:00:00Z,1-office,damp-102,humidity_rise
+      2026-11-02T20:00:00Z,1-lobby,probe-101,probe_trip
+      2026-11-03T09:00:00Z,1-annex,damp-102,humidity_rise
+      """
+    to_ann = """
+      {no_episode}
+      {still_wet}
+         Zone     Floor  Sensor     First                Last                 Probe trips  Humidity rises
+         1-annex  1      damp-102   Mon 2 Nov 07:00 GMT  Tue 3 Nov 09:00 GMT            0               2
+         1-lobby  1      probe-101  Mon 2 Nov 20:00 GMT  Mon 2 Nov 20:00 GMT            1               0
+
+      """
+    expect preview_of(2, site_file, rows)
+      == printed("Ann", "1", 2, "no new wet episodes, 2 zones still wet", to_ann)
+        + printed("Bo", "2", 2)
+        + printed("Cy", "3", 2)
+  })
+}
+
+test "a sensor is heard under any of its zone's names" with scenarios {
+  with_tool(() => {
+    site_file =
+      site_listing([("1-lobby", `"probe-101"`), ("1-office", `"damp-102", "probe-102"`)], 72)
+    rows = """
+      2026-11-03T06:00:00Z,1-office,probe-102,check_in
+      2026-11-05T18:00:00Z,1-annex,probe-102,check_in
+      2026-11-08T06:00:00Z,1-office,probe-102,check_in
+      2026-11-03T07:00:00Z,1-office,damp-102,check_in
+      2026-11-07T07:00:00Z,1-annex,damp-102,check_in
+      2026-11-04T08:00:00Z,1-lobby,probe-101,check_in
+      """
+    to_ann = """
+      {no_episode}
+      {silent}
+         Zone     Floor  Sensor     Last heard           Heard again
+         1-annex  1      damp-102   Tue 3 Nov 07:00 GMT  Sat 7 Nov 07:00 GMT
+         1-lobby  1      probe-101  Wed 4 Nov 08:00 GMT  not this week
+
+      """
+    expect preview_of(2, with_annex(site_file), rows)
+      == printed("Ann", "1", 2, "no wet episodes, 2 sensors silent", to_ann)
+        + printed("Bo", "2", 2)
+        + printed("Cy", "3", 2)
+  })
+}
+
+const ahead_in_office = "2099-01-01T00:00:00Z,1-office,probe-102,probe_trip\n"
+const ahead_in_annex_notice = "wet-digest: 1 event is dated more than 24 hours ahead, so a clock may be wrong: the latest is 2099-01-01 00:00 GMT, in 1-annex, from probe-102\n"
+
+test "a notice gives a zone's current name" with scenarios {
+  with_tool(() => {
+    write_file("site.json", with_annex())
+    write_file("ahead.csv", header + ahead_in_office)
+    expect run_command("{command} --week 2026-11-02 --dry-run ahead.csv") == CommandResult {
+      stdout: printed("Ann", "1", 2) + printed("Bo", "2", 2) + printed("Cy", "3", 2),
+      stderr: ahead_in_annex_notice,
+    }
+  })
+}
+
+test "a former name that's misused is refused, and so is a row that misspells one" with scenarios {
+  with_tool(() => {
+    write_file("lobby.csv", "{header}2026-11-03T10:00:00Z,1-lobby,probe-101,probe_trip\n")
+    (site_file, complaint) = each(
+      (
+        with_annex().replace(`["2-hall", "1-annex"]`, `["2-hall", "1-office"]`),
+        `"2-kitchen" is adjacent to "1-office", which isn't a zone`,
+      ),
+      (
+        with_annex(formerly: `"1-office", "3-plant"`),
+        `the former name "3-plant" is also a zone's current name`,
+      ),
+      (
+        with_annex(formerly: `"1-office", "old-store"`)
+          .replace(`"floor": "3"`, `"floor": "3", "formerly": ["old-store"]`),
+        `the former name "old-store" is listed twice`,
+      ),
+    )
+    write_file("site.json", site_file)
+    expect run_command("{command} --week 2026-11-02 --dry-run lobby.csv")
+      == refusal(2, "site.json: {complaint}")
+
+    write_file("site.json", with_annex())
+    write_file("bad.csv", "{header}2026-11-03T10:00:00Z,1-Office,probe-102,probe_trip\n")
+    expect run_command("{command} --week 2026-11-02 --dry-run bad.csv")
+      == refusal(2, `bad.csv: line 2: the zone "1-Office" isn't in the site file`)
+  })
+}

@@ -45,6 +45,11 @@ pub fn Site.zones_of(self, warden: Warden) -> List<Text> {
 // Returns the name that a zone has now. Any name that isn't a former one is returned as it is.
 pub fn Site.current_name(self, name: Text) -> Text { @zone_by_former_name.get(name) else name }
 
+// Returns the current name of the zone that has this name, or once had it.
+pub fn Site.zone_named(self, name: Str) -> Text? {
+  if @floor_by_zone.has(name) { name } else { @zone_by_former_name.get(name) }
+}
+
 // The site file, as it's written.
 data SiteFile is Json {
   name: Name,
