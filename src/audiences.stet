@@ -1,7 +1,7 @@
 // Which wardens each episode has gone to. Its zones don't show that, since the site may change.
 import ./episodes { Episode }
 import ./reports { Report }
-import ./site { Warden }
+import ./site { Site, Warden }
 
 // Names an episode by its first event, which it still holds however it grows.
 pub data Origin { start: Moment, zone: Text }
@@ -54,4 +54,15 @@ pub fn Audiences.of(self, episode: Episode) -> Set<Text> {
   }
 
   ids
+}
+
+pub fn Audiences.renamed(self, site: Site) -> Audiences {
+  var ids_by_origin = Map<Origin, List<Text>>()
+  for origin, ids in @ids_by_origin {
+    // An episode may have been told under two names, before the site said that they're one zone.
+    current = Origin { ..origin, zone: site.current_name(origin.zone) }
+    for id in ids { ids_by_origin.get_or_insert(current, []).push_unique(id) }
+  }
+
+  Audiences { ids_by_origin }
 }

@@ -1,5 +1,5 @@
 // What's remembered from one run to the next, and the decision of what each week has to report.
-part review, proofs/review
+part renames, review, proofs/review
 
 import time { Date }
 import ./audiences { Audiences }

@@ -160,7 +160,9 @@ fn plan(job: Job, folder: Path) -> State {
     })
   }
 
-  // This comes first, since such an event may be why its zone can't be removed.
+  planned.ledger.rename_zones(job.site)
+
+  // This comes before any refusal, since such an event may be why its zone can't be removed.
   note_dated_ahead(planned.ledger.dated_ahead(job.events, job.now).keys(), job.site)
 
   planned.ledger.check_ins.extend(job.check_ins)

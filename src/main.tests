@@ -1260,3 +1260,68 @@ test "a former name that's misused is refused, and so is a row that misspells on
       == refusal(2, `bad.csv: line 2: the zone "1-Office" isn't in the site file`)
   })
 }
+
+test "an episode that was reported before a rename isn't told again, even as it grows"
+    with scenarios {
+  with_tool(() => {
+    write_file("office.csv", "{header}2027-02-22T05:55:00Z,1-office,p1,probe_trip\n")
+    expect run_command("{command} --week 2027-02-15 office.csv").exit_code == 0
+
+    write_file("site.json", with_annex())
+    write_file(
+      "annex.csv",
+      header + """
+        2027-02-22T06:05:00Z,1-annex,h1,humidity_rise
+        2027-02-22T06:10:00Z,2-kitchen,p2,probe_trip
+        """,
+    )
+    expect run_command("{command} {each("annex.csv", "office.csv annex.csv")}").exit_code == 0
+    expect inbox("ann") == ["2027-02-15: 1 wet episode", "2027-02-22: no wet episodes"]
+    expect inbox("bo") == [
+      "2027-02-15: no wet episodes",
+      "2027-02-15 (addition): 1 wet episode",
+      "2027-02-22: no wet episodes",
+    ]
+    expect bodies("bo")[1]
+      .contains("1-annex    1      Mon 05:55  Mon 06:05            1               1  p1, h1")
+  })
+}
+
+test "a saved event that isn't due yet is one event, under its zone's new name" with scenarios {
+  with_tool(() => {
+    write_file("ahead.csv", header + ahead_in_office)
+    expect run_command("{command} ahead.csv").exit_code == 0
+
+    write_file("site.json", with_annex())
+    result = run_command("{command} {each("ahead.csv", "before.csv --week 2027-02-15")}")
+    expect result.exit_code == 0 and result.stderr == ahead_in_annex_notice
+  })
+}
+
+test "a silence is measured from a check-in that was saved under a former name" with scenarios {
+  with_tool(() => {
+    site_file = site_listing([("1-office", `"p"`)], 72)
+    write_file("site.json", site_file)
+    write_file("events.csv", header + check_ins("1-office,p", "12:00", [10, 13, 15]))
+    expect run_command("{command} --week 2026-11-09 events.csv").exit_code == 0
+
+    expect preview_of(16, with_annex(site_file), check_ins("1-annex,p", "12:00", [19, 22]))
+      .contains("1-annex  1      p       Sun 15 Nov 12:00 GMT  Thu 19 Nov 12:00 GMT\n")
+  })
+}
+
+test "whoever was told of an episode under either name isn't told again" with scenarios {
+  with_tool(() => {
+    expect run_command("{command} --week 2027-02-22 after.csv").exit_code == 0
+
+    // The zone was once renamed by editing the export, while Dee stood in for Ann.
+    write_file("site.json", site_json.replace("1-office", "1-annex").replace("ann@", "dee@"))
+    write_file("edited.csv", header + after_cutoff.replace("1-office", "1-annex"))
+    expect run_command("{command} edited.csv").exit_code == 0
+
+    write_file("site.json", with_annex().replace("ann@", each("ann@", "dee@")))
+    write_file("more.csv", "{header}2027-02-22T06:10:00Z,1-annex,p1,probe_trip\n")
+    expect run_command("{command} after.csv more.csv")
+      == CommandResult { stdout: "The week of 2027-02-22 is already reported.\n" }
+  })
+}
