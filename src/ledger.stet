@@ -8,7 +8,7 @@ import ./episodes { Episode }
 import ./events { CheckIn, Event }
 import ./reports { Report, are_distinct, summarize }
 import ./silences { Silence, Watch, has_no_repeats, is_silence, still_needed }
-import ./site { Site, Warden }
+import ./site { Sensor, Site, Warden }
 import ./warnings { WetSensor, has_warning, warning_for, weeks_with_warning }
 import ./weeks { Bounds }
 

@@ -160,7 +160,7 @@ fn plan(job: Job, folder: Path) -> State {
     })
   }
 
-  planned.ledger.rename_zones(job.site)
+  planned.rename_zones(job.site)
 
   // This comes before any refusal, since such an event may be why its zone can't be removed.
   note_dated_ahead(planned.ledger.dated_ahead(job.events, job.now).keys(), job.site)

@@ -1325,3 +1325,74 @@ test "whoever was told of an episode under either name isn't told again" with sc
       == CommandResult { stdout: "The week of 2027-02-22 is already reported.\n" }
   })
 }
+
+// In the week of the 9th, two episodes begin at one instant, and one of them in two zones at once.
+// The lobby and the office also have a row each in the warning, and two silences.
+fn write_busy_week() -> Text {
+  write_file(
+    "busy.csv",
+    header
+      + stuck_sensor("1-lobby", "p", "2026-11-08T12:00:00Z", 4)
+      + stuck_sensor("1-office", "p", "2026-11-08T12:00:00Z", 4)
+      + """
+        2026-11-13T10:00:00Z,1-lobby,p,probe_trip
+        2026-11-13T10:00:00Z,1-office,p,probe_trip
+        2026-11-13T10:00:00Z,1-basin,p,probe_trip
+        2026-11-16T05:00:00Z,3-plant,p,check_in
+
+        """,
+  )
+  site_listing([("1-lobby", `"p"`), ("1-office", `"p"`)])
+    .replace("15,", "720,")
+    .replace(`"zones": [`, `"zones": [{ "name": "1-basin", "floor": "1" },`)
+}
+
+const busy_week = "--week 2026-11-09 busy.csv"
+
+test "mail that's held across a rename reads as if the zone had always had its new name"
+    with scenarios {
+  with_tool(() => {
+    site_file = write_busy_week()
+    write_file("site.json", site_file)
+    set_peer("smtp", :down)
+    expect run_command("{command} {busy_week}").exit_code == 1
+
+    write_file("site.json", with_annex(site_file))
+    if each(false, true) { expect run_command("{command} {busy_week}").exit_code == 1 }
+
+    held = run_command("{command} {busy_week} --dry-run")
+    expect held == run_command("--site site.json --state fresh {busy_week} --dry-run")
+    expect held.stdout.lines().filter(line => line.starts_with("   1-")).map(line => line[5..10])
+      == ["annex", "lobby", "basin", "annex", "lobby", "annex", "annex", "lobby", "lobby"]
+  })
+}
+
+// Leaves the busy week unfinished, as if only Ann's digest had been accepted. Then the office is
+// renamed, and a run saves the ledger with its new name but gets no mail out.
+fn rename_after_anns_receipt(receipt_fields: Str) {
+  site_file = write_busy_week()
+  write_file("site.json", site_file)
+  set_peer("smtp", :down)
+  expect run_command("{command} {busy_week}").exit_code == 1
+  write_file(
+    "state/receipts.json",
+    `{"receipts":[{"week":"2026-11-09","batch":1,"warden":"ann@example.com",FIELDS}]}`.replace(
+      "FIELDS",
+      receipt_fields,
+    ),
+  )
+
+  write_file("site.json", with_annex(site_file))
+  if each(false, true) { expect run_command("{command} {busy_week}").exit_code == 1 }
+  set_peer("smtp", :ok)
+}
+
+test "whatever fails, a digest that was accepted before a rename isn't sent again" with scenarios {
+  with_tool(() => {
+    rename_after_anns_receipt(`"zones":["1-basin","1-lobby","1-office"]`)
+    _ = simulate(() => run_command("{command} {busy_week}"))
+    expect run_command("{command} {busy_week}").exit_code == 0
+    expect inbox("ann") == []
+    expect distinct_mails("bo") == ["Harbour House, week of 2026-11-09: no wet episodes"]
+  })
+}

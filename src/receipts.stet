@@ -8,8 +8,8 @@ import ./ledger { Batch, Ledger }
 import ./reports { Report }
 import ./site { Site, Warden }
 
-// Shows that the relay accepted one warden's digest from one batch. A batch never changes, so the
-// zones that the warden had then say what was in the mail.
+// Shows that the relay accepted one warden's digest from one batch. Only its zones' names ever
+// change, so the zones that the warden had then say what was in the mail.
 pub data Receipt {
   week: Date,
   batch: Size,
@@ -48,6 +48,10 @@ pub proof fn receipt_stands_for_its_mail(
         receipt_for(digest).zones.has(row.sensor.zone) == digest.silences.has(row)
       }
   }
+}
+
+pub fn Receipt.renamed(self, site: Site) -> Receipt {
+  Receipt { ..self, zones: @zones.map(zone => site.current_name(zone)) }
 }
 
 fn Receipt.is_for(self, digest: Digest) -> Bool {

@@ -61,6 +61,12 @@ pub fn summarize(episode: Episode, reported: Set<Event>, may_continue: Bool) -> 
   Report { start: episode.start(), end: episode.end(), zones, may_continue }
 }
 
+// Zones that the episode reached at the same instant go by name, so another may now be its first.
+pub fn Report.renamed(self, site: Site) -> Report {
+  zones = @zones.map(zone => WetZone { ..zone, name: site.current_name(zone.name) })
+  Report { ..self, zones: zones.sorted_by(zone => (zone.first, zone.name[..])) }
+}
+
 // A warden is told of an episode that touched their floor, unless they've been told already. That's
 // taken to be so if it was reported in one of their zones, and this report wasn't queued for them.
 pub fn Report.is_news_to(self, warden: Warden, site: Site) -> Bool {

@@ -7,6 +7,7 @@ import ./delivery { Records }
 import ./digests { Digest }
 import ./ledger { Ledger }
 import ./receipts { Receipt }
+import ./site { Site }
 
 pub type State { folder: Path, pub ledger: Ledger, pub readonly receipts: Set<Receipt> }
 
@@ -47,6 +48,13 @@ fn State.drop_spent_receipts(edit self) {
 
   unsent = Set.of(@ledger.unsent.map(batch => batch.number))
   @receipts.retain(receipt => unsent.has(receipt.batch))
+}
+
+// The two files are saved at different times, so either may have names that the other has left
+// behind. That's safe because a former name stays listed, and every run renames both.
+pub fn State.rename_zones(edit self, site: Site) {
+  @ledger.rename_zones(site)
+  @receipts = Set.of(@receipts.map(receipt => receipt.renamed(site)))
 }
 
 pub fn State.save_ledger(self) {
