@@ -1369,17 +1369,14 @@ test "mail that's held across a rename reads as if the zone had always had its n
 
 // Leaves the busy week unfinished, as if only Ann's digest had been accepted. Then the office is
 // renamed, and a run saves the ledger with its new name but gets no mail out.
-fn rename_after_anns_receipt(receipt_fields: Str) {
+fn rename_after_anns_receipt() {
   site_file = write_busy_week()
   write_file("site.json", site_file)
   set_peer("smtp", :down)
   expect run_command("{command} {busy_week}").exit_code == 1
   write_file(
     "state/receipts.json",
-    `{"receipts":[{"week":"2026-11-09","batch":1,"warden":"ann@example.com",FIELDS}]}`.replace(
-      "FIELDS",
-      receipt_fields,
-    ),
+    `{"receipts":[{"week":"2026-11-09","batch":1,"warden":"ann@example.com","zones":["1-basin","1-lobby","1-office"]}]}`,
   )
 
   write_file("site.json", with_annex(site_file))
@@ -1389,10 +1386,28 @@ fn rename_after_anns_receipt(receipt_fields: Str) {
 
 test "whatever fails, a digest that was accepted before a rename isn't sent again" with scenarios {
   with_tool(() => {
-    rename_after_anns_receipt(`"zones":["1-basin","1-lobby","1-office"]`)
+    rename_after_anns_receipt()
     _ = simulate(() => run_command("{command} {busy_week}"))
     expect run_command("{command} {busy_week}").exit_code == 0
     expect inbox("ann") == []
     expect distinct_mails("bo") == ["Harbour House, week of 2026-11-09: no wet episodes"]
+  })
+}
+
+test "an earlier version's receipt still holds once the ledger is saved with new names"
+    with scenarios {
+  with_tool(() => {
+    set_peer("smtp", :down)
+    expect run_command("{command} after.csv").exit_code == 1
+    write_file(
+      "state/receipts.json",
+      `{"receipts":[{"week":"2027-02-22","batch":1,"warden":"ann@example.com","contents":"5506ef4019817b2804b801b17b8ac099ae53927b5fc07536293781854a242c9a"}]}`,
+    )
+
+    write_file("site.json", with_annex())
+    expect run_command("{command} after.csv").exit_code == 1
+    set_peer("smtp", :ok)
+    expect run_command("{command} after.csv").exit_code == 0
+    expect inbox("ann") == [] and inbox("bo") == ["2027-02-22: no wet episodes"]
   })
 }

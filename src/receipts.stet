@@ -208,7 +208,8 @@ fn Receipt.reports_in(self, batch: Batch, warden: Warden, site: Site) -> List<Re
   batch.reports.filter(report => report.was_news_to(@warden, zones))
 }
 
+// The hash is of the names and the order that the episodes were queued with, before any rename.
 fn hash_of(reports: [Report]) -> Text {
-  origins = reports.map(report => "{report.start.micros()} {report.zones[0].name}")
-  codec.hex(sha256.sha256(origins.join("\n")))
+  origins = reports.map(report => (report.start.micros(), report.first_zone_as_queued())).sorted()
+  codec.hex(sha256.sha256(origins.map(((start, zone)) => "{start} {zone}").join("\n")))
 }

@@ -129,3 +129,28 @@ test "a digest goes again just if it has a silence that was in none of its earli
   expect ledger.is_due(1, now, receipts + [from_an_addition])
     == now.any(floor => floor != "2" and not first.has(floor) and not second.has(floor))
 }
+
+// The site, with these floors given to Ann, once its lobby has these names.
+fn site_with_lobby(names: Str, floors: List<Text>) -> Site {
+  var renamed = site.parse(samples.site_json.replace(`"1-lobby"`, names))
+  renamed.wardens[0].floors = floors
+  renamed
+}
+
+test "an earlier version's receipt stands for the same episodes however often a zone is renamed" {
+  (hash, has_plant) = each(
+    ("0b01f72a1eada0325f7d93b05a142fe5deebe7814927af5c44fdaeba9af90683", true),
+    ("9c72b3ac4395e289fb5fabcc6c6a78b7785e67e7927f9ddd7c2b253a33c749ab", false),
+  )
+  floors = some_floors()
+  var ledger = two_episodes()
+
+  // Both names are sorted after 3-plant, so the two episodes change places.
+  for names in [`"foyer", "formerly": ["1-lobby"]`, `"hall", "formerly": ["1-lobby", "foyer"]`] {
+    building = site_with_lobby(names, floors)
+    ledger.rename_zones(building)
+    digest = digests_of(january(4), ledger.unsent, building)[0]
+    expect in_force(Set.of([old_receipt(hash)]), ledger, building).has(receipt_for(digest))
+      == (has_plant or not floors.has("3"))
+  }
+}

@@ -8,7 +8,8 @@ pub data Report {
   end: Moment,
   zones: List<WetZone>,  // In the order in which the episode reached them.
   may_continue: Bool,
-  owed_to: List<Text> = [],  // The ids of the wardens that it was queued for.
+  owed_to: List<Text> = [],         // The ids of the wardens that it was queued for.
+  queued_first_zone: Text? = none,  // A rename notes this, since an old receipt may have its hash.
 } where zones.size > 0
 
 pub data WetZone {
@@ -64,8 +65,14 @@ pub fn summarize(episode: Episode, reported: Set<Event>, may_continue: Bool) -> 
 // Zones that the episode reached at the same instant go by name, so another may now be its first.
 pub fn Report.renamed(self, site: Site) -> Report {
   zones = @zones.map(zone => WetZone { ..zone, name: site.current_name(zone.name) })
-  Report { ..self, zones: zones.sorted_by(zone => (zone.first, zone.name[..])) }
+  Report {
+    ..self,
+    zones: zones.sorted_by(zone => (zone.first, zone.name[..])),
+    queued_first_zone: @first_zone_as_queued(),
+  }
 }
+
+pub fn Report.first_zone_as_queued(self) -> Text { @queued_first_zone else @zones[0].name }
 
 // A warden is told of an episode that touched their floor, unless they've been told already. That's
 // taken to be so if it was reported in one of their zones, and this report wasn't queued for them.
