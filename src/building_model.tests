@@ -26,6 +26,7 @@ pub type Change =
   | move_zone(Zone, Floor)
   | toggle_floor(Person, Floor)
   | toggle_door(Zone)
+  | rename_zone(Zone)
   | set_gap(Gap)
   | set_cutoff(Cutoff)
 
@@ -33,6 +34,7 @@ pub type Change =
 pub data Building {
   floors: [Floor; 4] = [0, 1, 1, 2],
   doors: [Bool; 4] = [true, true, true, false],
+  rename_counts: [Int; 4] = [0; 4],
   duties: Set<(Person, Floor)> = Set.of([(:ann, 0), (:bo, 1), (:cy, 2)]),
   gap: Gap = :usual,
   cutoff: Cutoff = :monday,
@@ -46,6 +48,7 @@ pub fn Building.apply(edit self, change: Change) {
       if @duties.has(duty) { _ = @duties.swap_remove(duty) } else { @duties.add(duty) }
     }
     :toggle_door(zone) => @doors[zone] = not @doors[zone]
+    :rename_zone(zone) => @rename_counts[zone] += 1
     :set_gap(gap) => @gap = gap
     :set_cutoff(cutoff) => @cutoff = cutoff
   }
@@ -65,11 +68,20 @@ pub fn Building.may_cut(self, earlier: Building) -> Bool {
   @gap.minutes < earlier.gap.minutes or zones.any(zone => earlier.doors[zone] and not @doors[zone])
 }
 
+// Each rename moves a zone to the other end of the alphabet, which reorders events that tie.
+fn name_after(zone: Zone, rename_count: Int) -> Text {
+  if rename_count == 0 { return "{zone}" }
+  "{if (zone + rename_count) % 2 == 0 { "+" } else { "z" }}{zone}.{rename_count}"
+}
+
+fn Building.name_of(self, zone: Zone) -> Text { name_after(zone, @rename_counts[zone]) }
+
 // Writes the site file, and has the program read it.
 pub fn Building.site(self) -> Site {
   zone_entries = zones.map(zone => {
-    next = if @doors[zone] { "\"{(zone + 1) % 4}\"" } else { "" }
-    "\{\"name\":\"{zone}\",\"floor\":\"{@floors[zone]}\",\"adjacent\":[{next}]}"
+    next = if @doors[zone] { "\"{@name_of((zone + 1) % 4)}\"" } else { "" }
+    formerly = List.filled_by(@rename_counts[zone], count => "\"{name_after(zone, count)}\"")
+    "\{\"name\":\"{@name_of(zone)}\",\"formerly\":[{formerly.join(",")}],\"floor\":\"{@floors[zone]}\",\"adjacent\":[{next}]}"
   })
 
   warden_entries = Person.all.filter_map(person => {
@@ -96,8 +108,8 @@ pub fn Trip.moment(self) -> Moment {
 }
 
 // Each trip has a sensor of its own, named by its position, so that a digest can be traced back.
-pub fn Trip.event(self, position: Int) -> Event {
-  Event { time: @moment(), zone: "{@zone}", sensor: "{position}", kind: :probe_trip }
+pub fn Trip.event(self, position: Int, building: Building) -> Event {
+  Event { time: @moment(), zone: building.name_of(@zone), sensor: "{position}", kind: :probe_trip }
 }
 
 fn Building.links(self, a: Trip, b: Trip) -> Bool {
@@ -130,7 +142,7 @@ pub fn Building.week_of(self, trips: [Trip], members: [Int]) -> Date {
 
 pub fn all_changes() -> List<Change> {
   floors: List<Floor> = [0, 1, 2]
-  var changes = zones.map(zone => Change.toggle_door(zone))
+  var changes = zones.flat_map(zone => [Change.toggle_door(zone), Change.rename_zone(zone)])
   for floor in floors {
     for zone in zones { changes.push(:move_zone(zone, floor)) }
     for person in Person.all { changes.push(:toggle_floor(person, floor)) }

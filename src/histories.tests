@@ -62,7 +62,7 @@ fn History.run(edit self, run: Run) {
 
   var events = List<Event>()
   for trip in run.trips {
-    events.push(trip.event(@trips.size))
+    events.push(trip.event(@trips.size, @building))
     @trips.push(trip)
   }
 
@@ -70,6 +70,7 @@ fn History.run(edit self, run: Run) {
   io.make_folders("state")
   var saved = state.load("state")
   queued_count = saved.ledger.unsent.size
+  saved.rename_zones(site)
   saved.ledger.fill_in_told(site)
   week = site.calendar.week_from(january(@day))
   expect saved.ledger.plan(site, events, week, at(31, "12:00") + 48h) == []

@@ -1411,3 +1411,73 @@ test "an earlier version's receipt still holds once the ledger is saved with new
     expect inbox("ann") == [] and inbox("bo") == ["2027-02-22: no wet episodes"]
   })
 }
+
+// A row from November 2026, on a grid that's coarse enough for ties and for long episodes.
+data GridRow {
+  zone: GridZone,
+  step: GridStep,
+  is_check_in: Bool,
+  has_former_name: Bool,  // Once the office is renamed, its rows may still call it that.
+}
+
+type GridZone = lobby | office | kitchen
+type GridStep = Int where 0 <= it <= 7
+data GridRun { rows: List<GridRow>, is_next_week: Bool, is_relay_down: Bool }
+type GridRuns = List<GridRun> where it.size <= 2 and it.all(run => run.rows.size <= 8)
+
+fn GridRow.line(self, office: Str) -> Text {
+  zone = match @zone {
+    :lobby => "1-lobby"
+    :office => office
+    :kitchen => "2-kitchen"
+  }
+
+  moment = every_12_hours("2026-11-07T12:00:00Z", 8)[@step]
+  "{moment},{zone},p,{if @is_check_in { "check_in" } else { "probe_trip" }}\n"
+}
+
+// Returns what a dry run prints, and then a real one. Each folder has its own site and state.
+fn run_in(folder: Str, day: Int, site_file: Str, lines: [Text]) -> (CommandResult, CommandResult) {
+  write_file("{folder}/site.json", site_file)
+  write_file("{folder}/events.csv", header + lines.join(""))
+  arguments = "--site {folder}/site.json --state {folder}/state --week 2026-11-{day.zero_pad(2)} --allow-silence {folder}/events.csv"
+  (run_command("{arguments} --dry-run"), run_command(arguments))
+}
+
+test "after a rename, the mail is that of a zone that always had its new name" (
+  before: GridRuns,
+  after: GridRuns,
+) with scenarios {
+  set_time_limit(120s)
+  with_tool(() => {
+    old_site = site_listing([("1-lobby", `"p"`), ("1-office", `"p"`)]).replace("15,", "720,")
+    var day = 2
+    for i, run in before
+        + after
+        + [GridRun { rows: [], is_next_week: true, is_relay_down: false }] {
+      if run.is_next_week { day = min(day + 7, 16) }
+      set_peer("smtp", if run.is_relay_down { :down } else { :ok }, optional: true)
+
+      is_renamed = i >= before.size
+      (preview, result) = run_in(
+        "renamed",
+        day,
+        if is_renamed { with_annex(old_site) } else { old_site },
+        run.rows.map(
+          row => row.line(
+            if is_renamed and not row.has_former_name { "1-annex" } else { "1-office" }
+          )
+        ),
+      )
+      (expected_preview, expected_result) = run_in(
+        "always",
+        day,
+        old_site.replace("1-office", "1-annex"),
+        run.rows.map(row => row.line("1-annex")),
+      )
+
+      expect preview.exit_code == 0 and result == expected_result
+      if is_renamed { expect preview == expected_preview }
+    }
+  })
+}
