@@ -42,3 +42,13 @@ for week, lower in [("2026-06-01", ["1 wet episode"] * 51), ("2026-06-08", still
     counts = [mail["subject"].split(": ")[1] for _, mail in mails]
     # Floor 50 is next to the lower half, so its trips are part of the long episode.
     assert counts == lower + ["168 wet episodes"] * 49, counts
+
+# Every zone is renamed, and the export still has the old names. None of its events is new.
+for zone in zones:
+    adjacent = [f"new-{name}" for name in zone["adjacent"]]
+    zone.update(name=f"new-{zone['name']}", formerly=[zone["name"]], adjacent=adjacent)
+with open("site.json", "w") as file:
+    json.dump({**site, "gap_minutes": 10, "zones": zones, "wardens": wardens}, file)
+
+result, mails = relay.run("--week", "2026-06-08", "events.csv")
+assert (result.returncode, result.stderr, mails) == (0, "", []), result
