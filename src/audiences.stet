@@ -57,12 +57,25 @@ pub fn Audiences.of(self, episode: Episode) -> Set<Text> {
 }
 
 pub fn Audiences.renamed(self, site: Site) -> Audiences {
-  var ids_by_origin = Map<Origin, List<Text>>()
-  for origin, ids in @ids_by_origin {
-    // An episode may have been told under two names, before the site said that they're one zone.
-    current = Origin { ..origin, zone: site.current_name(origin.zone) }
-    for id in ids { ids_by_origin.get_or_insert(current, []).push_unique(id) }
+  claim every start: Moment, zone: Text, id: Text {
+    result.has(start, zone, id)
+      == any saved: Text { site.current_name(saved) == zone and @has(start, saved, id) }
   }
 
-  Audiences { ids_by_origin }
+  var renamed = Audiences {}
+  for origin, ids in @ids_by_origin {
+    invariant every start: Moment, zone: Text, id: Text {
+      renamed.has(start, zone, id) == any saved: Text {
+        site.current_name(saved) == zone
+          and @has(start, saved, id)
+          and not _rest.has(Origin { start, zone: saved })
+      }
+    }
+
+    // An episode may have been told under two names, before the site said that they're one zone.
+    current = Origin { ..origin, zone: site.current_name(origin.zone) }
+    renamed.ids_by_origin.get_or_insert(current, []).extend(ids)
+  }
+
+  renamed
 }

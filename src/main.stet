@@ -137,6 +137,11 @@ fn plan(job: Job, folder: Path) -> State {
       and not ledger.Ledger.plan called
   }
 
+  // What was saved is given the zones' current names first.
+  claim before ledger.Ledger.plan(_, _, _, _, _) {
+    last State.rename_zones(_, building) returned _ and identical(building, job.site)
+  }
+
   // A stale export gets no further, unless that's allowed.
   claim before ledger.Ledger.plan(_, _, _, _, _) {
     job.allows_silence

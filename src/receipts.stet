@@ -54,6 +54,16 @@ pub fn Receipt.renamed(self, site: Site) -> Receipt {
   Receipt { ..self, zones: @zones.map(zone => site.current_name(zone)) }
 }
 
+// A rename doesn't change which episodes a receipt stands for, so long as it joins no two zones.
+pub proof fn renamed_receipt_stands_for_the_same(receipt: Receipt, report: Report, site: Site) {
+  require every zone in report.zones, theirs in receipt.zones {
+    if site.current_name(zone.name) == site.current_name(theirs) { zone.name == theirs }
+  }
+
+  claim report.renamed(site).was_news_to(receipt.warden, Set.of(receipt.renamed(site).zones))
+    == report.was_news_to(receipt.warden, Set.of(receipt.zones))
+}
+
 fn Receipt.is_for(self, digest: Digest) -> Bool {
   @week == digest.week and @batch == digest.batch and @warden == digest.warden.id()
 }

@@ -64,6 +64,19 @@ pub fn summarize(episode: Episode, reported: Set<Event>, may_continue: Bool) -> 
 
 // Zones that the episode reached at the same instant go by name, so another may now be its first.
 pub fn Report.renamed(self, site: Site) -> Report {
+  claim is_permutation(result.zones, @zones.map(zone => WetZone {
+    ..zone,
+    name: site.current_name(zone.name),
+  }))
+
+  claim every zone in result.zones {
+    if site.has_clear_names() { not site.zone_by_former_name.has(zone.name) }
+  }
+
+  claim result.start == @start and result.end == @end and result.owed_to == @owed_to
+  claim result.may_continue == @may_continue
+  claim result.first_zone_as_queued() == @first_zone_as_queued()
+
   zones = @zones.map(zone => WetZone { ..zone, name: site.current_name(zone.name) })
   Report {
     ..self,

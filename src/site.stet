@@ -42,11 +42,28 @@ pub fn Site.zones_of(self, warden: Warden) -> List<Text> {
   @floor_by_zone.keys().filter(zone => @is_on_floor_of(zone, warden))
 }
 
+// Whether each former name leads to a zone, and isn't one itself.
+pub spec fn Site.has_clear_names(self) -> Bool {
+  every name, zone in @zone_by_former_name {
+    @floor_by_zone.has(zone) and not @floor_by_zone.has(name)
+  }
+}
+
 // Returns the name that a zone has now. Any name that isn't a former one is returned as it is.
-pub fn Site.current_name(self, name: Text) -> Text { @zone_by_former_name.get(name) else name }
+pub fn Site.current_name(self, name: Text) -> Text {
+  claim if @has_clear_names() { not @zone_by_former_name.has(result) }
+
+  @zone_by_former_name.get(name) else name
+}
 
 // Returns the current name of the zone that has this name, or once had it.
 pub fn Site.zone_named(self, name: Str) -> Text? {
+  // A row is given the same name as what's saved of it, and one that has a floor.
+  claim (result is not none) == (@floor_by_zone.has(name) or @zone_by_former_name.has(name))
+  claim if @has_clear_names() and result is some(zone) {
+    zone == @current_name(name) and @floor_by_zone.has(zone)
+  }
+
   if @floor_by_zone.has(name) { name } else { @zone_by_former_name.get(name) }
 }
 
@@ -115,6 +132,15 @@ pub fn parse(source: [u8]) -> Site {
       and every sensor: Sensor { result.sensors.has(sensor) == is_listed(sensor, file.zones) }
   }
 
+  // So are the former names. None is a zone's current name, so a name never stands for two zones.
+  claim if succeeds {
+    last json.decode_strict<SiteFile> returned file and every name: Text, zone: Text {
+      (result.zone_by_former_name.get(name) == zone) == was_called(zone, name, file.zones)
+    }
+  }
+
+  claim if succeeds { result.has_clear_names() }
+
   // No two wardens can be mistaken for each other, in a receipt or in who has been told.
   claim if succeeds { have_own_ids(result.wardens) }
 
@@ -157,6 +183,12 @@ spec fn is_listed(sensor: Sensor, zones: [ZoneEntry]) -> Bool {
   }
 }
 
+spec fn was_called(zone: Text, name: Text, zones: [ZoneEntry]) -> Bool {
+  any entry in zones {
+    entry.name == zone and any former in entry.formerly { former == name }
+  }
+}
+
 spec fn are_as_listed(wardens: [Warden], entries: [WardenEntry]) -> Bool {
   wardens.size == entries.size and every i, entry in entries {
     smtp.Address.parse(entry.email) == wardens[i].address
@@ -191,9 +223,27 @@ fn read_floors(zones: [ZoneEntry]) -> Map<Text, Text> {
 }
 
 fn read_former_names(zones: [ZoneEntry], floor_by_zone: Map<Text, Text>) -> Map<Text, Text> {
+  claim if succeeds {
+    every name: Text, zone: Text { (result.get(name) == zone) == was_called(zone, name, zones) }
+  }
+
+  claim if succeeds {
+    every name, _ in result { not floor_by_zone.has(name) }
+  }
+
   var zone_by_former_name = Map<Text, Text>()
-  for zone in zones {
-    for name in zone.formerly {
+  for at, zone in zones {
+    invariant every former: Text, current: Text {
+      (zone_by_former_name.get(former) == current) == was_called(current, former, zones[..at])
+    }
+
+    for next, name in zone.formerly {
+      invariant every former: Text, current: Text {
+        (zone_by_former_name.get(former) == current)
+          == (was_called(current, former, zones[..at])
+            or (current == zone.name and any done in zone.formerly[..next] { done == former }))
+      }
+
       if floor_by_zone.has(name) {
         fail InvalidSite { reason: "the former name \"{name}\" is also a zone's current name" }
       }

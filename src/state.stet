@@ -53,6 +53,11 @@ fn State.drop_spent_receipts(edit self) {
 // The two files are saved at different times, so either may have names that the other has left
 // behind. That's safe because a former name stays listed, and every run renames both.
 pub fn State.rename_zones(edit self, site: Site) {
+  claim Ledger.rename_zones(site: site) returned _
+  claim every receipt: Receipt {
+    @receipts.has(receipt) == any saved in old @receipts { receipt == saved.renamed(site) }
+  }
+
   @ledger.rename_zones(site)
   @receipts = Set.of(@receipts.map(receipt => receipt.renamed(site)))
 }
