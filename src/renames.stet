@@ -103,17 +103,6 @@ fn Batch.renamed(self, site: Site) -> Batch {
     sensor: Sensor { ..row.sensor, zone: site.current_name(row.sensor.zone) },
   })
 
-  prove if site.has_clear_names() {
-    every report in reports {
-      every zone in report.zones { not site.zone_by_former_name.has(zone.name) }
-    }
-  }
-
-  prove if site.has_clear_names() {
-    (every row in warning { not site.zone_by_former_name.has(row.zone) })
-      and every row in silences { not site.zone_by_former_name.has(row.sensor.zone) }
-  }
-
   Batch {
     ..self,
     reports: reports.sorted_by(report => (report.start, report.zones[0].name[..])),

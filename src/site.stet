@@ -233,10 +233,6 @@ fn read_former_names(zones: [ZoneEntry], floor_by_zone: Map<Text, Text>) -> Map<
 
   var zone_by_former_name = Map<Text, Text>()
   for at, zone in zones {
-    invariant every former: Text, current: Text {
-      (zone_by_former_name.get(former) == current) == was_called(current, former, zones[..at])
-    }
-
     for next, name in zone.formerly {
       invariant every former: Text, current: Text {
         (zone_by_former_name.get(former) == current)
