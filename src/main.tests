@@ -1121,6 +1121,69 @@ test "--allow-silence reports an outage, and isn't needed to finish its week" wi
   })
 }
 
+// Mails the week of the 2nd, and writes an export for each later week. The lobby's sensor checks in
+// daily. The kitchen's is stuck from the 8th to the 12th, and a probe trips beside it on the 11th.
+fn mail_first_of_weekly_exports() {
+  write_file("site.json", site_listing([("1-lobby", `"probe-101"`)]).replace("15,", "720,"))
+  for (name, first, more) in [
+    ("02", 2, stuck_sensor("2-kitchen", "damp-201", "2026-11-08T00:00:00Z", 3)),
+    (
+      "09",
+      9,
+      stuck_sensor("2-kitchen", "damp-201", "2026-11-09T12:00:00Z", 6)
+        + "2026-11-11T10:00:00Z,2-hall,probe-202,probe_trip\n",
+    ),
+    ("16", 16, ""),
+    ("23", 23, ""),
+  ] {
+    days = List.filled_by(7, i => first + i)
+    write_file("{name}.csv", header + check_ins("1-lobby,probe-101", "12:00", days) + more)
+  }
+
+  expect run_command("{command} --week 2026-11-02 02.csv").exit_code == 0
+}
+
+test "a week whose export was forgotten is refused, and has its warning once that's given"
+    with scenarios {
+  with_tool(() => {
+    mail_first_of_weekly_exports()
+    saved = read_file("state/ledger.json")
+    day = each(16, 23)
+    expect run_command("{command} --week 2026-11-{day}{each("", " --dry-run")} {day}.csv")
+      == refusal(
+        2,
+        "no sensor was heard in the last 24 hours of the week of 2026-11-09, so the export may be stale: give a newer one, or add --allow-silence if there was a real outage",
+      )
+    expect read_file("state/ledger.json") == saved and inbox("ann").size == 1
+
+    to_bo = """
+      {no_episode}
+      {still_wet}
+         Zone       Floor  Sensor     First                 Last                  Probe trips  Humidity rises
+         2-hall     2      probe-202  Wed 11 Nov 10:00 GMT  Wed 11 Nov 10:00 GMT            1               0
+         2-kitchen  2      damp-201   Mon 9 Nov 12:00 GMT   Thu 12 Nov 00:00 GMT            0               6
+
+      """
+    expect run_command("{command} --week 2026-11-16 --dry-run 09.csv 16.csv") == CommandResult {
+      stdout: printed("Ann", "1", 9)
+        + printed("Bo", "2", 9, "no new wet episodes, 2 zones still wet", to_bo)
+        + printed("Cy", "3", 9)
+        + printed("Ann", "1", 16)
+        + printed("Bo", "2", 16)
+        + printed("Cy", "3", 16),
+    }
+  })
+}
+
+test "--allow-silence lets every stale week through" with scenarios {
+  with_tool(() => {
+    mail_first_of_weekly_exports()
+    expect run_command("{command} --week 2026-11-23 --allow-silence 02.csv").exit_code == 0
+    expect inbox("ann")[1..]
+      == ["09", "16", "23"].map(day => "2026-11-{day}: no wet episodes, 1 sensor silent")
+  })
+}
+
 // The rest are about renamed zones.
 
 // The site, once 1-office has become 1-annex. The new name is sorted before 1-lobby.
