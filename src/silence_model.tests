@@ -1,6 +1,6 @@
 // Compares the silences of several runs with a model. The model forgets no row, and calls none of
 // the program's rules.
-import time
+import time { Date }
 import ./digests { Digest, digests_of }
 import ./events { CheckIn, Event }
 import ./ledger { Ledger }
@@ -173,5 +173,27 @@ test "however the rows are split, each week has just the model's silences" (runs
     spent =
       ledger.check_ins.keys().filter(row => queued_ends.any(tick => row.time < moment_of(tick)))
     expect Set.of(spent.map(row => (row.zone, row.sensor))).size == spent.size
+  }
+}
+
+test "after the stale check, each week past the latest queued one has a row in its last hours" (
+  runs: Runs,
+) {
+  var ledger = Ledger {}, known = List<Row>(), latest: Date? = none
+  for run in runs {
+    known.extend(run.rows)
+    ledger.check_ins.extend(run.check_ins())
+    is_fresh = not ledger.is_stale(run.site(), run.events(), january(run.day(run.week)))
+
+    // A run that doesn't pass goes ahead too, as with --allow-silence.
+    queued = ledger.run(run, run.site())
+    for digest in queued {
+      if not is_fresh or (latest is some(week) and digest.week <= week) { continue }
+
+      end = digest.bounds.end
+      expect known.any(row => end - 12h * run.limit <= moment_of(row.tick()) < end)
+    }
+
+    for digest in queued { latest = max(digest.week, latest else digest.week) }
   }
 }
