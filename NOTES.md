@@ -20,6 +20,7 @@ None.
 10. Check-ins change no episode and no warning.
 11. The mail is the same whichever of a zone's names a row gives.
 12. A site file with no former names changes no zone's name, in a row or in the state folder.
+13. Without `--allow-silence`, no missed week is mailed from a stale export.
 
 ## Other rules
 - A step of exactly the gap still links two events.
@@ -57,7 +58,8 @@ None.
   week and its end isn't on record, it's taken to be seven days after its date, at the current cutoff's
   time.
 - A run that's refused for a stale export keeps none of its rows, and doesn't send held mail either.
-  A row at the very end of the week is in the next one, so it doesn't show that the export is fresh.
+  A row at the very end of the week is in the next one, so it doesn't show that the export is fresh. A
+  missed week is checked even if it would have had nothing to tell.
 - A run also mails any week that was missed since the earliest one that was asked for, if it had an
   episode. Episodes from before that earliest week are left out, with a notice at each run, until
   `--week` asks for them. It says how many there are, and names the earliest and the latest of their

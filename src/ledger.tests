@@ -226,15 +226,17 @@ test "one row in the week's last hours, from any sensor or run, shows that an ex
   }
 
   if each(false, true) { _ = ledger.run(4, replace(edit events, [])) }
-  expect ledger.is_stale(site, events, january(11)) == (lead == 0s or lead > 24h)
+  expect ledger.stale_week(site, events, january(11))
+    == if lead == 0s or lead > 24h { january(11) } else { none }
 }
 
 test "an export is stale only if a sensor is listed and the week is later than any that's queued" {
   var ledger = Ledger {}, site = watching(["1-lobby"])
-  expect not ledger.is_stale(harbour_house(), [], january(11))
+  expect ledger.stale_week(harbour_house(), [], january(11)) is none
 
   _ = ledger.check(site, 11)
   if each(false, true) { ledger.mark_reported(january(11), []) }
   site.calendar.cutoff_time = time.TimeOfDay.parse(each("06:00", "09:00")) else panic("a time")
-  expect [4, 11, 18].map(day => ledger.is_stale(site, [], january(day))) == [false, false, true]
+  expect [4, 11, 18, 25].map(day => ledger.stale_week(site, [], january(day))?.day)
+    == [none, none, 18, 18]
 }

@@ -20,7 +20,7 @@ data Options {
   state: cli.File,      // the folder that remembers what has been reported
   week: WeekDate?,      // the date on which the week began (default: the last week to have ended)
   dry_run: Bool,        // print the digests, and neither send nor save anything
-  allow_silence: Bool,  // go ahead even if no sensor was heard in the week's last silence_hours
+  allow_silence: Bool,  // go ahead even if no sensor was heard in a week's last silence_hours
   events: EventFiles,   // CSV files with the columns time, zone, sensor and kind
 }
 
@@ -145,7 +145,7 @@ fn plan(job: Job, folder: Path) -> State {
   // A stale export gets no further, unless that's allowed.
   claim before ledger.Ledger.plan(_, _, _, _, _) {
     job.allows_silence
-      or (last ledger.Ledger.is_stale(_, building, all_events, week) returned false
+      or (last ledger.Ledger.stale_week(_, building, all_events, week) returned none
         and identical(building, job.site)
         and all_events == job.events
         and week == job.week)
@@ -171,10 +171,11 @@ fn plan(job: Job, folder: Path) -> State {
   note_dated_ahead(planned.ledger.dated_ahead(job.events, job.now).keys(), job.site)
 
   planned.ledger.check_ins.extend(job.check_ins)
-  if not job.allows_silence and planned.ledger.is_stale(job.site, job.events, job.week) {
+  if not job.allows_silence
+      and planned.ledger.stale_week(job.site, job.events, job.week) is some(stale) {
     hours = (job.site.silence_limit.seconds() / 3600).with_noun("hour")
     fail Failure.bad_input(
-      "no sensor was heard in the last {hours} of the week of {job.week}, so the export may be stale: give a newer one, or add --allow-silence if there was a real outage"
+      "no sensor was heard in the last {hours} of the week of {stale}, so the export may be stale: give a newer one, or add --allow-silence if there was a real outage"
     )
   }
 

@@ -82,6 +82,18 @@ fn Run.model_silences(self, week: Int, known: [Row], queued_ends: [Int]) -> List
   silences
 }
 
+fn Run.model_stale_week(self, known: [Row], latest_day: Int?) -> Date? {
+  for week in 0..=@week {
+    is_checked = if latest_day is some(latest) { latest < @day(week) } else { week == @week }
+    end = @start(week + 1)
+    if is_checked and not known.any(row => end - @limit <= row.tick() < end) {
+      return january(@day(week))
+    }
+  }
+
+  none
+}
+
 fn Run.site(self) -> Site {
   var site = harbour_house()
   site.gap = 96h
@@ -137,10 +149,8 @@ test "however the rows are split, each week has just the model's silences" (runs
     ledger.check_ins.extend(run.check_ins())
 
     latest_day = queued_days.keys().max()
-    end = run.start(run.week + 1)
-    expect ledger.is_stale(run.site(), run.events(), january(run.day(run.week)))
-      == (queued_days.all(day => day < run.day(run.week))
-        and not known.any(row => end - run.limit <= row.tick() < end))
+    expect ledger.stale_week(run.site(), run.events(), january(run.day(run.week)))
+      == run.model_stale_week(known, latest_day)
 
     var unwatched = Ledger { ..ledger, check_ins: Set() }
     queued = ledger.run(run, run.site())
@@ -183,7 +193,7 @@ test "after the stale check, each week past the latest queued one has a row in i
   for run in runs {
     known.extend(run.rows)
     ledger.check_ins.extend(run.check_ins())
-    is_fresh = not ledger.is_stale(run.site(), run.events(), january(run.day(run.week)))
+    is_fresh = ledger.stale_week(run.site(), run.events(), january(run.day(run.week))) is none
 
     // A run that doesn't pass goes ahead too, as with --allow-silence.
     queued = ledger.run(run, run.site())
