@@ -376,6 +376,30 @@ test "whichever file the state folder loses, a reported week isn't mailed again"
   })
 }
 
+fn saved_file(name: Str) -> Text { read_file("state/{name}") else panic("a run has saved it") }
+
+test "after an older ledger is put back, a late episode is sent even if the relay was down at first"
+    with scenarios {
+  with_tool(() => {
+    write_file("dry.csv", header)
+    write_file("late.csv", "{header}2026-11-10T10:00:00Z,1-lobby,probe-101,probe_trip\n")
+    expect run_command("{command} --week 2026-11-02 dry.csv").exit_code == 0
+    older_ledger = saved_file("ledger.json")
+    expect run_command("{command} --week 2026-11-09 dry.csv").exit_code == 0
+    receipts = saved_file("receipts.json")
+
+    write_file("state/ledger.json", older_ledger)
+    arguments = "{command} --week {each("2026-11-09", "2026-11-16")} late.csv"
+    set_peer("smtp", :down)
+    expect run_command(arguments).exit_code == 1
+
+    if each(false, true) { write_file("state/receipts.json", receipts) }
+    set_peer("smtp", :ok)
+    expect run_command(arguments).exit_code == 0
+    expect inbox("ann").has("2026-11-09: 1 wet episode")
+  })
+}
+
 fn bodies(name: Str) -> List<Text> {
   scenarios.Checkpoint {}.outgoing_calls("MAIL {name}@example.com").map(call => call.body)
 }
