@@ -6,7 +6,7 @@ import ./building_model { Building, Change, Person, Trip, all_changes, zones }
 import ./delivery { Post }
 import ./digests { Digest, digests_of }
 import ./events { Event }
-import ./receipts { in_force }
+import ./receipts { in_force, receipt_for }
 import ./reports { Report }
 import ./samples { at, january }
 import ./state
@@ -43,6 +43,8 @@ data History {
   trips: List<Trip> = [],
   tellings: List<Telling> = [],
   mailed: Set<(Person, Size)> = Set(),  // Who has had a mail from each batch.
+  weeks_mailed: Set<(Person, Date)> = Set(),
+  given_count: Size = 0,  // How many of the trips the state folder is sure to have been given.
   past: List<PastRun> = [],
 }
 
@@ -56,15 +58,25 @@ fn positions_in(report: Report) -> List<Int> {
     .sorted()
 }
 
+fn reader_of(digest: Digest) -> Person {
+  Person.from_name(digest.warden.name) else panic("only the model's people are mailed")
+}
+
+// Checks that the relay has taken mail for this warden and week, and each of these episodes.
+fn History.expect_was_accepted(self, digest: Digest) {
+  person = reader_of(digest)
+  expect @weeks_mailed.has((person, digest.week))
+  expect digest.reports.all(report => not @weeks_told(person, positions_in(report)).is_empty())
+}
+
 // Does what the command does, and checks each episode that it queues or mails.
 fn History.run(edit self, run: Run) {
   if run.is_next_week and not @past.is_empty() { @day = min(@day + 7, 25) }
 
+  @trips.extend(run.trips)
   var events = List<Event>()
-  for trip in run.trips {
-    events.push(trip.event(@trips.size, @building))
-    @trips.push(trip)
-  }
+  for i in @given_count..@trips.size { events.push(@trips[i].event(i, @building)) }
+  @given_count = @trips.size
 
   site = @building.site()
   io.make_folders("state")
@@ -86,6 +98,10 @@ fn History.run(edit self, run: Run) {
 
   (weeks, batches) = (saved.ledger.unsent_weeks(), saved.ledger.unsent)
   receipts = in_force(saved.receipts, saved.ledger, site)
+  for digest in weeks.flat_map(unsent => digests_of(unsent, batches, site)) {
+    if receipts.has(receipt_for(digest)) { @expect_was_accepted(digest) }
+  }
+
   var relay = FakeRelay { outage: run.outage }
   with Post = edit relay, delivery.Records = edit saved {
     for unsent in weeks {
@@ -97,7 +113,7 @@ fn History.run(edit self, run: Run) {
   if run.outage is none { expect saved.ledger.unsent.is_empty() }
 
   for digest in relay.accepted {
-    person = Person.from_name(digest.warden.name) else panic("only the model's people are mailed")
+    person = reader_of(digest)
     tellings = digest.reports.map(report => Telling {
       person,
       week: digest.week,
@@ -115,6 +131,7 @@ fn History.run(edit self, run: Run) {
     }
 
     @mailed.add((person, digest.batch))
+    @weeks_mailed.add((person, digest.week))
     @tellings.append(tellings)
   }
 
@@ -346,4 +363,79 @@ test "a new warden is told of a reported episode only if it has a new event on t
     ],
   )
   expect history.weeks_told(:caretaker, [0]) == if is_still_going { [january(4)] } else { [] }
+}
+
+// Positions in a list of copies of the state folder, which wrap around. With none, that file stays.
+data Restore { ledger: Copied?, receipts: Copied? }
+
+type Copied = Int where 0 <= it <= 4
+
+type Restores = List<(Run, Restore)>
+  where it.size <= 5 and it.all(((run, _)) => run.trips.size <= 2)
+
+data Backup { ledger: List<u8>, receipts: List<u8>? }
+
+fn back_up() -> Backup {
+  receipts: List<u8>? = if io.exists("state/receipts.json") {
+    io.read("state/receipts.json")
+  } else {
+    none
+  }
+
+  Backup { ledger: io.read("state/ledger.json"), receipts }
+}
+
+// Second copies are allowed after this, and the next run is given the whole log.
+fn History.put_back(edit self, restore: Restore, backups: [Backup]) {
+  if restore.ledger is some(i) {
+    io.save("state/ledger.json", backups[i % backups.size].ledger)
+  }
+
+  if restore.receipts is some(i) {
+    match backups[i % backups.size].receipts {
+      some(saved) => io.save("state/receipts.json", saved)
+      none => io.remove("state/receipts.json")
+    }
+  }
+
+  @mailed.clear()
+  @given_count = 0
+}
+
+fn expect_restores_lose_nothing(steps: [(Run, Restore)]) {
+  var history = History {}
+  history.run(run_of([]))
+  var backups: List<Backup> = [back_up()]
+  for (run, restore) in steps {
+    history.run(run)
+    backups.push(back_up())
+    history.put_back(restore, backups)
+  }
+
+  history.finish()
+  history.expect_nobody_missed()
+}
+
+test "whichever copies of the state's files are put back, only what was accepted counts as that" (
+  steps: Restores,
+) {
+  expect_restores_lose_nothing(steps)
+}
+
+fn any_outage() -> Outage? { each(none, some(Outage.refuses(:ann)), some(Outage.is_down)) }
+
+// Generated histories seldom line all of this up.
+test "no two runs, with any copies put back after each, have a digest taken for another" {
+  set_time_limit(120s)
+  first = Run { trips: [], is_next_week: true, outage: any_outage() }
+  second = Run {
+    trips: [Trip { zone: each(0, 1), offset: 1 }],
+    is_next_week: each(false, true),
+    outage: any_outage(),
+  }
+
+  expect_restores_lose_nothing([
+    (first, Restore { ledger: each(0, 1), receipts: each(0, 1) }),
+    (second, Restore { ledger: each(0, 1, 2), receipts: each(0, 1, 2) }),
+  ])
 }
