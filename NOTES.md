@@ -10,7 +10,8 @@ None.
 3. An episode is reported under the week in which it began, and no later digest repeats it.
 4. I see only the episodes that touched a zone on my floor.
 5. I'm told of every episode that touched my floor, even if its events came late or a run failed.
-6. A week is marked reported only after the mail relay has accepted all of its digests.
+6. A week is marked reported only after the mail relay has accepted all of its own digests, even if
+   an older copy of either state file is put back.
 7. When a week's digest is queued, every known event of that week on my floors, from an earlier
    episode of over 24 hours, is counted in my warning once, and nothing else is.
 8. A warning changes no episode, and never makes one be reported again.
@@ -109,3 +110,5 @@ None.
 - Check-ins are kept for unlisted sensors too, and count once the sensor is listed.
 - A state folder with receipts.json but no ledger.json is refused, even in a dry run, and left as it
   is. One that's missing or empty is a fresh start.
+- A receipt from a version that didn't stamp its queued mail counts only for mail that such a version
+  queued. Nothing shows whether those two belong together, so they're taken to.

@@ -400,6 +400,34 @@ test "after an older ledger is put back, a late episode is sent even if the rela
   })
 }
 
+test "an earlier version's receipts don't count for a batch that this one queued" with scenarios {
+  with_tool(() => {
+    write_file(
+      "state/ledger.json",
+      `{"ledger":{"waiting":[],"settled":[],"unsent":[],"reported_weeks":["2026-11-02"],"batch_count":1,"told":{"ids_by_origin":[]},"is_told_filled_in":true,"check_ins":[],"checked_until":"2026-11-09T06:00:00.000Z"}}`,
+    )
+    write_file(
+      "state/receipts.json",
+      `{"receipts":[{"week":"2026-11-09","batch":2,"warden":"ann@example.com","zones":["1-lobby","1-office"]},{"week":"2026-11-09","batch":2,"warden":"bo@example.com","zones":["2-kitchen","2-hall"]},{"week":"2026-11-09","batch":2,"warden":"cy@example.com","zones":["3-plant"]}]}`,
+    )
+    to_ann = """
+      1. Began Tue 10 Nov 10:00 GMT, last event Tue 10 Nov 10:00 GMT
+
+         Zone     Floor  First      Last       Probe trips  Humidity rises  Sensors
+         1-lobby  1      Tue 10:00  Tue 10:00            1               0  probe-101
+
+      """
+    due = printed("Ann", "1", 9, "1 wet episode", to_ann)
+      + printed("Bo", "2", 9)
+      + printed("Cy", "3", 9)
+    expect preview_of(9, site_json, "2026-11-10T10:00:00Z,1-lobby,probe-101,probe_trip\n") == due
+
+    set_peer("smtp", :down)
+    expect run_command("{command} --week 2026-11-09 events.csv").exit_code == 1
+    expect preview_of(9, site_json, "") == due
+  })
+}
+
 fn bodies(name: Str) -> List<Text> {
   scenarios.Checkpoint {}.outgoing_calls("MAIL {name}@example.com").map(call => call.body)
 }
@@ -1454,6 +1482,13 @@ test "mail that's held across a rename reads as if the zone had always had its n
   })
 }
 
+// Leaves the state folder as a version without stamps would have, with these receipts.
+fn write_early_receipts(receipts: Str) {
+  (ledger_part, _) = saved_file("ledger.json").cut_text(`,"stamps":`)
+  write_file("state/ledger.json", ledger_part + "}")
+  write_file("state/receipts.json", receipts)
+}
+
 // Leaves the busy week unfinished, as if only Ann's digest had been accepted. Then the office is
 // renamed, and a run saves the ledger with its new name but gets no mail out.
 fn rename_after_anns_receipt() {
@@ -1461,9 +1496,8 @@ fn rename_after_anns_receipt() {
   write_file("site.json", site_file)
   set_peer("smtp", :down)
   expect run_command("{command} {busy_week}").exit_code == 1
-  write_file(
-    "state/receipts.json",
-    `{"receipts":[{"week":"2026-11-09","batch":1,"warden":"ann@example.com","zones":["1-basin","1-lobby","1-office"]}]}`,
+  write_early_receipts(
+    `{"receipts":[{"week":"2026-11-09","batch":1,"warden":"ann@example.com","zones":["1-basin","1-lobby","1-office"]}]}`
   )
 
   write_file("site.json", with_annex(site_file))
@@ -1486,9 +1520,8 @@ test "an earlier version's receipt still holds once the ledger is saved with new
   with_tool(() => {
     set_peer("smtp", :down)
     expect run_command("{command} after.csv").exit_code == 1
-    write_file(
-      "state/receipts.json",
-      `{"receipts":[{"week":"2027-02-22","batch":1,"warden":"ann@example.com","contents":"5506ef4019817b2804b801b17b8ac099ae53927b5fc07536293781854a242c9a"}]}`,
+    write_early_receipts(
+      `{"receipts":[{"week":"2027-02-22","batch":1,"warden":"ann@example.com","contents":"5506ef4019817b2804b801b17b8ac099ae53927b5fc07536293781854a242c9a"}]}`
     )
 
     write_file("site.json", with_annex())

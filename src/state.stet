@@ -1,5 +1,6 @@
 // The state folder. The receipts have a small file of their own, since they're saved after each
 // mail and the ledger may be large.
+import codec
 import io
 import json { Json }
 import time { Date }
@@ -9,10 +10,20 @@ import ./ledger { Ledger }
 import ./receipts { Receipt }
 import ./site { Site }
 
-pub type State { folder: Path, pub ledger: Ledger, pub readonly receipts: Set<Receipt> }
+pub type State {
+  folder: Path,
+  pub ledger: Ledger,
+  pub readonly receipts: Set<Receipt>,
+  stamps: Stamps,
+  early_batch_count: Size,  // How many batches were queued by a version that had no stamps.
+}
 
-data LedgerFile is Json { ledger: Ledger }
-data ReceiptsFile is Json { receipts: Set<Receipt> }
+// An older ledger that's put back uses its batch numbers again, for other mail. So each number has
+// a random stamp, and both files say which they mean.
+type Stamps = Map<Size, Text>
+
+data LedgerFile is Json { ledger: Ledger, stamps: Stamps = Map(), early_batch_count: Size? = none }
+data ReceiptsFile is Json { receipts: Set<Receipt>, stamps: Stamps = Map() }
 
 pub data Damaged { file: Text, reason: Text }
 pub data LostLedger {}
@@ -23,14 +34,31 @@ pub fn load(folder: Path) -> State {
   // The ledger is saved before any receipt. So this looks at the receipts first, or a dry run could
   // miss the ledger of a first run that's under way.
   has_mailed = io.exists("{folder}/receipts.json")
-  saved = read<LedgerFile>(folder, "ledger.json")
-  if saved is none and has_mailed { fail LostLedger {} }
+  found = read<LedgerFile>(folder, "ledger.json")
+  if found is none and has_mailed { fail LostLedger {} }
 
-  ledger = saved?.ledger else Ledger {}
-  receipts = read<ReceiptsFile>(folder, "receipts.json")?.receipts else Set()
-  var state = State { folder, ledger, receipts }
+  saved = found else LedgerFile { ledger: Ledger {} }
+  early_batch_count = saved.early_batch_count else saved.ledger.batch_count
+  mailed = read<ReceiptsFile>(folder, "receipts.json") else ReceiptsFile { receipts: Set() }
+  receipts = mailed.receipts_for(saved.stamps, early_batch_count)
+  var state = State {
+    folder,
+    ledger: saved.ledger,
+    receipts,
+    stamps: saved.stamps,
+    early_batch_count,
+  }
+
   state.drop_spent_receipts()
   state
+}
+
+// Leaves out the receipts that are for some other ledger's batches.
+fn ReceiptsFile.receipts_for(self, stamps: Stamps, early_batch_count: Size) -> Set<Receipt> {
+  @receipts.filter(receipt => match @stamps.get(receipt.batch) {
+    some(stamp) => stamps.get(receipt.batch) == stamp
+    none => receipt.batch <= early_batch_count
+  })
 }
 
 fn read<T: Json + Owned>(folder: Path, file: Str) -> T? {
@@ -62,8 +90,25 @@ pub fn State.rename_zones(edit self, site: Site) {
   @receipts = Set.of(@receipts.map(receipt => receipt.renamed(site)))
 }
 
-pub fn State.save_ledger(self) {
-  io.save("{@folder}/ledger.json", json.encode(LedgerFile { ledger: @ledger }))
+// A batch gets its stamp when it's first saved.
+pub fn State.save_ledger(edit self) {
+  claim identical(self, State { ..old self, stamps: @stamps })
+
+  @stamps = Map.of(
+    @ledger.unsent,
+    batch => (batch.number, @stamps.get(batch.number) else codec.hex(Random.bytes(16))),
+  )
+  io.save("{@folder}/ledger.json", json.encode(LedgerFile {
+    ledger: @ledger,
+    stamps: @stamps,
+    early_batch_count: @early_batch_count,
+  }))
+}
+
+fn State.save_receipts(self) {
+  batches = Set.of(@receipts.map(receipt => receipt.batch))
+  stamps = @stamps.filter((number, _) => batches.has(number))
+  io.save("{@folder}/receipts.json", json.encode(ReceiptsFile { receipts: @receipts, stamps }))
 }
 
 pub State is Records {
@@ -72,10 +117,7 @@ pub State is Records {
     claim if result is :saved { io.save returned _ }
 
     @receipts.add(receipt)
-    io.save("{@folder}/receipts.json", json.encode(ReceiptsFile { receipts: @receipts })) catch e {
-      return :failed(e)
-    }
-
+    @save_receipts() catch e { return :failed(e) }
     :saved
   }
 

@@ -50,3 +50,18 @@ test "a damaged file is refused" {
   io.save("state/{each("ledger.json", "receipts.json")}", each("", "\{}", `{"ledger":`))
   expect load("state") fails Damaged { .. }
 }
+
+test "a new receipt for an earlier version's batch counts for no other batch of that number" {
+  _ = planned()
+  (ledger_part, _) = io.read_text("state/ledger.json").cut_text(`,"stamps":`)
+  early_ledger = ledger_part + "}"
+  io.save("state/ledger.json", early_ledger)
+
+  var state = load("state")
+  state.save_ledger()
+  with Records = edit state { expect Records.save_receipt(anns_receipt()) is :saved }
+  expect load("state").receipts.keys() == [anns_receipt()]
+
+  io.save("state/ledger.json", early_ledger.replace("2-hall", "1-lobby"))
+  expect load("state").receipts.is_empty()
+}
