@@ -1601,3 +1601,29 @@ test "after a rename, the mail is that of a zone that always had its new name" (
     }
   })
 }
+
+// The rest are about which building a state folder belongs to.
+
+fn site_named(name: Str) -> Text { site_json.replace("Harbour House", name) }
+
+test "another building is refused the state folder, and the held mail goes to its own warden"
+    with scenarios {
+  with_tool(() => {
+    set_peer("smtp", :down)
+    expect run_command(first_week).exit_code == 1
+    saved = read_file("state/ledger.json")
+
+    set_peer("smtp", :ok)
+    write_file("quay.json", site_named("Quay House").replace("ann@", "dee@"))
+    write_file("dry.csv", header)
+    result = run_command(
+      "--site quay.json --state state --week 2027-02-15{each("", " --dry-run")} dry.csv"
+    )
+    expect inbox("dee") == [] and result.exit_code == 3 and result.stdout == ""
+    expect result.stderr.contains("Harbour House") and result.stderr.contains("Quay House")
+    expect read_file("state/ledger.json") == saved and read_file("state/receipts.json") is none
+
+    expect run_command(first_week).exit_code == 0
+    expect inbox("ann") == ["2027-02-15: 1 wet episode"]
+  })
+}
