@@ -1627,3 +1627,58 @@ test "another building is refused the state folder, and the held mail goes to it
     expect inbox("ann") == ["2027-02-15: 1 wet episode"]
   })
 }
+
+table BuildingName | text: Str {
+  harbour          | "Harbour House"
+  lower_case       | "harbour house"
+  longer           | "Harbour House 2"
+  quay             | "Quay House"
+}
+
+type Visit = dry_run | relay_down | relay_up
+
+// A run under some name. Its export is stale if a sensor is listed.
+data NamedRun { name: BuildingName, formerly: List<BuildingName>, visit: Visit, lists_sensor: Bool }
+type NamedRuns = List<NamedRun> where it.size <= 4 and it.all(run => run.formerly.size <= 2)
+
+fn NamedRun.site_file(self) -> Text {
+  formerly = @formerly.map(name => "\"{name.text}\"").join(", ")
+  site_listing([("1-lobby", if @lists_sensor { `"p"` } else { "" })]).replace(
+    `"Harbour House"`,
+    "\"{@name.text}\"{if formerly == "" { "" } else { ", \"formerly\": [{formerly}]" }}",
+  )
+}
+
+// Returns the state folder's files, and all the mail that the relay has had.
+fn all_effects() -> (Text?, Text?, List<Text>) {
+  (
+    read_file("state/ledger.json"),
+    read_file("state/receipts.json"),
+    wardens.flat_map(name => inbox(name)),
+  )
+}
+
+test "a state folder serves just the building that last saved it, under any of its names" (
+  runs: NamedRuns,
+) with scenarios {
+  with_tool(() => {
+    var owner: BuildingName? = none
+    for run in runs {
+      write_file("site.json", run.site_file())
+      set_peer("smtp", if run.visit is :relay_down { :down } else { :ok }, optional: true)
+      before = all_effects()
+      result =
+        run_command("{command} log.csv{if run.visit is :dry_run { " --dry-run" } else { "" }}")
+
+      if owner is some(name) and name != run.name and not run.formerly.has(name) {
+        expect result.exit_code == 3 and result.stdout == "" and all_effects() == before
+        expect [name, run.name].all(either => result.stderr.contains("\"{either.text}\""))
+      } else if owner is none and run.lists_sensor {
+        expect result.exit_code == 2 and all_effects() == before
+      } else {
+        expect result.exit_code == 0 or (result.exit_code == 1 and run.visit is :relay_down)
+        if run.visit is not :dry_run { owner = run.name }
+      }
+    }
+  })
+}
