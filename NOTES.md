@@ -22,6 +22,7 @@ None.
 11. The mail is the same whichever of a zone's names a row gives.
 12. A site file with no former names changes no zone's name, in a row or in the state folder.
 13. Without `--allow-silence`, no missed week is mailed from a stale export.
+14. A state folder that has its building's name serves no other building.
 
 ## Other rules
 - A step of exactly the gap still links two events.
@@ -110,5 +111,7 @@ None.
 - Check-ins are kept for unlisted sensors too, and count once the sensor is listed.
 - A state folder with receipts.json but no ledger.json is refused, even in a dry run, and left as it
   is. One that's missing or empty is a fresh start.
+- A real run saves the building's name even if it has nothing to send, or the relay is down. One that's
+  refused doesn't. Held mail shows the name that the building has when it's sent.
 - A receipt from a version that didn't stamp its queued mail counts only for mail that such a version
   queued. Nothing shows whether those two belong together, so they're taken to.

@@ -80,7 +80,7 @@ fn History.run(edit self, run: Run) {
 
   site = @building.site()
   io.make_folders("state")
-  var saved = state.load("state")
+  var saved = state.load("state", site)
   queued_count = saved.ledger.unsent.size
   saved.rename_zones(site)
   saved.ledger.fill_in_told(site)

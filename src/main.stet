@@ -137,6 +137,11 @@ fn plan(job: Job, folder: Path) -> State {
       and not ledger.Ledger.plan called
   }
 
+  // It's this building's ledger.
+  claim before ledger.Ledger.plan(_, _, _, _, _) {
+    last state.load(_, building) returned _ and identical(building, job.site)
+  }
+
   // What was saved is given the zones' current names first.
   claim before ledger.Ledger.plan(_, _, _, _, _) {
     last State.rename_zones(_, building) returned _ and identical(building, job.site)
@@ -157,11 +162,12 @@ fn plan(job: Job, folder: Path) -> State {
     }
   }
 
-  var planned = state.load(folder) catch e {
+  var planned = state.load(folder, job.site) catch e {
     fail Failure.bad_state(match e {
       io.Error(problem) => "{problem.unquoted()}"
       state.Damaged { file, reason } => "the state folder's {file} is damaged: {reason}"
       state.LostLedger(_) => "the state folder has receipts.json but no ledger.json: put that back, or empty the folder to start afresh and mail the week again"
+      state.OtherBuilding { name } => "the state folder belongs to \"{name}\", not \"{job.site.name}\": give each building its own, or if this one was renamed, list its old name in the site file's \"formerly\""
     })
   }
 

@@ -1682,3 +1682,54 @@ test "a state folder serves just the building that last saved it, under any of i
     }
   })
 }
+
+test "a renamed building takes over a folder with no name or a former one, and its held mail"
+    with scenarios {
+  with_tool(() => {
+    write_file("trip.csv", "{header}2026-11-03T10:00:00Z,1-lobby,probe-101,probe_trip\n")
+    set_peer("smtp", :down)
+    expect run_command("{command} --week 2026-11-02 trip.csv").exit_code == 1
+    write_early_receipts(
+      `{"receipts":[{"week":"2026-11-02","batch":1,"warden":"bo@example.com","zones":["2-kitchen","2-hall"]},{"week":"2026-11-02","batch":1,"warden":"cy@example.com","zones":["3-plant"]}]}`
+    )
+    if each(false, true) {
+      expect run_command("{command} --week 2026-11-02 trip.csv").exit_code == 1
+    }
+
+    to_ann = """
+      1. Began Tue 3 Nov 10:00 GMT, last event Tue 3 Nov 10:00 GMT
+
+         Zone     Floor  First      Last       Probe trips  Humidity rises  Sensors
+         1-lobby  1      Tue 10:00  Tue 10:00            1               0  probe-101
+
+      """
+    renamed = site_json.replace(`"Harbour House"`, `"Harbour Point", "formerly": ["Harbour House"]`)
+    expect preview_of(2, renamed, "")
+      == printed("Ann", "1", 2, "1 wet episode", to_ann).replace("House", "Point")
+
+    set_peer("smtp", :ok)
+    expect run_command("{command} --week 2026-11-02 trip.csv").exit_code == 0
+    write_file("site.json", site_json)
+    expect run_command("{command} --week 2026-11-02 trip.csv") == refusal(
+      3,
+      `the state folder belongs to "Harbour Point", not "Harbour House": give each building its own, or if this one was renamed, list its old name in the site file's "formerly"`,
+    )
+  })
+}
+
+test "of two buildings that start on one folder at the same time, just one is served"
+    with scenarios {
+  with_tool(() => {
+    write_file("quay.json", site_named("Quay House"))
+    sites = ["site.json", "quay.json"]
+    results = simulate(
+      only: [],
+      () => tasks.map_index(
+        2,
+        i => run_command("--site {sites[i]} --state state --week 2027-02-15 log.csv"),
+      ),
+    )
+    expect results.map(result => result.exit_code).sorted() == [0, 3]
+    expect wardens.all(name => inbox(name).size == 1)
+  })
+}

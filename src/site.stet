@@ -9,6 +9,7 @@ import ./weeks { Calendar, Weekday }
 
 pub data Site {
   name: Text,
+  former_names: List<Text>,  // The building's own.
   sender: smtp.Address,
   calendar: Calendar,
   gap: Gap,
@@ -70,6 +71,7 @@ pub fn Site.zone_named(self, name: Str) -> Text? {
 // The site file, as it's written.
 data SiteFile is Json {
   name: Name,
+  formerly: List<Name> = [],
   sender: Text,
   time_zone: Text,
   cutoff: CutoffEntry,
@@ -120,6 +122,15 @@ pub fn parse(source: [u8]) -> Site {
       }
   }
 
+  // So are the building's names.
+  claim if succeeds {
+    last json.decode_strict<SiteFile> returned file
+      and result.name == file.name
+      and every name: Text {
+        result.former_names.has(name) == any former in file.formerly { former == name }
+      }
+  }
+
   // So are the wardens, each with their own address and just their own floors.
   claim if succeeds {
     last json.decode_strict<SiteFile> returned file and are_as_listed(result.wardens, file.wardens)
@@ -157,6 +168,7 @@ pub fn parse(source: [u8]) -> Site {
 
   Site {
     name: file.name,
+    former_names: file.formerly.map(name => name),
     sender: read_address(file.sender),
     calendar: Calendar { time_zone, cutoff_day: file.cutoff.day, cutoff_time: file.cutoff.time },
     gap: 1m * Int(file.gap_minutes),

@@ -12,6 +12,7 @@ import ./site { Site }
 
 pub type State {
   folder: Path,
+  building: Text,
   pub ledger: Ledger,
   pub readonly receipts: Set<Receipt>,
   stamps: Stamps,
@@ -22,15 +23,29 @@ pub type State {
 // a random stamp, and both files say which they mean.
 type Stamps = Map<Size, Text>
 
-data LedgerFile is Json { ledger: Ledger, stamps: Stamps = Map(), early_batch_count: Size? = none }
+data LedgerFile is Json {
+  ledger: Ledger,
+  stamps: Stamps = Map(),
+  early_batch_count: Size? = none,
+  building: Text? = none,  // Its name at the last real run. An earlier version didn't save it.
+}
+
 data ReceiptsFile is Json { receipts: Set<Receipt>, stamps: Stamps = Map() }
 
 pub data Damaged { file: Text, reason: Text }
 pub data LostLedger {}
+pub data OtherBuilding { name: Text }
 
 // A caller that goes on to save has to hold the folder's lock. A damaged file or a lost ledger is
 // never taken for an empty one, which would mail everything again.
-pub fn load(folder: Path) -> State {
+pub fn load(folder: Path, site: Site) -> State {
+  // A folder that has a building's name is given to no other, and takes the site's current name.
+  claim if succeeds {
+    result.building == site.name
+      and last read<LedgerFile> returned found
+      and if found?.building is some(name) { name == site.name or site.former_names.has(name) }
+  }
+
   // The ledger is saved before any receipt. So this looks at the receipts first, or a dry run could
   // miss the ledger of a first run that's under way.
   has_mailed = io.exists("{folder}/receipts.json")
@@ -38,11 +53,16 @@ pub fn load(folder: Path) -> State {
   if found is none and has_mailed { fail LostLedger {} }
 
   saved = found else LedgerFile { ledger: Ledger {} }
+  if saved.building is some(name) and name != site.name and not site.former_names.has(name) {
+    fail OtherBuilding { name }
+  }
+
   early_batch_count = saved.early_batch_count else saved.ledger.batch_count
   mailed = read<ReceiptsFile>(folder, "receipts.json") else ReceiptsFile { receipts: Set() }
   receipts = mailed.receipts_for(saved.stamps, early_batch_count)
   var state = State {
     folder,
+    building: site.name,
     ledger: saved.ledger,
     receipts,
     stamps: saved.stamps,
@@ -98,11 +118,14 @@ pub fn State.save_ledger(edit self) {
     @ledger.unsent,
     batch => (batch.number, @stamps.get(batch.number) else codec.hex(Random.bytes(16))),
   )
-  io.save("{@folder}/ledger.json", json.encode(LedgerFile {
+  file = LedgerFile {
     ledger: @ledger,
     stamps: @stamps,
     early_batch_count: @early_batch_count,
-  }))
+    building: @building,
+  }
+
+  io.save("{@folder}/ledger.json", json.encode(file))
 }
 
 fn State.save_receipts(self) {

@@ -7,7 +7,7 @@ with Fs, Disk, FileInfo, FileControl = FakeDisk.new()
 // A saved state with one unsent batch, one settled event and one that's waiting.
 fn planned() -> State {
   io.make_folders("state")
-  var state = load("state")
+  var state = load("state", harbour_house())
   precise = Event { ..trip("2-hall", 5, "10:00"), time: at(5, "10:00") + 1us }
   _ = state.ledger.plan(
     harbour_house(),
@@ -25,21 +25,21 @@ fn anns_receipt() -> Receipt {
 
 test "a folder that's empty or doesn't exist yet is an empty state" {
   if each(false, true) { io.make_folders("state") }
-  expect load("state").ledger == Ledger {}
+  expect load("state", harbour_house()).ledger == Ledger {}
 }
 
 test "the ledger reads back, to the microsecond" {
   saved = planned().ledger
-  expect load("state").ledger == saved
+  expect load("state", harbour_house()).ledger == saved
 }
 
 test "a receipt is kept until its week is reported" {
   with Records = take planned() {
     expect Records.save_receipt(anns_receipt()) is :saved
-    expect load("state").receipts.keys() == [anns_receipt()]
+    expect load("state", harbour_house()).receipts.keys() == [anns_receipt()]
 
     expect Records.mark_reported(january(4), []) is :saved
-    state = load("state")
+    state = load("state", harbour_house())
     expect state.receipts.is_empty() and state.ledger.unsent.is_empty()
     expect state.ledger.reported_weeks.keys() == [january(4)]
   }
@@ -48,7 +48,7 @@ test "a receipt is kept until its week is reported" {
 test "a damaged file is refused" {
   _ = planned()
   io.save("state/{each("ledger.json", "receipts.json")}", each("", "\{}", `{"ledger":`))
-  expect load("state") fails Damaged { .. }
+  expect load("state", harbour_house()) fails Damaged { .. }
 }
 
 test "a new receipt for an earlier version's batch counts for no other batch of that number" {
@@ -57,11 +57,11 @@ test "a new receipt for an earlier version's batch counts for no other batch of 
   early_ledger = ledger_part + "}"
   io.save("state/ledger.json", early_ledger)
 
-  var state = load("state")
+  var state = load("state", harbour_house())
   state.save_ledger()
   with Records = edit state { expect Records.save_receipt(anns_receipt()) is :saved }
-  expect load("state").receipts.keys() == [anns_receipt()]
+  expect load("state", harbour_house()).receipts.keys() == [anns_receipt()]
 
   io.save("state/ledger.json", early_ledger.replace("2-hall", "1-lobby"))
-  expect load("state").receipts.is_empty()
+  expect load("state", harbour_house()).receipts.is_empty()
 }
