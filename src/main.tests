@@ -1733,3 +1733,60 @@ test "of two buildings that start on one folder at the same time, just one is se
     expect wardens.all(name => inbox(name).size == 1)
   })
 }
+
+// The rest are about a week whose episodes are in another week's digest.
+
+const told_elsewhere = "Each wet episode that began in this week and is known to have touched your zones is in another week's digest.\n"
+
+fn mail_week_of_2_november(rows: Str) {
+  write_file("first.csv", "{header}{rows}")
+  expect run_command("{command} --week 2026-11-02 first.csv").exit_code == 0
+}
+
+test "after the cutoff's day moves, a digest doesn't deny an episode that was told" with scenarios {
+  with_tool(() => {
+    rows = """
+      2026-11-04T10:00:00Z,2-hall,probe-202,probe_trip
+      2026-11-07T10:00:00Z,1-lobby,probe-101,probe_trip
+      2026-11-08T10:00:00Z,3-plant,probe-301,probe_trip
+
+      """
+    mail_week_of_2_november(rows)
+    to_cy = """
+      1. Began Wed 11 Nov 10:00 GMT, last event Wed 11 Nov 10:00 GMT
+
+         Zone     Floor  First      Last       Probe trips  Humidity rises  Sensors
+         3-plant  3      Wed 10:00  Wed 10:00            1               0  probe-301
+
+      """
+    expected = printed("Ann", "1", 6, "no new wet episodes", told_elsewhere)
+      + printed("Bo", "2", 6)
+      + printed("Cy", "3", 6, "1 wet episode", to_cy)
+    more = "{each("", rows)}2026-11-11T10:00:00Z,3-plant,probe-301,probe_trip\n"
+    expect preview_of(6, site_json.replace("monday", "friday"), more)
+      == expected.replace("Mon ", "Fri ")
+  })
+}
+
+test "an episode at the very start of a moved week is in it, and the silences still follow"
+    with scenarios {
+  with_tool(() => {
+    mail_week_of_2_november("""
+      2026-11-09T02:59:00Z,3-plant,probe-301,probe_trip
+      2026-11-09T03:00:00Z,1-lobby,probe-101,probe_trip
+      """)
+    to_ann = """
+      {told_elsewhere}
+      {silent}
+         Zone     Floor  Sensor     Last heard           Heard again
+         1-lobby  1      probe-101  Mon 9 Nov 03:00 GMT  not this week
+
+      """
+    expected = printed("Ann", "1", 9, "no new wet episodes, 1 sensor silent", to_ann)
+      + printed("Bo", "2", 9)
+      + printed("Cy", "3", 9)
+    site_file = site_listing([("1-lobby", `"probe-101"`)]).replace("06:00", "03:00")
+    expect preview_of(9, site_file, check_ins("2-hall,probe-202", "12:00", [15]))
+      == expected.replace("06:00", "03:00")
+  })
+}
