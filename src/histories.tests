@@ -2,10 +2,11 @@
 import io
 import system { FakeDisk }
 import time { Date }
-import ./building_model { Building, Change, Person, Trip, all_changes, zones }
+import ./building_model { Building, Change, Cutoff, Person, Trip, all_changes, zones }
 import ./delivery { Post }
 import ./digests { Digest, digests_of }
 import ./events { Event }
+import ./letters
 import ./receipts { in_force, receipt_for }
 import ./reports { Report }
 import ./samples { at, january }
@@ -45,11 +46,12 @@ data History {
   mailed: Set<(Person, Size)> = Set(),  // Who has had a mail from each batch.
   weeks_mailed: Set<(Person, Date)> = Set(),
   given_count: Size = 0,  // How many of the trips the state folder is sure to have been given.
+  empty_digests: List<(Building, Digest)> = [],  // Each has the site that it was sent under.
   past: List<PastRun> = [],
 }
 
-// A run's site, and how many of the trips and tellings there were by its end.
-data PastRun { building: Building, trip_count: Size, telling_count: Size }
+// A run's site, and how many of the trips, tellings and batches there were by its end.
+data PastRun { building: Building, trip_count: Size, telling_count: Size, batch_count: Size }
 
 fn positions_in(report: Report) -> List<Int> {
   report.zones
@@ -133,12 +135,14 @@ fn History.run(edit self, run: Run) {
     @mailed.add((person, digest.batch))
     @weeks_mailed.add((person, digest.week))
     @tellings.append(tellings)
+    if digest.reports.is_empty() { @empty_digests.push((@building, digest)) }
   }
 
   @past.push(PastRun {
     building: @building,
     trip_count: @trips.size,
     telling_count: @tellings.size,
+    batch_count: saved.ledger.batch_count,
   })
 }
 
@@ -261,6 +265,48 @@ fn History.expect_no_repeats(self) {
       }
     }
   }
+}
+
+// Checks that a mail calls its week dry for its warden just if it was, by what was known when it
+// was queued.
+fn History.expect_no_denials(self) {
+  for (building, digest) in @empty_digests {
+    queuing =
+      @past.first_where(run => run.batch_count >= digest.batch) else panic("a run queued it")
+    known = @trips[..queuing.trip_count]
+    var was_wet = false
+    for i, trip in known {
+      began = queuing.building.week_of(known, queuing.building.episode(known, i))
+      if began == digest.week and building.has_zone(reader_of(digest), trip.zone) { was_wet = true }
+    }
+
+    mail = letters.compose(digest, building.site())
+    expect mail.text.contains("No wet episode") == not was_wet
+    expect mail.text.contains("is in another week's digest") == was_wet
+    expect mail.subject.ends_with(
+      if was_wet { ": no new wet episodes" } else { ": no wet episodes" }
+    )
+  }
+}
+
+test "however the site changes, no digest denies an episode or makes one up" (
+  layout: List<Change>,
+  edits: Edits,
+) {
+  history_of(layout, edits).expect_no_denials()
+}
+
+// Generated histories seldom line all of this up.
+test "no edit while it's held makes the digest of an overlapping week deny an episode" {
+  spreading = [Trip { zone: 0, offset: -1 }, Trip { zone: each(0, 1), offset: 1 }]
+  history_of(
+    [],
+    [
+      ([], run_of(spreading)),
+      ([:set_cutoff(each(Cutoff.all))], Run { trips: [], is_next_week: true, outage: :is_down }),
+      ([each(all_changes())], run_of([Trip { zone: 3, offset: 1 }])),
+    ],
+  ).expect_no_denials()
 }
 
 test "however the site changes, a zone's warden hears of its episodes, and of none twice" (
