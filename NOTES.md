@@ -80,6 +80,10 @@ None.
   leaves out the episodes that one told, though its warning covers the whole week. A digest that's
   still unsent keeps its date, its episodes and its week's bounds. One from a version that didn't save
   the bounds shows those of the current cutoff.
+- A digest that lists no episode says "no new wet episodes", and that they're in another week's digest,
+  if one that was known when it was queued began in its week and touched a zone that its warden has when
+  it's sent. That's so even if it was another warden who was told. This wording alone brings no mail and
+  holds no zone, and a digest from a version without it keeps the old wording.
 - If the relay's answer is lost, or the program dies before it has saved that answer, the digest is
   sent again with the same Message-ID. A second copy does less harm than none.
 - The relay counts as down, which ends the run, only if it fails before it's told whose mail it is.

@@ -17,6 +17,7 @@ pub data Digest {
   reports: List<Report>,
   warning: List<WetSensor>,
   silences: List<Silence>,
+  was_wet: Bool,  // An episode that began in the week touched their zones, listed here or not.
 }
 
 // Returns none for an addition that has nothing for this warden.
@@ -71,6 +72,11 @@ pub fn digest_for(warden: Warden, batch: Batch, site: Site) -> Digest? {
     }
   }
 
+  // Whether the week was wet goes by the zones that they have now.
+  claim if result is some(digest) {
+    digest.was_wet == any zone in batch.wet_zones { digest.zones.has(zone) }
+  }
+
   reports = batch.reports.filter(report => report.is_news_to(warden, site))
   if batch.is_addition and reports.is_empty() { return none }
 
@@ -84,6 +90,7 @@ pub fn digest_for(warden: Warden, batch: Batch, site: Site) -> Digest? {
     reports,
     warning: batch.warning.filter(row => site.is_on_floor_of(row.zone, warden)),
     silences: batch.silences.filter(row => site.is_on_floor_of(row.sensor.zone, warden)),
+    was_wet: batch.wet_zones.any(zone => site.is_on_floor_of(zone, warden)),
   }
 }
 

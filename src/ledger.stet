@@ -35,6 +35,7 @@ pub data Batch {
   reports: List<Report>,
   warning: List<WetSensor> = [],  // The rows of all the floors.
   silences: List<Silence> = [],   // So are these.
+  wet_zones: List<Text> = [],     // Where the week's episodes went, whichever digests have them.
 }
 
 pub data RetiredZone { name: Text }
@@ -56,6 +57,12 @@ pub fn Ledger.plan(edit self, site: Site, events: [Event], week: Date, now: Mome
     every batch in @unsent[old @unsent.size..] {
       batch.is_addition == (old self).has_opened(batch.week) and batch.has_warning_of(merged, site)
     }
+  }
+
+  // It has the zones of all the known episodes that began in its week, reported or not.
+  claim if succeeds
+      and episodes.merge((old self).known_with(events), site.adjacency, site.gap) returns merged {
+    every batch in @unsent[old @unsent.size..] { batch.has_wet_zones_of(merged) }
   }
 
   // It also has each of the week's silences once, by all the known rows, and an addition has none.
@@ -305,6 +312,7 @@ fn Ledger.queue(
   }
 
   claim every batch in @unsent[old @unsent.size..] { batch.has_silences_of(watch) }
+  claim every batch in @unsent[old @unsent.size..] { batch.has_wet_zones_of(merged) }
   claim if (old self).missed_weeks(merged, watch, site, week) returns missed {
     are_called_for(@unsent[old @unsent.size..], missed, week)
   }
@@ -365,10 +373,23 @@ fn Ledger.queue(
       reports: group,
       warning: if is_addition { [] } else { warning_for(bounds, merged, site) },
       silences: if is_addition { [] } else { watch.silences(bounds) },
+      wet_zones: if is_addition { [] } else { wet_zones_of(bounds, merged) },
     })
 
     _ = @reported_weeks.swap_remove(began)
   }
+}
+
+fn wet_zones_of(week: Bounds, merged: [Episode]) -> List<Text> {
+  claim every zone: Text { result.has(zone) == was_wet(zone, week, merged) }
+
+  Set.of(merged.flat_map(episode => {
+    if week.start <= episode.start() < week.end {
+      episode.events.map(event => event.zone)
+    } else {
+      []
+    }
+  })).keys()
 }
 
 // Each of the `required` weeks gets a group, even if it's empty.
@@ -587,6 +608,20 @@ spec fn Batch.has_silences_of(self, watch: Watch) -> Bool {
   opaque
   has_no_repeats(@silences) and @bounds is some(bounds) and every row: Silence {
     @silences.has(row) == (not @is_addition and watch.finds(row, bounds))
+  }
+}
+
+spec fn Batch.has_wet_zones_of(self, merged: [Episode]) -> Bool {
+  opaque
+  @bounds is some(bounds) and every zone: Text {
+    @wet_zones.has(zone) == (not @is_addition and was_wet(zone, bounds, merged))
+  }
+}
+
+spec fn was_wet(zone: Text, week: Bounds, merged: [Episode]) -> Bool {
+  opaque
+  any episode in merged {
+    week.start <= episode.start() < week.end and any event in episode.events { event.zone == zone }
   }
 }
 

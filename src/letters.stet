@@ -36,11 +36,19 @@ pub fn headline(digest: Digest) -> Text {
 }
 
 fn summary_of(digest: Digest) -> Text {
-  if digest.warning.is_empty() { return count_of(digest.reports, "wet episode") }
+  if digest.warning.is_empty() {
+    return count_of(
+      digest.reports,
+      if is_told_elsewhere(digest) { "new wet episode" } else { "wet episode" },
+    )
+  }
 
   wet_zones = Set.of(digest.warning.map(row => row.zone))
   "{count_of(digest.reports, "new wet episode")}, {wet_zones.size.with_noun("zone")} still wet"
 }
+
+// Weeks overlap once the cutoff has moved, and the later one leaves out what the earlier one told.
+fn is_told_elsewhere(digest: Digest) -> Bool { digest.was_wet and digest.reports.is_empty() }
 
 fn count_of(reports: [Report], noun: Str) -> Text {
   if reports.is_empty() { "no {noun}s" } else { reports.size.with_noun(noun) }
@@ -61,7 +69,11 @@ fn body_of(digest: Digest, site: Site) -> Text {
     text.add("\nThis adds to that week's digest, from events that have come in since.\n")
   }
 
-  if digest.reports.is_empty() {
+  if is_told_elsewhere(digest) {
+    text.add(
+      "\nEach wet episode that began in this week and is known to have touched your zones is in another week's digest.\n"
+    )
+  } else if digest.reports.is_empty() {
     text.add("\nNo wet episode that began in this week is known to have touched your zones.\n")
   }
 

@@ -301,7 +301,7 @@ test "an episode isn't told again when a new cutoff puts it in another week" wit
     write_file("site.json", site_json.replace("06:00", "05:00"))
     write_file("more.csv", "{header}2027-02-22T06:10:00Z,1-lobby,p5,probe_trip\n")
     expect run_command("{command} log.csv more.csv").exit_code == 0
-    expect inbox("ann") == ["2027-02-15: 1 wet episode", "2027-02-22: no wet episodes"]
+    expect inbox("ann") == ["2027-02-15: 1 wet episode", "2027-02-22: no new wet episodes"]
     expect inbox("bo") == inbox("ann")
   })
 }
@@ -1788,5 +1788,60 @@ test "an episode at the very start of a moved week is in it, and the silences st
     site_file = site_listing([("1-lobby", `"probe-101"`)]).replace("06:00", "03:00")
     expect preview_of(9, site_file, check_ins("2-hall,probe-202", "12:00", [15]))
       == expected.replace("06:00", "03:00")
+  })
+}
+
+// Ann is told of a trip in the office on Saturday the 7th, and then the cutoff moves to Friday.
+fn move_cutoff_before_told_trip() -> Text {
+  mail_week_of_2_november("2026-11-07T10:00:00Z,1-office,probe-103,probe_trip\n")
+  site_file = site_json.replace("monday", "friday")
+  write_file("site.json", site_file)
+  write_file("dry.csv", header)
+  site_file
+}
+
+test "a missed week isn't mailed just to say that its episodes were told" with scenarios {
+  with_tool(() => {
+    _ = move_cutoff_before_told_trip()
+    expect run_command("{command} --week 2026-11-13 dry.csv").exit_code == 0
+    expect inbox("ann") == ["2026-11-02: 1 wet episode", "2026-11-13: no wet episodes"]
+  })
+}
+
+test "a held digest's wording follows a rename, holds no zone, and ignores late events"
+    with scenarios {
+  with_tool(() => {
+    site_file = move_cutoff_before_told_trip()
+    set_peer("smtp", :down)
+    expect run_command("{command} --week 2026-11-06 dry.csv").exit_code == 1
+
+    is_removed = each(false, true)
+    write_file(
+      "site.json",
+      if is_removed { site_file.replace("1-office", "1-annex") } else { with_annex(site_file) },
+    )
+    write_file("late.csv", "{header}2026-11-10T10:00:00Z,3-plant,probe-301,probe_trip\n")
+    set_peer("smtp", :ok)
+    expect run_command("{command} --week 2026-11-06 late.csv").exit_code == 0
+    expect inbox("ann")[1..]
+      == ["2026-11-06: no {if is_removed { "" } else { "new " }}wet episodes"]
+    expect inbox("cy")[1..]
+      == ["2026-11-06: no wet episodes", "2026-11-06 (addition): 1 wet episode"]
+  })
+}
+
+test "a digest that an earlier version queued keeps its wording" with scenarios {
+  with_tool(() => {
+    _ = move_cutoff_before_told_trip()
+    set_peer("smtp", :down)
+    expect run_command("{command} --week 2026-11-06 dry.csv").exit_code == 1
+    write_file(
+      "state/ledger.json",
+      saved_file("ledger.json").replace(`,"wet_zones":["1-office"]`, ""),
+    )
+
+    set_peer("smtp", :ok)
+    expect run_command("{command} --week 2026-11-06 dry.csv").exit_code == 0
+    expect inbox("ann")[1..] == ["2026-11-06: no wet episodes"]
   })
 }

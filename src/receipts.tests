@@ -130,6 +130,14 @@ test "a digest goes again just if it has a silence that was in none of its earli
     == now.any(floor => floor != "2" and not first.has(floor) and not second.has(floor))
 }
 
+test "a digest doesn't go again just because its week is now wet for its warden" {
+  var ledger = Ledger {}
+  ledger.plan_with(["2"], [])
+  ledger.unsent[0].wet_zones = ["1-lobby"]
+  expect ledger.digest(1, ["1"]).was_wet
+  expect not ledger.is_due(1, ["1"], [receipt_for(ledger.digest(1, ["2"]))])
+}
+
 // The site, with these floors given to Ann, once its lobby has these names.
 fn site_with_lobby(names: Str, floors: List<Text>) -> Site {
   var renamed = site.parse(samples.site_json.replace(`"1-lobby"`, names))

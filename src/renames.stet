@@ -90,6 +90,7 @@ fn Batch.renamed(self, site: Site) -> Batch {
     reports: result.reports,
     warning: result.warning,
     silences: result.silences,
+    wet_zones: @wet_zones.map(zone => site.current_name(zone)),
   })
 
   claim every name, _ in site.zone_by_former_name {
@@ -108,5 +109,6 @@ fn Batch.renamed(self, site: Site) -> Batch {
     reports: reports.sorted_by(report => (report.start, report.zones[0].name[..])),
     warning: warning.sorted_by(row => (row.zone[..], row.sensor[..])),
     silences: silences.sorted_by(row => (row.sensor.zone[..], row.sensor.name[..])),
+    wet_zones: @wet_zones.map(zone => site.current_name(zone)),
   }
 }
