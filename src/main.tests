@@ -1845,3 +1845,52 @@ test "a digest that an earlier version queued keeps its wording" with scenarios 
     expect inbox("ann")[1..] == ["2026-11-06: no wet episodes"]
   })
 }
+
+// The rest are about removing a zone whose sensor had a wrong clock.
+
+// Saves trips in the plant room at these times, and then gives floor 3 a roof in its place.
+fn remove_plant_room_after(times: [Str]) {
+  mail_week_of_2_november(times.map(time => "{time}:00Z,3-plant,probe-301,probe_trip\n").join(""))
+  write_file("site.json", site_json.replace("3-plant", "3-roof"))
+  write_file("roof.csv", "{header}2026-11-10T10:00:00Z,3-roof,probe-302,probe_trip\n")
+}
+
+fn forgetting(zone: Str, count: Int) -> Text {
+  "wet-digest: the zone \"{zone}\" has left the site file, so a real run forgets its {count} event{if count == 1 { "" } else { "s" }} dated too early or too late to report\n"
+}
+
+test "events dated 1970 and 2099 don't hold their zone, and a real run forgets them"
+    with scenarios {
+  with_tool(() => {
+    remove_plant_room_after(["1970-01-01T00:00", "2099-01-01T00:00"])
+    to_cy = """
+      1. Began Tue 10 Nov 10:00 GMT, last event Tue 10 Nov 10:00 GMT
+
+         Zone    Floor  First      Last       Probe trips  Humidity rises  Sensors
+         3-roof  3      Tue 10:00  Tue 10:00            1               0  probe-302
+
+      """
+    arguments = "{command} --week 2026-11-09 roof.csv"
+    expect run_command("{arguments} --dry-run") == CommandResult {
+      stdout: printed("Ann", "1", 9)
+        + printed("Bo", "2", 9)
+        + printed("Cy", "3", 9, "1 wet episode", to_cy),
+      stderr: forgetting("3-plant", 2),
+    }
+
+    result = run_command(arguments)
+    expect result.exit_code == 0 and result.stderr == forgetting("3-plant", 2)
+    expect run_command(arguments).stderr == "" and not saved_file("ledger.json").contains("3-plant")
+  })
+}
+
+test "an event that will be due still holds its zone, and the refused run forgets nothing"
+    with scenarios {
+  with_tool(() => {
+    remove_plant_room_after(["1970-01-01T00:00", "2026-11-17T10:00", "2099-01-01T00:00"])
+    saved = saved_file("ledger.json")
+    result = run_command("{command} --week 2026-11-09{each("", " --dry-run")} roof.csv")
+    expect result.exit_code == 2 and result.stdout == "" and saved_file("ledger.json") == saved
+    expect result.stderr.contains(`"3-plant" has events`) and not result.stderr.contains("forgets")
+  })
+}
