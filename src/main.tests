@@ -1894,3 +1894,73 @@ test "an event that will be due still holds its zone, and the refused run forget
     expect result.stderr.contains(`"3-plant" has events`) and not result.stderr.contains("forgets")
   })
 }
+
+// Whether a run on 1 March has a trip of this date still to report, if the earliest week that's
+// asked for is that of 22 February, or else that of 26 October.
+fn Dated.is_still_due(self, goes_back: Bool) -> Bool {
+  self is :tomorrow or (goes_back and self is :last_year | :next_day)
+}
+
+type Dates = List<Dated> where it.size <= 3
+
+test "a removed zone is held just by the events still due, and only its others are forgotten" (
+  in_plant: Dates,
+  in_lobby: Dates,
+  is_lobby_removed: Bool,
+  goes_back: Bool,
+  is_dry_run: Bool,
+) with scenarios {
+  with_tool(() => {
+    write_file("plant.csv", rows_of(in_plant))
+    write_file("lobby.csv", rows_of(in_lobby).replace("3-plant", "1-lobby"))
+    expect run_command("{command} plant.csv lobby.csv").exit_code == 0
+    saved = saved_file("ledger.json")
+
+    site_file = site_json.replace("3-plant", "3-roof")
+    write_file(
+      "site.json",
+      if is_lobby_removed { site_file.replace("1-lobby", "1-porch") } else { site_file },
+    )
+    write_file("dry.csv", header)
+    result = run_command(
+      "{command} dry.csv{if goes_back { " --week 2026-10-26" } else { "" }}{if is_dry_run { " --dry-run" } else { "" }}"
+    )
+
+    var notices = "", is_held = false, kept = List<Dated>()
+    for (zone, dates, is_removed) in [
+      ("1-lobby", in_lobby, is_lobby_removed),
+      ("3-plant", in_plant, true),
+    ] {
+      unreported = Dated.all.filter(date => dates.has(date) and date is not :in_week)
+      if not is_removed {
+        kept = unreported
+      } else if unreported.any(date => date.is_still_due(goes_back)) {
+        is_held = true
+      } else if not unreported.is_empty() {
+        notices.add(forgetting(zone, unreported.size))
+      }
+    }
+
+    expect result.exit_code == if is_held { 2 } else { 0 }
+    if is_held or is_dry_run { expect saved_file("ledger.json") == saved }
+    if is_held {
+      expect not result.stderr.contains("forgets")
+      return
+    }
+
+    // The other notices count what's kept, and nothing else.
+    ahead = kept.count(date => date.is_ahead)
+    left_out = kept.count(date => date.left_out_week != "" and not date.is_still_due(goes_back))
+    expect result.stderr.contains(notices)
+    expect result.stderr.lines().size == notices.count("\n") + min(ahead, 1) + min(left_out, 1)
+    if ahead > 0 { expect result.stderr.contains("wet-digest: {ahead} event") }
+    if left_out > 0 { expect result.stderr.contains("({left_out} in all") }
+    if is_dry_run { return }
+
+    for date in Dated.all {
+      is_known = in_plant.has(date) or in_lobby.has(date)
+      expect saved_file("ledger.json").contains("\"sensor\":\"{date.name}\"")
+        == (kept.has(date) or (date is :in_week and is_known))
+    }
+  })
+}
