@@ -110,7 +110,12 @@ None.
 - A zone can't be removed from the site file while it has events that aren't reported, or is in the
   warning or the silences of an unfinished week. Saved check-ins never hold it. Once it's removed, it's
   in no warning, and its rows have to be left out of the exports too.
-- The state folder keeps every event for good, at about 100 bytes each, to recognize it in later
+- But an unreported event doesn't hold its zone if it's dated more than 24 hours after the run, or before
+  the earliest week that any run, this one included, has asked for. That goes by the event's own time, not
+  its episode's, and by the current cutoff. Each removed zone that had such events gets its own notice,
+  and the other notices leave them out. A refused run forgets nothing, so it gives no such notice, and
+  still counts them among those dated ahead.
+- The state folder keeps every other event for good, at about 100 bytes each, to recognize it in later
   exports, and who was sent each episode. A run waits for any other that's using the folder.
 - Check-ins are kept for unlisted sensors too, and count once the sensor is listed.
 - A state folder with receipts.json but no ledger.json is refused, even in a dry run, and left as it

@@ -101,6 +101,30 @@ test "a zone can't leave the site while it has something to report" {
   expect ledger.plan(site, [], january(18), at(26, "00:00")) succeeds
 }
 
+test "a removed zone's event is forgotten only past 24 hours ahead, or before the first week" {
+  var ledger = Ledger {}, site = harbour_house()
+  (start, now) = (at(4, "06:00"), at(19, "00:00"))
+  time = each(start - 1us, start, now + 24h, now + 24h + 1us)
+  _ = ledger.run(each(4, 11), [])
+  ledger.waiting.add(Event { ..trip("3-plant", 1, "00:00"), time })
+  asked = january(if ledger.reported_weeks.has(january(4)) { 11 } else { 4 })
+  expect ledger.forget_misdated(site, asked, now).is_empty()
+
+  _ = site.floor_by_zone.swap_remove("3-plant")
+  is_misdated = time < start or time > now + 24h
+  expect ledger.forget_misdated(site, asked, now).size == if is_misdated { 1 } else { 0 }
+  expect ledger.waiting.is_empty() == is_misdated
+}
+
+test "an event of the first week holds its zone, even if its episode began before that" {
+  var ledger = Ledger {}, site = harbour_house()
+  early = trip("3-plant", 4, "05:55")
+  _ = ledger.run(4, [early, trip("3-plant", 4, "06:05")])
+  _ = site.floor_by_zone.swap_remove("3-plant")
+  expect ledger.forget_misdated(site, january(11), at(19, "00:00")).keys() == [early]
+  expect ledger.plan(site, [], january(11), at(19, "00:00")) fails RetiredZone { name: "3-plant" }
+}
+
 test "a late event of the first week is still mailed after the cutoff moves to another day" {
   var ledger = Ledger {}, site = harbour_house()
   _ = ledger.run(4, [])

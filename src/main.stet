@@ -147,6 +147,14 @@ fn plan(job: Job, folder: Path) -> State {
     last State.rename_zones(_, building) returned _ and identical(building, job.site)
   }
 
+  // So a zone that was only renamed has nothing forgotten.
+  claim before ledger.Ledger.forget_misdated(_, building, week, now) {
+    State.rename_zones returned _
+      and identical(building, job.site)
+      and week == job.week
+      and now == job.now
+  }
+
   // A stale export gets no further, unless that's allowed.
   claim before ledger.Ledger.plan(_, _, _, _, _) {
     job.allows_silence
@@ -173,32 +181,45 @@ fn plan(job: Job, folder: Path) -> State {
 
   planned.rename_zones(job.site)
 
-  // This comes before any refusal, since such an event may be why its zone can't be removed.
-  note_dated_ahead(planned.ledger.dated_ahead(job.events, job.now).keys(), job.site)
+  ahead = planned.ledger.dated_ahead(job.events, job.now)
+  forgotten = planned.ledger.forget_misdated(job.site, job.week, job.now)
+  left_out = queue_due(job, edit planned.ledger) catch refusal {
+    // A refused run saves nothing, so all of these are still known.
+    note_dated_ahead(ahead.keys(), job.site)
+    fail refusal
+  }
 
-  planned.ledger.check_ins.extend(job.check_ins)
-  if not job.allows_silence
-      and planned.ledger.stale_week(job.site, job.events, job.week) is some(stale) {
+  note_forgotten(forgotten.keys())
+  note_dated_ahead(ahead.difference(forgotten).keys(), job.site)
+  note_left_out(left_out)
+  planned
+}
+
+// Returns the week of each episode that's left out.
+fn queue_due(job: Job, edit saved: ledger.Ledger) -> List<Date> {
+  saved.check_ins.extend(job.check_ins)
+  if not job.allows_silence and saved.stale_week(job.site, job.events, job.week) is some(stale) {
     hours = (job.site.silence_limit.seconds() / 3600).with_noun("hour")
     fail Failure.bad_input(
       "no sensor was heard in the last {hours} of the week of {stale}, so the export may be stale: give a newer one, or add --allow-silence if there was a real outage"
     )
   }
 
-  planned.ledger.fill_in_told(job.site)
-  left_out = planned.ledger.plan(
-    job.site, job.events, job.week, job.now,
-  ) catch ledger.RetiredZone { name } {
-    is_silent =
-      planned.ledger.unsent.any(batch => batch.silences.any(row => row.sensor.zone == name))
+  saved.fill_in_told(job.site)
+  saved.plan(job.site, job.events, job.week, job.now) catch ledger.RetiredZone { name } {
+    is_silent = saved.unsent.any(batch => batch.silences.any(row => row.sensor.zone == name))
     unreported = if is_silent { "a silence that isn't" } else { "events that aren't" }
     fail Failure.bad_input(
       "the zone \"{name}\" has {unreported} reported yet, so it has to stay in the site file"
     )
   }
+}
 
-  note_left_out(left_out)
-  planned
+fn note_forgotten(forgotten: [Event]) {
+  for zone, dropped in forgotten.sorted_by(event => event.zone[..]).group_by(event => event.zone) {
+    notice = "the zone \"{zone}\" has left the site file, so a real run forgets its {dropped.size.with_noun("event")} dated too early or too late to report"
+    Log.line("wet-digest: {system.unquoted_line(notice)}")
+  }
 }
 
 fn note_dated_ahead(ahead: [Event], building: Site) {

@@ -554,7 +554,7 @@ test "whatever the clocks say, the notices count all that's left out or dated ah
 
 test "a run that's refused for a removed zone still says what's dated ahead there" with scenarios {
   with_tool(() => {
-    write_file("ahead.csv", rows_of([:far_ahead]))
+    write_file("ahead.csv", rows_of([:tomorrow, :far_ahead]))
     expect run_command("{command} ahead.csv").exit_code == 0
 
     write_file("site.json", site_json.replace("3-plant", "3-roof"))
