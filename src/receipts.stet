@@ -131,7 +131,14 @@ pub fn in_force(receipts: Set<Receipt>, ledger: Ledger, site: Site) -> Set<Recei
   }
 
   saved = receipts.keys()
-  receipts.union(Set.of(site.wardens.flat_map(warden => renewed(saved, warden, ledger, site))))
+  renewals = site.wardens.flat_map(warden => renewed(saved, warden, ledger, site))
+  prove every warden in site.wardens, batch in ledger.unsent {
+    if digest_for(warden, batch, site) is some(digest) and was_sent(digest, saved, ledger, site) {
+      renewals.has(receipt_for(digest)) or saved.has(receipt_for(digest))
+    }
+  }
+
+  receipts.union(Set.of(renewals))
 }
 
 fn renewed(receipts: [Receipt], warden: Warden, ledger: Ledger, site: Site) -> List<Receipt> {
