@@ -67,7 +67,7 @@ None.
   `--week` asks for them. It says how many there are, and names the earliest and the latest of their
   weeks. Events of later weeks are kept until those are due.
 - A sensor's times are believed. While any known event is dated more than 24 hours after the run, each
-  run that can read its inputs and its state gives a notice, dry or not. It has their number, and the
+  run that can read its inputs and use its state gives a notice, dry or not. It has their number, and the
   latest one's local date and time, zone and sensor. Notices go to standard error, and change no exit
   code.
 - A week that was missed since the latest one that was asked for is mailed to every warden if it has a
@@ -115,12 +115,12 @@ None.
   its episode's, and by the current cutoff. Each removed zone that had such events gets its own notice,
   and the other notices leave them out. A refused run forgets nothing, so it gives no such notice, and
   still counts them among those dated ahead.
-- The state folder keeps every other event for good, at about 100 bytes each, to recognize it in later
+- The state folder keeps all the other events for good, at about 100 bytes each, to recognize them in later
   exports, and who was sent each episode. A run waits for any other that's using the folder.
 - Check-ins are kept for unlisted sensors too, and count once the sensor is listed.
 - A state folder with receipts.json but no ledger.json is refused, even in a dry run, and left as it
   is. One that's missing or empty is a fresh start.
 - A real run saves the building's name even if it has nothing to send, or the relay is down. One that's
   refused doesn't. Held mail shows the name that the building has when it's sent.
-- A receipt from a version that didn't stamp its queued mail counts only for mail that such a version
-  queued. Nothing shows whether those two belong together, so they're taken to.
+- A receipt from a version that didn't save the building's name counts only for mail that such a version
+  queued.
