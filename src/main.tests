@@ -1,23 +1,19 @@
-// These tests run the real main on a simulated machine, whose date is Monday 1 March 2027, 09:00.
+// The command line and its inputs. The tests of each other subject are in command/.
 import tasks
-import time
 import server/scenarios {
   CommandResult, checkpoint, mail_relay_address, read_file, remove_file, run_command, set_peer,
   write_file,
 }
+import ./command/helpers {
+  after_cutoff, before_cutoff, bodies, check_ins, command, distinct_mails, every_12_hours,
+  first_week, header, inbox, long_gap_site, mail_week_of_2_november, no_episode, preview_of,
+  printed, refusal, saved_file, silent, site_listing, still_wet, stuck_sensor, wardens, with_annex,
+}
 import ./samples { site_json }
 import ./weeks
 
-const header = "time,zone,sensor,kind\n"
-
-// A pipe bursts on floor 2 just before the cutoff on 22 February, and reaches floor 1 just after
-// it.
-const before_cutoff = "2027-02-22T05:55:00Z,2-kitchen,p2,probe_trip\n"
-const after_cutoff = "2027-02-22T06:05:00Z,1-office,h1,humidity_rise\n"
-
-const command = "--site site.json --state state"
-
-fn with_tool(scene: fn()) {
+// Runs a scene on a simulated machine, whose date is Monday 1 March 2027, 09:00.
+pub fn with_tool(scene: fn()) {
   scenarios.run(
     main,
     autostart: false,
@@ -30,16 +26,6 @@ fn with_tool(scene: fn()) {
     ],
     scene,
   )
-}
-
-fn refusal(exit_code: Int, message: Str) -> CommandResult {
-  CommandResult { exit_code, stderr: "wet-digest: {message}\n" }
-}
-
-// The subjects of all the mail that the relay has had for this person.
-fn inbox(name: Str) -> List<Text> {
-  scenarios.Checkpoint {}.outgoing_calls("MAIL {name}@example.com")
-    .map(call => call.header("subject").trim_prefix("Harbour House, week of "))
 }
 
 fn headers_of(result: CommandResult) -> List<Text> {
@@ -171,18 +157,9 @@ test "a relay has to be named" with scenarios {
   )
 }
 
-const first_week = "--site site.json --state state --week 2027-02-15 log.csv"
-const wardens: List<Text> = ["ann", "bo", "cy"]
-
 fn is_marked_reported() -> Bool {
   read_file("state/ledger.json") is some(saved)
     and saved.contains(`"reported_weeks":["2027-02-15"]`)
-}
-
-// A mail that was accepted just before a failure goes again, but as the same message.
-fn distinct_mails(name: Str) -> List<Text> {
-  calls = scenarios.Checkpoint {}.outgoing_calls("MAIL {name}@example.com")
-  Map.of(calls, call => (call.header("message-id"), call.header("subject"))).values()
 }
 
 test "whatever fails, a week isn't marked early, and the next run gets each digest out"
@@ -376,8 +353,6 @@ test "whichever file the state folder loses, a reported week isn't mailed again"
   })
 }
 
-fn saved_file(name: Str) -> Text { read_file("state/{name}") else panic("a run has saved it") }
-
 test "after an older ledger is put back, a late episode is sent even if the relay was down at first"
     with scenarios {
   with_tool(() => {
@@ -426,10 +401,6 @@ test "an earlier version's receipts don't count for a batch that this one queued
     expect run_command("{command} --week 2026-11-09 events.csv").exit_code == 1
     expect preview_of(9, site_json, "") == due
   })
-}
-
-fn bodies(name: Str) -> List<Text> {
-  scenarios.Checkpoint {}.outgoing_calls("MAIL {name}@example.com").map(call => call.body)
 }
 
 test "a held digest keeps its week when the cutoff moves past its episode" with scenarios {
@@ -563,10 +534,6 @@ test "a run that's refused for a removed zone still says what's dated ahead ther
   })
 }
 
-// The rest are about warnings, in November 2026 and with a gap of 12 hours.
-
-fn long_gap_site() -> Text { site_json.replace(`"gap_minutes": 15`, `"gap_minutes": 720`) }
-
 // Bo has Cy's floor too.
 fn two_warden_site() -> Text {
   long_gap_site()
@@ -574,15 +541,6 @@ fn two_warden_site() -> Text {
     .lines()
     .filter(line => not line.contains("cy@"))
     .join("\n")
-}
-
-fn every_12_hours(first: Str, count: Size) -> List<Moment> {
-  start = time.parse(first) else panic("that's a time")
-  List.filled_by(count, i => start + 12h * i)
-}
-
-fn stuck_sensor(zone: Str, sensor: Str, first: Str, count: Size) -> Text {
-  every_12_hours(first, count).map(moment => "{moment},{zone},{sensor},humidity_rise\n").join("")
 }
 
 // The state as the version before warnings left it, once Ann was told of damp-101's episode.
@@ -604,40 +562,6 @@ fn write_week_of_2_november() {
     "state/receipts.json",
     `{"receipts":[{"week":"2026-11-02","batch":1,"warden":"ann@example.com","contents":"224e0c5a20924910e0273a7578978bb1480c120ff92f188d0267ead8854a783f"}]}`,
   )
-}
-
-// Returns what a dry run prints for the week that begins on this day of November.
-fn preview_of(day: Int, site_file: Str, rows: Str) -> Text {
-  write_file("site.json", site_file)
-  write_file("events.csv", "{header}{rows}")
-  result = run_command("{command} --week 2026-11-{day.zero_pad(2)} --dry-run events.csv")
-  expect result.exit_code == 0
-  result.stdout
-}
-
-const no_episode = "No wet episode that began in this week is known to have touched your zones.\n"
-const still_wet = "Still wet: these sensors fired this week, in an episode that began earlier. Check each for a new leak.\n"
-
-fn printed(
-  name: Str,
-  floors: Str,
-  day: Int,
-  summary: Str = "no wet episodes",
-  rest: Str = no_episode,
-) -> Text {
-  """
-    To: {name.lower_ascii()}@example.com
-    Subject: Harbour House, week of 2026-11-{day.zero_pad(2)}: {summary}
-
-    Hello {name},
-
-    Building: Harbour House
-    {if floors.size == 1 { "Floor: " } else { "Floors:" }}   {floors}
-    Week:     Mon {day} Nov 06:00 GMT to Mon {day + 7} Nov 06:00 GMT
-
-    {rest}
-
-    """
 }
 
 test "a burst next to a stuck sensor is in that floor's warning" with scenarios {
@@ -809,23 +733,6 @@ test "a check-in brings no notice, whatever its date" with scenarios {
     expect result.exit_code == 0 and result.stderr == ""
   })
 }
-
-// The example site, with this limit and these pairs of a zone and its sensors.
-fn site_listing(sensors: [(Str, Str)], hours: Int? = none) -> Text {
-  var text = copy site_json
-  for (zone, names) in sensors {
-    text = text.replace("\"name\": \"{zone}\"", "\"name\": \"{zone}\", \"sensors\": [{names}]")
-  }
-
-  if hours is some(limit) { text.replace("15,", "15, \"silence_hours\": {limit},") } else { text }
-}
-
-// A check-in at this time on each of these days of November.
-fn check_ins(source: Str, clock: Str, days: [Int]) -> Text {
-  days.map(day => "2026-11-{day.zero_pad(2)}T{clock}:00Z,{source},check_in\n").join("")
-}
-
-const silent = "Silent: these sensors went unheard for too long, so a leak could have been missed. Check each one and its zone.\n"
 
 test "each warden is told which of their listed sensors went silent" with scenarios {
   with_tool(() => {
@@ -1234,15 +1141,6 @@ test "--allow-silence lets every stale week through" with scenarios {
     expect inbox("ann")[1..]
       == ["09", "16", "23"].map(day => "2026-11-{day}: no wet episodes, 1 sensor silent")
   })
-}
-
-// The rest are about renamed zones.
-
-// The site, once 1-office has become 1-annex. The new name is sorted before 1-lobby.
-fn with_annex(site_file: Str = site_json, formerly: Str = `"1-office"`) -> Text {
-  site_file
-    .replace("1-office", "1-annex")
-    .replace(`"name": "1-annex"`, "\"name\": \"1-annex\", \"formerly\": [{formerly}]")
 }
 
 test "an export may mix a zone's names, and the mail shows the current one" with scenarios {
@@ -1737,11 +1635,6 @@ test "of two buildings that start on one folder at the same time, just one is se
 // The rest are about a week whose episodes are in another week's digest.
 
 const told_elsewhere = "Each wet episode that began in this week and is known to have touched your zones is in another week's digest.\n"
-
-fn mail_week_of_2_november(rows: Str) {
-  write_file("first.csv", "{header}{rows}")
-  expect run_command("{command} --week 2026-11-02 first.csv").exit_code == 0
-}
 
 test "after the cutoff's day moves, a digest doesn't deny an episode that was told" with scenarios {
   with_tool(() => {
