@@ -6,8 +6,8 @@ import server/scenarios {
 }
 import ./command/helpers {
   after_cutoff, before_cutoff, bodies, check_ins, command, distinct_mails, every_12_hours,
-  first_week, header, inbox, long_gap_site, mail_week_of_2_november, no_episode, preview_of,
-  printed, refusal, saved_file, silent, site_listing, still_wet, stuck_sensor, wardens, with_annex,
+  first_week, header, inbox, mail_week_of_2_november, no_episode, preview_of, printed, refusal,
+  saved_file, silent, site_listing, still_wet, stuck_sensor, wardens, with_annex, with_gap,
 }
 import ./samples { site_json }
 import ./weeks
@@ -261,10 +261,7 @@ test "a shorter gap or a lost neighbor applies to the next run" with scenarios {
     expect run_command("{command} --week 2027-02-15 before.csv").exit_code == 0
     write_file(
       "site.json",
-      each(
-        site_json.replace(`"gap_minutes": 15`, `"gap_minutes": 9`),
-        site_json.replace(`["2-hall", "1-office"]`, `["2-hall"]`),
-      ),
+      each(with_gap(9m), site_json.replace(`["2-hall", "1-office"]`, `["2-hall"]`)),
     )
     expect run_command("{command} log.csv").exit_code == 0
     expect inbox("ann") == ["2027-02-15: no wet episodes", "2027-02-22: 1 wet episode"]
@@ -536,7 +533,7 @@ test "a run that's refused for a removed zone still says what's dated ahead ther
 
 // Bo has Cy's floor too.
 fn two_warden_site() -> Text {
-  long_gap_site()
+  with_gap(12h)
     .replace(`["2"] },`, `["2", "3"] }`)
     .lines()
     .filter(line => not line.contains("cy@"))
@@ -581,7 +578,7 @@ test "a burst next to a stuck sensor is in that floor's warning" with scenarios 
          1-office  1      probe-103  Thu 12 Nov 03:00 GMT  Thu 12 Nov 03:04 GMT            2               0
 
       """
-    expect preview_of(9, long_gap_site(), rows)
+    expect preview_of(9, with_gap(12h), rows)
       == printed("Ann", "1", 9, "no new wet episodes, 2 zones still wet", to_ann)
         + printed("Bo", "2", 9)
         + printed("Cy", "3", 9)
@@ -594,7 +591,7 @@ test "an episode of 24 hours brings no warning, and one that's a minute longer d
     rows = "2026-11-08T18:00:00Z,1-lobby,probe-101,probe_trip\n"
       + stuck_sensor("1-lobby", "damp-101", "2026-11-09T06:00:00Z", 2)
     to_others = printed("Bo", "2", 9) + printed("Cy", "3", 9)
-    expect preview_of(9, long_gap_site(), rows) == printed("Ann", "1", 9) + to_others
+    expect preview_of(9, with_gap(12h), rows) == printed("Ann", "1", 9) + to_others
 
     to_ann = """
       {no_episode}
@@ -604,11 +601,8 @@ test "an episode of 24 hours brings no warning, and one that's a minute longer d
          1-office  1      probe-103  Mon 9 Nov 18:01 GMT  Mon 9 Nov 18:01 GMT            1               0
 
       """
-    expect preview_of(
-      9,
-      long_gap_site(),
-      "{rows}2026-11-09T18:01:00Z,1-office,probe-103,probe_trip",
-    ) == printed("Ann", "1", 9, "no new wet episodes, 2 zones still wet", to_ann) + to_others
+    expect preview_of(9, with_gap(12h), "{rows}2026-11-09T18:01:00Z,1-office,probe-103,probe_trip")
+      == printed("Ann", "1", 9, "no new wet episodes, 2 zones still wet", to_ann) + to_others
   })
 }
 
@@ -663,7 +657,7 @@ test "a missed week that has a warning is mailed to every warden" with scenarios
 
 test "a warning is fixed when it's queued, and late events bring none" with scenarios {
   with_tool(() => {
-    write_file("site.json", long_gap_site())
+    write_file("site.json", with_gap(12h))
     write_file("stuck.csv", header + stuck_sensor("1-lobby", "damp-101", "2026-11-08T00:00:00Z", 5))
     set_peer("smtp", :down)
     expect run_command("{command} --week 2026-11-09 stuck.csv").exit_code == 1
@@ -886,7 +880,7 @@ test "the silences come after the warning" with scenarios {
          1-office  1      probe-103  Thu 5 Nov 12:00 GMT  Sat 14 Nov 03:00 GMT
 
       """
-    expect preview_of(9, site_file.replace(`"gap_minutes": 15`, `"gap_minutes": 720`), rows)
+    expect preview_of(9, with_gap(12h, site_file), rows)
       == printed("Ann", "1", 9, "1 new wet episode, 1 zone still wet, 1 sensor silent", to_ann)
         + printed("Bo", "2", 9)
         + printed("Cy", "3", 9)
@@ -1083,7 +1077,7 @@ test "--allow-silence reports an outage, and isn't needed to finish its week" wi
 // Mails the week of the 2nd, and writes an export for each later week. The lobby's sensor checks in
 // daily. The kitchen's is stuck from the 8th to the 12th, and a probe trips beside it on the 11th.
 fn mail_first_of_weekly_exports() {
-  write_file("site.json", site_listing([("1-lobby", `"probe-101"`)]).replace("15,", "720,"))
+  write_file("site.json", with_gap(12h, site_listing([("1-lobby", `"probe-101"`)])))
   for (name, first, more) in [
     ("02", 2, stuck_sensor("2-kitchen", "damp-201", "2026-11-08T00:00:00Z", 3)),
     (
@@ -1182,7 +1176,7 @@ test "an export may mix a zone's names, and the mail shows the current one" with
 test "a warning has one row for a sensor under all its zone's names, sorted by the current one"
     with scenarios {
   with_tool(() => {
-    site_file = with_annex(site_json.replace("15,", "1440,"), `"1-office", "1-store"`)
+    site_file = with_annex(with_gap(24h), `"1-office", "1-store"`)
     rows = """
       2026-11-01T08:00:00Z,1-store,damp-102,humidity_rise
       2026-11-02T07:00:00Z,1-office,damp-102,humidity_rise
@@ -1355,8 +1349,7 @@ fn write_busy_week() -> Text {
 
         """,
   )
-  site_listing([("1-lobby", `"p"`), ("1-office", `"p"`)])
-    .replace("15,", "720,")
+  with_gap(12h, site_listing([("1-lobby", `"p"`), ("1-office", `"p"`)]))
     .replace(`"zones": [`, `"zones": [{ "name": "1-basin", "floor": "1" },`)
 }
 
@@ -1468,7 +1461,7 @@ test "after a rename, the mail is that of a zone that always had its new name" (
 ) with scenarios {
   set_time_limit(120s)
   with_tool(() => {
-    old_site = site_listing([("1-lobby", `"p"`), ("1-office", `"p"`)]).replace("15,", "720,")
+    old_site = with_gap(12h, site_listing([("1-lobby", `"p"`), ("1-office", `"p"`)]))
     var day = 2
     for i, run in before
         + after

@@ -16,7 +16,12 @@ pub const command = "--site site.json --state state"
 pub const first_week = "--site site.json --state state --week 2027-02-15 log.csv"
 pub const wardens: List<Text> = ["ann", "bo", "cy"]
 
-pub fn long_gap_site() -> Text { site_json.replace(`"gap_minutes": 15`, `"gap_minutes": 720`) }
+const usual_gap = `"gap_minutes": 15`
+
+pub fn with_gap(gap: Duration, site_file: Str = site_json) -> Text {
+  expect site_file.contains(usual_gap)
+  site_file.replace(usual_gap, "\"gap_minutes\": {gap.seconds() / 60}")
+}
 
 // The example site, with this limit and these pairs of a zone and its sensors.
 pub fn site_listing(sensors: [(Str, Str)], hours: Int? = none) -> Text {
@@ -25,7 +30,8 @@ pub fn site_listing(sensors: [(Str, Str)], hours: Int? = none) -> Text {
     text = text.replace("\"name\": \"{zone}\"", "\"name\": \"{zone}\", \"sensors\": [{names}]")
   }
 
-  if hours is some(limit) { text.replace("15,", "15, \"silence_hours\": {limit},") } else { text }
+  limit = hours else return text
+  text.replace(usual_gap, "{usual_gap}, \"silence_hours\": {limit}")
 }
 
 // The site, once 1-office has become 1-annex. The new name is sorted before 1-lobby.
