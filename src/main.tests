@@ -1,14 +1,14 @@
 // The command line and its inputs. The tests of each other subject are in command/.
 import tasks
 import server/scenarios {
-  CommandResult, checkpoint, mail_relay_address, read_file, remove_file, run_command, set_peer,
-  write_file,
+  CommandResult, mail_relay_address, read_file, remove_file, run_command, set_peer, write_file,
 }
 import ./command/helpers {
   after_cutoff, before_cutoff, bodies, check_ins, command, distinct_mails, every_12_hours,
   first_week, header, inbox, mail_week_of_2_november, no_episode, preview_of, printed, refusal,
   saved_file, silent, site_listing, still_wet, stuck_sensor, wardens, with_annex, with_gap,
 }
+import ./command/moved_cutoff { move_cutoff_before_told_trip }
 import ./samples { site_json }
 import ./weeks
 
@@ -87,61 +87,6 @@ test "a damaged state is refused" with scenarios {
   })
 }
 
-test "an episode that crosses the cutoff is mailed once, for the week when it began"
-    with scenarios {
-  with_tool(() => {
-    expect run_command("{command} --week 2027-02-15 log.csv") == CommandResult {
-      stdout: """
-        Sent to ann@example.com: week of 2027-02-15: 1 wet episode
-        Sent to bo@example.com: week of 2027-02-15: 1 wet episode
-        Sent to cy@example.com: week of 2027-02-15: no wet episodes
-        The week of 2027-02-15 is reported.
-
-        """,
-    }
-
-    expect run_command("{command} {each("log.csv", "after.csv")}").exit_code == 0
-    expect run_command("{command} log.csv")
-      == CommandResult { stdout: "The week of 2027-02-22 is already reported.\n" }
-
-    expect inbox("ann") == ["2027-02-15: 1 wet episode", "2027-02-22: no wet episodes"]
-    expect inbox("bo") == inbox("ann")
-    expect inbox("cy") == ["2027-02-15: no wet episodes", "2027-02-22: no wet episodes"]
-  })
-}
-
-test "with one file for each week, a floor that's reached after the cutoff still hears"
-    with scenarios {
-  with_tool(() => {
-    since = checkpoint()
-    expect run_command("{command} --week 2027-02-15 before.csv").exit_code == 0
-    expect run_command("{command} after.csv").exit_code == 0
-    expect inbox("bo") == ["2027-02-15: 1 wet episode", "2027-02-22: no wet episodes"]
-    expect inbox("ann") == [
-      "2027-02-15: no wet episodes",
-      "2027-02-15 (addition): 1 wet episode",
-      "2027-02-22: no wet episodes",
-    ]
-    expect since.outgoing_calls("MAIL ann@example.com")[1].body.contains("2-kitchen")
-    expect not since.outgoing_calls("MAIL cy@example.com")
-      .any(call => call.body.contains("2-kitchen"))
-  })
-}
-
-test "what a relay that's down didn't get goes with the next run, whatever its files"
-    with scenarios {
-  with_tool(() => {
-    set_peer("smtp", :down)
-    failed = run_command("{command} --week 2027-02-15 log.csv")
-    expect failed.exit_code == 1 and failed.stderr.contains("can't use the mail relay")
-
-    set_peer("smtp", :ok)
-    write_file("dry.csv", header)
-    expect run_command("{command} dry.csv").exit_code == 0
-    expect inbox("bo") == ["2027-02-15: 1 wet episode", "2027-02-22: no wet episodes"]
-  })
-}
-
 test "a relay has to be named" with scenarios {
   settings: [Str] = [each("UNRELATED=1", "SMTP=log")]
   scenarios.run(
@@ -157,66 +102,6 @@ test "a relay has to be named" with scenarios {
   )
 }
 
-fn is_marked_reported() -> Bool {
-  read_file("state/ledger.json") is some(saved)
-    and saved.contains(`"reported_weeks":["2027-02-15"]`)
-}
-
-test "whatever fails, a week isn't marked early, and the next run gets each digest out"
-    with scenarios {
-  with_tool(() => {
-    _ = simulate(() => run_command(first_week))
-    if is_marked_reported() { expect wardens.all(name => not inbox(name).is_empty()) }
-
-    expect run_command(first_week).exit_code == 0
-    expect is_marked_reported()
-    expect distinct_mails("ann") == ["Harbour House, week of 2027-02-15: 1 wet episode"]
-    expect distinct_mails("bo") == distinct_mails("ann")
-    expect distinct_mails("cy") == ["Harbour House, week of 2027-02-15: no wet episodes"]
-  })
-}
-
-test "a mail that the relay never confirms leaves its week unreported" with scenarios {
-  with_tool(() => {
-    set_peer("smtp", each(:drop, :stall, :status(451), :status(550)))
-    expect run_command(first_week).exit_code == 1
-    expect not is_marked_reported()
-
-    set_peer("smtp", :ok)
-    expect run_command(first_week).exit_code == 0
-    expect wardens.all(name => distinct_mails(name).size == 1)
-  })
-}
-
-test "runs at the same time send each digest once" with scenarios {
-  with_tool(() => {
-    results = simulate(only: [], () => tasks.map_index(3, _ => run_command(first_week)))
-    expect results.all(result => result.exit_code == 0)
-    expect wardens.all(name => inbox(name).size == 1)
-  })
-}
-
-test "a warden still hears of their floor after taking over a zone where it was reported"
-    with scenarios {
-  with_tool(() => {
-    expect run_command("{command} --week 2027-02-15 before.csv").exit_code == 0
-    write_file(
-      "site.json",
-      each(
-        site_json.replace(`["1"]`, `["1", "2"]`),
-        site_json.replace(`"2-kitchen", "floor": "2"`, `"2-kitchen", "floor": "1"`),
-      ),
-    )
-    expect run_command("{command} after.csv").exit_code == 0
-    expect inbox("ann") == [
-      "2027-02-15: no wet episodes",
-      "2027-02-15 (addition): 1 wet episode",
-      "2027-02-22: no wet episodes",
-    ]
-    expect inbox("bo") == ["2027-02-15: 1 wet episode", "2027-02-22: no wet episodes"]
-  })
-}
-
 test "a ledger that doesn't say who was told has no episode repeated" with scenarios {
   with_tool(() => {
     settled = `{"time":"2027-02-22T05:55:00Z","zone":"2-kitchen","sensor":"p2","kind":"probe_trip"}`
@@ -228,72 +113,6 @@ test "a ledger that doesn't say who was told has no episode repeated" with scena
     expect run_command("{command} more.csv after.csv").exit_code == 0
     expect inbox("bo") == ["2027-02-22: no wet episodes"]
     expect inbox("ann") == ["2027-02-15 (addition): 1 wet episode", "2027-02-22: no wet episodes"]
-  })
-}
-
-test "every file's events count" with scenarios {
-  with_tool(() => {
-    write_file("plant.csv", "{header}2027-02-16T12:00:00Z,3-plant,p3,probe_trip\n")
-    expect run_command("{command} --week 2027-02-15 before.csv plant.csv after.csv").exit_code == 0
-    expect wardens.all(name => inbox(name) == ["2027-02-15: 1 wet episode"])
-  })
-}
-
-test "whatever fails as an episode spreads, each warden has it in just one message" with scenarios {
-  with_tool(() => {
-    expect run_command("{command} --week 2027-02-15 before.csv").exit_code == 0
-    _ = simulate(() => run_command("{command} after.csv"))
-
-    write_file(
-      "hall.csv",
-      "{header}2027-02-22T06:06:00Z,2-hall,p4,probe_trip\n2027-02-22T06:07:00Z,1-lobby,p5,probe_trip\n",
-    )
-    expect run_command("{command} after.csv hall.csv").exit_code == 0
-    expect distinct_mails("ann").filter(subject => subject.ends_with("1 wet episode"))
-      == ["Harbour House, week of 2027-02-15 (addition): 1 wet episode"]
-    expect distinct_mails("bo").filter(subject => subject.ends_with("1 wet episode"))
-      == ["Harbour House, week of 2027-02-15: 1 wet episode"]
-  })
-}
-
-test "a shorter gap or a lost neighbor applies to the next run" with scenarios {
-  with_tool(() => {
-    expect run_command("{command} --week 2027-02-15 before.csv").exit_code == 0
-    write_file(
-      "site.json",
-      each(with_gap(9m), site_json.replace(`["2-hall", "1-office"]`, `["2-hall"]`)),
-    )
-    expect run_command("{command} log.csv").exit_code == 0
-    expect inbox("ann") == ["2027-02-15: no wet episodes", "2027-02-22: 1 wet episode"]
-    expect inbox("bo") == ["2027-02-15: 1 wet episode", "2027-02-22: no wet episodes"]
-  })
-}
-
-test "an episode isn't told again when a new cutoff puts it in another week" with scenarios {
-  with_tool(() => {
-    expect run_command(first_week).exit_code == 0
-    write_file("site.json", site_json.replace("06:00", "05:00"))
-    write_file("more.csv", "{header}2027-02-22T06:10:00Z,1-lobby,p5,probe_trip\n")
-    expect run_command("{command} log.csv more.csv").exit_code == 0
-    expect inbox("ann") == ["2027-02-15: 1 wet episode", "2027-02-22: no new wet episodes"]
-    expect inbox("bo") == inbox("ann")
-  })
-}
-
-test "an addition that was refused goes to the mended address" with scenarios {
-  with_tool(() => {
-    expect run_command("{command} --week 2027-02-15 before.csv").exit_code == 0
-
-    // Dee takes over from Bo while the episode is going, but her address has a typo.
-    write_file("site.json", site_json.replace("bo@", "dea@"))
-    write_file("hall.csv", "{header}2027-02-22T06:05:00Z,2-hall,h2,humidity_rise\n")
-    set_peer("smtp", :status(550))
-    expect run_command("{command} hall.csv").exit_code == 1
-
-    write_file("site.json", site_json.replace("bo@", "dee@"))
-    set_peer("smtp", :ok)
-    expect run_command("{command} hall.csv").exit_code == 0
-    expect inbox("dee") == ["2027-02-15 (addition): 1 wet episode", "2027-02-22: no wet episodes"]
   })
 }
 
@@ -397,42 +216,6 @@ test "an earlier version's receipts don't count for a batch that this one queued
     set_peer("smtp", :down)
     expect run_command("{command} --week 2026-11-09 events.csv").exit_code == 1
     expect preview_of(9, site_json, "") == due
-  })
-}
-
-test "a held digest keeps its week when the cutoff moves past its episode" with scenarios {
-  with_tool(() => {
-    write_file("early.csv", "{header}2027-02-15T07:00:00Z,1-lobby,p1,probe_trip\n")
-    set_peer("smtp", :status(550))
-    expect run_command("{command} --week 2027-02-15 early.csv").exit_code == 1
-
-    write_file("site.json", site_json.replace("06:00", "09:00"))
-    set_peer("smtp", :ok)
-    expect run_command("{command} --week 2027-02-15 early.csv").exit_code == 0
-    expect bodies("ann").last() is some(body)
-      and body.contains("Week:     Mon 15 Feb 06:00 GMT to Mon 22 Feb 06:00 GMT")
-  })
-}
-
-test "a held digest or addition reads the same, word for word, wherever the cutoff moves"
-    with scenarios {
-  with_tool(() => {
-    if each(false, true) {
-      expect run_command("{command} --week 2027-02-15 before.csv").exit_code == 0
-    }
-
-    set_peer("smtp", :down)
-    expect run_command(first_week).exit_code == 1
-    held = run_command("{first_week} --dry-run").stdout
-    expect held.contains("It ran past the weekly cutoff")
-
-    write_file(
-      "site.json",
-      site_json
-        .replace("monday", each("monday", "tuesday", "sunday"))
-        .replace("06:00", each("06:00", "05:00", "09:00")),
-    )
-    expect run_command("{first_week} --dry-run").stdout.contains(held)
   })
 }
 
@@ -1622,97 +1405,6 @@ test "of two buildings that start on one folder at the same time, just one is se
     )
     expect results.map(result => result.exit_code).sorted() == [0, 3]
     expect wardens.all(name => inbox(name).size == 1)
-  })
-}
-
-// The rest are about a week whose episodes are in another week's digest.
-
-const told_elsewhere = "Each wet episode that began in this week and is known to have touched your zones is in another week's digest.\n"
-
-test "after the cutoff's day moves, a digest doesn't deny an episode that was told" with scenarios {
-  with_tool(() => {
-    rows = """
-      2026-11-04T10:00:00Z,2-hall,probe-202,probe_trip
-      2026-11-07T10:00:00Z,1-lobby,probe-101,probe_trip
-      2026-11-08T10:00:00Z,3-plant,probe-301,probe_trip
-
-      """
-    mail_week_of_2_november(rows)
-    to_cy = """
-      1. Began Wed 11 Nov 10:00 GMT, last event Wed 11 Nov 10:00 GMT
-
-         Zone     Floor  First      Last       Probe trips  Humidity rises  Sensors
-         3-plant  3      Wed 10:00  Wed 10:00            1               0  probe-301
-
-      """
-    expected = printed("Ann", "1", 6, "no new wet episodes", told_elsewhere)
-      + printed("Bo", "2", 6)
-      + printed("Cy", "3", 6, "1 wet episode", to_cy)
-    more = "{each("", rows)}2026-11-11T10:00:00Z,3-plant,probe-301,probe_trip\n"
-    expect preview_of(6, site_json.replace("monday", "friday"), more)
-      == expected.replace("Mon ", "Fri ")
-  })
-}
-
-test "an episode at the very start of a moved week is in it, and the silences still follow"
-    with scenarios {
-  with_tool(() => {
-    mail_week_of_2_november("""
-      2026-11-09T02:59:00Z,3-plant,probe-301,probe_trip
-      2026-11-09T03:00:00Z,1-lobby,probe-101,probe_trip
-      """)
-    to_ann = """
-      {told_elsewhere}
-      {silent}
-         Zone     Floor  Sensor     Last heard           Heard again
-         1-lobby  1      probe-101  Mon 9 Nov 03:00 GMT  not this week
-
-      """
-    expected = printed("Ann", "1", 9, "no new wet episodes, 1 sensor silent", to_ann)
-      + printed("Bo", "2", 9)
-      + printed("Cy", "3", 9)
-    site_file = site_listing([("1-lobby", `"probe-101"`)]).replace("06:00", "03:00")
-    expect preview_of(9, site_file, check_ins("2-hall,probe-202", "12:00", [15]))
-      == expected.replace("06:00", "03:00")
-  })
-}
-
-// Ann is told of a trip in the office on Saturday the 7th, and then the cutoff moves to Friday.
-fn move_cutoff_before_told_trip() -> Text {
-  mail_week_of_2_november("2026-11-07T10:00:00Z,1-office,probe-103,probe_trip\n")
-  site_file = site_json.replace("monday", "friday")
-  write_file("site.json", site_file)
-  write_file("dry.csv", header)
-  site_file
-}
-
-test "a missed week isn't mailed just to say that its episodes were told" with scenarios {
-  with_tool(() => {
-    _ = move_cutoff_before_told_trip()
-    expect run_command("{command} --week 2026-11-13 dry.csv").exit_code == 0
-    expect inbox("ann") == ["2026-11-02: 1 wet episode", "2026-11-13: no wet episodes"]
-  })
-}
-
-test "a held digest's wording follows a rename, holds no zone, and ignores late events"
-    with scenarios {
-  with_tool(() => {
-    site_file = move_cutoff_before_told_trip()
-    set_peer("smtp", :down)
-    expect run_command("{command} --week 2026-11-06 dry.csv").exit_code == 1
-
-    is_removed = each(false, true)
-    write_file(
-      "site.json",
-      if is_removed { site_file.replace("1-office", "1-annex") } else { with_annex(site_file) },
-    )
-    write_file("late.csv", "{header}2026-11-10T10:00:00Z,3-plant,probe-301,probe_trip\n")
-    set_peer("smtp", :ok)
-    expect run_command("{command} --week 2026-11-06 late.csv").exit_code == 0
-    expect inbox("ann")[1..]
-      == ["2026-11-06: no {if is_removed { "" } else { "new " }}wet episodes"]
-    expect inbox("cy")[1..]
-      == ["2026-11-06: no wet episodes", "2026-11-06 (addition): 1 wet episode"]
   })
 }
 
