@@ -1,14 +1,13 @@
 // The command line and its inputs. The tests of each other subject are in command/.
-import tasks
 import server/scenarios {
-  CommandResult, mail_relay_address, read_file, remove_file, run_command, set_peer, write_file,
+  CommandResult, mail_relay_address, read_file, run_command, set_peer, write_file,
 }
 import ./command/helpers {
-  after_cutoff, before_cutoff, bodies, check_ins, command, distinct_mails, every_12_hours,
-  first_week, header, inbox, no_episode, preview_of, printed, refusal, saved_file, silent,
-  site_listing, still_wet, stuck_sensor, wardens, with_annex, with_gap,
+  after_cutoff, before_cutoff, bodies, check_ins, command, distinct_mails, every_12_hours, header,
+  inbox, no_episode, preview_of, printed, refusal, silent, site_listing, still_wet, stuck_sensor,
+  with_annex, with_gap,
 }
-import ./command/moved_cutoff { move_cutoff_before_told_trip }
+import ./command/older_state { write_early_receipts, write_week_of_2_november }
 import ./samples { site_json }
 
 // Runs a scene on a simulated machine, whose date is Monday 1 March 2027, 09:00.
@@ -78,14 +77,6 @@ test "bad input is refused, with where and why" with scenarios {
   })
 }
 
-test "a damaged state is refused" with scenarios {
-  with_tool(() => {
-    write_file("state/ledger.json", "\{")
-    result = run_command("{command} log.csv")
-    expect result.exit_code == 3 and result.stderr.contains("ledger.json is damaged")
-  })
-}
-
 test "a relay has to be named" with scenarios {
   settings: [Str] = [each("UNRELATED=1", "SMTP=log")]
   scenarios.run(
@@ -101,111 +92,6 @@ test "a relay has to be named" with scenarios {
   )
 }
 
-test "a ledger that doesn't say who was told has no episode repeated" with scenarios {
-  with_tool(() => {
-    settled = `{"time":"2027-02-22T05:55:00Z","zone":"2-kitchen","sensor":"p2","kind":"probe_trip"}`
-    write_file(
-      "state/ledger.json",
-      "\{\"ledger\":\{\"settled\":[{settled}],\"reported_weeks\":[\"2027-02-15\"]}}",
-    )
-    write_file("more.csv", "{header}2027-02-22T06:05:00Z,2-hall,h2,humidity_rise\n")
-    expect run_command("{command} more.csv after.csv").exit_code == 0
-    expect inbox("bo") == ["2027-02-22: no wet episodes"]
-    expect inbox("ann") == ["2027-02-15 (addition): 1 wet episode", "2027-02-22: no wet episodes"]
-  })
-}
-
-test "receipts without a ledger are refused, and nothing changes" with scenarios {
-  with_tool(() => {
-    expect run_command(first_week).exit_code == 0
-    remove_file("state/ledger.json")
-    receipts = read_file("state/receipts.json")
-
-    result = run_command("{first_week}{each("", " --dry-run")}")
-    expect result.exit_code == 3 and result.stdout == "" and result.stderr.contains("ledger.json")
-    expect read_file("state/ledger.json") is none and read_file("state/receipts.json") == receipts
-    expect wardens.all(name => inbox(name).size == 1)
-  })
-}
-
-test "whichever file the state folder loses, a reported week isn't mailed again" with scenarios {
-  with_tool(() => {
-    expect run_command(first_week).exit_code == 0
-    if each(false, true) {
-      set_peer("smtp", each(:ok, :down))
-      _ = run_command("{command} log.csv")
-      set_peer("smtp", :ok, optional: true)
-    }
-
-    remove_file("state/{each("ledger.json", "receipts.json")}")
-    _ = run_command(first_week)
-    expect wardens.all(name => inbox(name).count(subject => subject.starts_with("2027-02-15")) == 1)
-  })
-}
-
-test "after an older ledger is put back, a late episode is sent even if the relay was down at first"
-    with scenarios {
-  with_tool(() => {
-    write_file("dry.csv", header)
-    write_file("late.csv", "{header}2026-11-10T10:00:00Z,1-lobby,probe-101,probe_trip\n")
-    expect run_command("{command} --week 2026-11-02 dry.csv").exit_code == 0
-    older_ledger = saved_file("ledger.json")
-    expect run_command("{command} --week 2026-11-09 dry.csv").exit_code == 0
-    receipts = saved_file("receipts.json")
-
-    write_file("state/ledger.json", older_ledger)
-    arguments = "{command} --week {each("2026-11-09", "2026-11-16")} late.csv"
-    set_peer("smtp", :down)
-    expect run_command(arguments).exit_code == 1
-
-    if each(false, true) { write_file("state/receipts.json", receipts) }
-    set_peer("smtp", :ok)
-    expect run_command(arguments).exit_code == 0
-    expect inbox("ann").has("2026-11-09: 1 wet episode")
-  })
-}
-
-test "an earlier version's receipts don't count for a batch that this one queued" with scenarios {
-  with_tool(() => {
-    write_file(
-      "state/ledger.json",
-      `{"ledger":{"waiting":[],"settled":[],"unsent":[],"reported_weeks":["2026-11-02"],"batch_count":1,"told":{"ids_by_origin":[]},"is_told_filled_in":true,"check_ins":[],"checked_until":"2026-11-09T06:00:00.000Z"}}`,
-    )
-    write_file(
-      "state/receipts.json",
-      `{"receipts":[{"week":"2026-11-09","batch":2,"warden":"ann@example.com","zones":["1-lobby","1-office"]},{"week":"2026-11-09","batch":2,"warden":"bo@example.com","zones":["2-kitchen","2-hall"]},{"week":"2026-11-09","batch":2,"warden":"cy@example.com","zones":["3-plant"]}]}`,
-    )
-    to_ann = """
-      1. Began Tue 10 Nov 10:00 GMT, last event Tue 10 Nov 10:00 GMT
-
-         Zone     Floor  First      Last       Probe trips  Humidity rises  Sensors
-         1-lobby  1      Tue 10:00  Tue 10:00            1               0  probe-101
-
-      """
-    due = printed("Ann", "1", 9, "1 wet episode", to_ann)
-      + printed("Bo", "2", 9)
-      + printed("Cy", "3", 9)
-    expect preview_of(9, site_json, "2026-11-10T10:00:00Z,1-lobby,probe-101,probe_trip\n") == due
-
-    set_peer("smtp", :down)
-    expect run_command("{command} --week 2026-11-09 events.csv").exit_code == 1
-    expect preview_of(9, site_json, "") == due
-  })
-}
-
-test "a digest that was queued without its bounds goes by the current cutoff" with scenarios {
-  with_tool(() => {
-    write_file(
-      "state/ledger.json",
-      `{"ledger":{"unsent":[{"number":1,"week":"2027-02-15","is_addition":false,"reports":[]}],"batch_count":1}}`,
-    )
-    write_file("site.json", site_json.replace("06:00", "09:00"))
-    write_file("dry.csv", header)
-    expect run_command("{command} --week 2027-02-15 dry.csv").exit_code == 0
-    expect bodies("ann") is [body] and body.contains("Mon 15 Feb 09:00 GMT to Mon 22 Feb 09:00 GMT")
-  })
-}
-
 // Bo has Cy's floor too.
 fn two_warden_site() -> Text {
   with_gap(12h)
@@ -213,27 +99,6 @@ fn two_warden_site() -> Text {
     .lines()
     .filter(line => not line.contains("cy@"))
     .join("\n")
-}
-
-// The state as the version before warnings left it, once Ann was told of damp-101's episode.
-fn write_week_of_2_november() {
-  settled = every_12_hours("2026-11-06T00:00:00Z", 7).map(
-    moment => `{"time":"TIME","zone":"1-lobby","sensor":"damp-101","kind":"humidity_rise"}`.replace(
-      "TIME",
-      "{moment}",
-    )
-  )
-  write_file(
-    "state/ledger.json",
-    `{"ledger":{"waiting":[],"settled":[SETTLED],"unsent":[],"reported_weeks":["2026-11-02"],"batch_count":1,"told":{"ids_by_origin":[[{"start":"2026-11-06T00:00:00.000Z","zone":"1-lobby"},["ann@example.com"]]]},"is_told_filled_in":true}}`.replace(
-      "SETTLED",
-      settled.join(","),
-    ),
-  )
-  write_file(
-    "state/receipts.json",
-    `{"receipts":[{"week":"2026-11-02","batch":1,"warden":"ann@example.com","contents":"224e0c5a20924910e0273a7578978bb1480c120ff92f188d0267ead8854a783f"}]}`,
-  )
 }
 
 test "a burst next to a stuck sensor is in that floor's warning" with scenarios {
@@ -1040,13 +905,6 @@ test "mail that's held across a rename reads as if the zone had always had its n
   })
 }
 
-// Leaves the state folder as a version without stamps would have, with these receipts.
-fn write_early_receipts(receipts: Str) {
-  (ledger_part, _) = saved_file("ledger.json").cut_text(`,"stamps":`)
-  write_file("state/ledger.json", ledger_part + "}")
-  write_file("state/receipts.json", receipts)
-}
-
 // Leaves the busy week unfinished, as if only Ann's digest had been accepted. Then the office is
 // renamed, and a run saves the ledger with its new name but gets no mail out.
 fn rename_after_anns_receipt() {
@@ -1070,23 +928,6 @@ test "whatever fails, a digest that was accepted before a rename isn't sent agai
     expect run_command("{command} {busy_week}").exit_code == 0
     expect inbox("ann") == []
     expect distinct_mails("bo") == ["Harbour House, week of 2026-11-09: no wet episodes"]
-  })
-}
-
-test "an earlier version's receipt still holds once the ledger is saved with new names"
-    with scenarios {
-  with_tool(() => {
-    set_peer("smtp", :down)
-    expect run_command("{command} after.csv").exit_code == 1
-    write_early_receipts(
-      `{"receipts":[{"week":"2027-02-22","batch":1,"warden":"ann@example.com","contents":"5506ef4019817b2804b801b17b8ac099ae53927b5fc07536293781854a242c9a"}]}`
-    )
-
-    write_file("site.json", with_annex())
-    expect run_command("{command} after.csv").exit_code == 1
-    set_peer("smtp", :ok)
-    expect run_command("{command} after.csv").exit_code == 0
-    expect inbox("ann") == [] and inbox("bo") == ["2027-02-22: no wet episodes"]
   })
 }
 
@@ -1157,153 +998,5 @@ test "after a rename, the mail is that of a zone that always had its new name" (
       expect preview.exit_code == 0 and result == expected_result
       if is_renamed { expect preview == expected_preview }
     }
-  })
-}
-
-// The rest are about which building a state folder belongs to.
-
-fn site_named(name: Str) -> Text { site_json.replace("Harbour House", name) }
-
-test "another building is refused the state folder, and the held mail goes to its own warden"
-    with scenarios {
-  with_tool(() => {
-    set_peer("smtp", :down)
-    expect run_command(first_week).exit_code == 1
-    saved = read_file("state/ledger.json")
-
-    set_peer("smtp", :ok)
-    write_file("quay.json", site_named("Quay House").replace("ann@", "dee@"))
-    write_file("dry.csv", header)
-    result = run_command(
-      "--site quay.json --state state --week 2027-02-15{each("", " --dry-run")} dry.csv"
-    )
-    expect inbox("dee") == [] and result.exit_code == 3 and result.stdout == ""
-    expect result.stderr.contains("Harbour House") and result.stderr.contains("Quay House")
-    expect read_file("state/ledger.json") == saved and read_file("state/receipts.json") is none
-
-    expect run_command(first_week).exit_code == 0
-    expect inbox("ann") == ["2027-02-15: 1 wet episode"]
-  })
-}
-
-table BuildingName | text: Str {
-  harbour          | "Harbour House"
-  lower_case       | "harbour house"
-  longer           | "Harbour House 2"
-  quay             | "Quay House"
-}
-
-type Visit = dry_run | relay_down | relay_up
-
-// A run under some name. Its export is stale if a sensor is listed.
-data NamedRun { name: BuildingName, formerly: List<BuildingName>, visit: Visit, lists_sensor: Bool }
-type NamedRuns = List<NamedRun> where it.size <= 4 and it.all(run => run.formerly.size <= 2)
-
-fn NamedRun.site_file(self) -> Text {
-  formerly = @formerly.map(name => "\"{name.text}\"").join(", ")
-  site_listing([("1-lobby", if @lists_sensor { `"p"` } else { "" })]).replace(
-    `"Harbour House"`,
-    "\"{@name.text}\"{if formerly == "" { "" } else { ", \"formerly\": [{formerly}]" }}",
-  )
-}
-
-// Returns the state folder's files, and all the mail that the relay has had.
-fn all_effects() -> (Text?, Text?, List<Text>) {
-  (
-    read_file("state/ledger.json"),
-    read_file("state/receipts.json"),
-    wardens.flat_map(name => inbox(name)),
-  )
-}
-
-test "a state folder serves just the building that last saved it, under any of its names" (
-  runs: NamedRuns,
-) with scenarios {
-  with_tool(() => {
-    var owner: BuildingName? = none
-    for run in runs {
-      write_file("site.json", run.site_file())
-      set_peer("smtp", if run.visit is :relay_down { :down } else { :ok }, optional: true)
-      before = all_effects()
-      result =
-        run_command("{command} log.csv{if run.visit is :dry_run { " --dry-run" } else { "" }}")
-
-      if owner is some(name) and name != run.name and not run.formerly.has(name) {
-        expect result.exit_code == 3 and result.stdout == "" and all_effects() == before
-        expect [name, run.name].all(either => result.stderr.contains("\"{either.text}\""))
-      } else if owner is none and run.lists_sensor {
-        expect result.exit_code == 2 and all_effects() == before
-      } else {
-        expect result.exit_code == 0 or (result.exit_code == 1 and run.visit is :relay_down)
-        if run.visit is not :dry_run { owner = run.name }
-      }
-    }
-  })
-}
-
-test "a renamed building takes over a folder with no name or a former one, and its held mail"
-    with scenarios {
-  with_tool(() => {
-    write_file("trip.csv", "{header}2026-11-03T10:00:00Z,1-lobby,probe-101,probe_trip\n")
-    set_peer("smtp", :down)
-    expect run_command("{command} --week 2026-11-02 trip.csv").exit_code == 1
-    write_early_receipts(
-      `{"receipts":[{"week":"2026-11-02","batch":1,"warden":"bo@example.com","zones":["2-kitchen","2-hall"]},{"week":"2026-11-02","batch":1,"warden":"cy@example.com","zones":["3-plant"]}]}`
-    )
-    if each(false, true) {
-      expect run_command("{command} --week 2026-11-02 trip.csv").exit_code == 1
-    }
-
-    to_ann = """
-      1. Began Tue 3 Nov 10:00 GMT, last event Tue 3 Nov 10:00 GMT
-
-         Zone     Floor  First      Last       Probe trips  Humidity rises  Sensors
-         1-lobby  1      Tue 10:00  Tue 10:00            1               0  probe-101
-
-      """
-    renamed = site_json.replace(`"Harbour House"`, `"Harbour Point", "formerly": ["Harbour House"]`)
-    expect preview_of(2, renamed, "")
-      == printed("Ann", "1", 2, "1 wet episode", to_ann).replace("House", "Point")
-
-    set_peer("smtp", :ok)
-    expect run_command("{command} --week 2026-11-02 trip.csv").exit_code == 0
-    write_file("site.json", site_json)
-    expect run_command("{command} --week 2026-11-02 trip.csv") == refusal(
-      3,
-      `the state folder belongs to "Harbour Point", not "Harbour House": give each building its own, or if this one was renamed, list its old name in the site file's "formerly"`,
-    )
-  })
-}
-
-test "of two buildings that start on one folder at the same time, just one is served"
-    with scenarios {
-  with_tool(() => {
-    write_file("quay.json", site_named("Quay House"))
-    sites = ["site.json", "quay.json"]
-    results = simulate(
-      only: [],
-      () => tasks.map_index(
-        2,
-        i => run_command("--site {sites[i]} --state state --week 2027-02-15 log.csv"),
-      ),
-    )
-    expect results.map(result => result.exit_code).sorted() == [0, 3]
-    expect wardens.all(name => inbox(name).size == 1)
-  })
-}
-
-test "a digest that an earlier version queued keeps its wording" with scenarios {
-  with_tool(() => {
-    _ = move_cutoff_before_told_trip()
-    set_peer("smtp", :down)
-    expect run_command("{command} --week 2026-11-06 dry.csv").exit_code == 1
-    write_file(
-      "state/ledger.json",
-      saved_file("ledger.json").replace(`,"wet_zones":["1-office"]`, ""),
-    )
-
-    set_peer("smtp", :ok)
-    expect run_command("{command} --week 2026-11-06 dry.csv").exit_code == 0
-    expect inbox("ann")[1..] == ["2026-11-06: no wet episodes"]
   })
 }
