@@ -1,4 +1,5 @@
 // What the tests of several modules start from.
+import json
 import time { Date }
 import ./digests { Digest, digest_for }
 import ./events { CheckIn, Event }
@@ -38,4 +39,22 @@ pub fn check_in(zone: Str, day: Int, clock: Str) -> CheckIn {
 // Harbour House, with a sensor named "probe" listed in each of these zones.
 pub fn watching(zones: [Str]) -> Site {
   Site { ..harbour_house(), sensors: Set.of(zones.map(zone => Sensor { zone, name: "probe" })) }
+}
+
+// The formats are numbered as the files in saved/ are.
+type RecentFormat = Int where 7 <= it <= 9
+
+// Returns today's ledger.json without the fields that were added after this format.
+pub fn ledger_in_format(format: RecentFormat, saved: Str) -> Text {
+  var file = json.Tree.read_json(saved) else panic("a run has saved it")
+  for i in 0..json.parse(saved).at("ledger").at("unsent").items().count() {
+    expect file.remove_at(["ledger", "unsent", "{i}", "wet_zones"]) is not none
+  }
+
+  if format < 9 { expect file.remove("building") is not none }
+  if format < 8 {
+    expect file.remove("stamps") is not none and file.remove("early_batch_count") is not none
+  }
+
+  file.json()
 }

@@ -1,6 +1,6 @@
 import system { FakeDisk }
 import ./events { Event }
-import ./samples { at, harbour_house, january, trip }
+import ./samples { at, harbour_house, january, ledger_in_format, trip }
 
 with Fs, Disk, FileInfo, FileControl = FakeDisk.new()
 
@@ -53,8 +53,7 @@ test "a damaged file is refused" {
 
 test "a new receipt for an earlier version's batch counts for no other batch of that number" {
   _ = planned()
-  (ledger_part, _) = io.read_text("state/ledger.json").cut_text(`,"stamps":`)
-  early_ledger = ledger_part + "}"
+  early_ledger = ledger_in_format(7, io.read_text("state/ledger.json"))
   io.save("state/ledger.json", early_ledger)
 
   var state = load("state", harbour_house())

@@ -1,15 +1,15 @@
 // State folders that older versions saved.
 import server/scenarios { run_command, set_peer, write_file }
 import ../main { with_tool }
-import ../samples { site_json }
+import ../samples { ledger_in_format, site_json }
 import ./helpers {
   bodies, command, every_12_hours, header, inbox, preview_of, printed, refusal, saved_file,
   with_annex,
 }
 import ./moved_cutoff { move_cutoff_before_told_trip }
 
-// The state as the version before warnings left it, once Ann was told of damp-101's episode.
-pub fn write_week_of_2_november() {
+// The state in format 2, from before warnings, once Ann was told of damp-101's episode.
+pub fn write_state_before_warnings() {
   settled = every_12_hours("2026-11-06T00:00:00Z", 7).map(
     moment => `{"time":"TIME","zone":"1-lobby","sensor":"damp-101","kind":"humidity_rise"}`.replace(
       "TIME",
@@ -29,10 +29,21 @@ pub fn write_week_of_2_november() {
   )
 }
 
-// Leaves the state folder as a version without stamps would have, with these receipts.
-pub fn write_early_receipts(receipts: Str) {
-  (ledger_part, _) = saved_file("ledger.json").cut_text(`,"stamps":`)
-  write_file("state/ledger.json", ledger_part + "}")
+// The state in format 5, from before check-ins, once Ann was told of a trip on 3 November.
+pub fn write_state_before_check_ins() {
+  write_file(
+    "state/ledger.json",
+    `{"ledger":{"waiting":[],"settled":[{"time":"2026-11-03T10:00:00.000Z","zone":"1-lobby","sensor":"probe-101","kind":"probe_trip"}],"unsent":[],"reported_weeks":["2026-11-02"],"batch_count":1,"told":{"ids_by_origin":[[{"start":"2026-11-03T10:00:00.000Z","zone":"1-lobby"},["ann@example.com"]]]},"is_told_filled_in":true}}`,
+  )
+  write_file(
+    "state/receipts.json",
+    `{"receipts":[{"week":"2026-11-02","batch":1,"warden":"ann@example.com","zones":["1-lobby","1-office"]},{"week":"2026-11-02","batch":1,"warden":"bo@example.com","zones":["2-kitchen","2-hall"]},{"week":"2026-11-02","batch":1,"warden":"cy@example.com","zones":["3-plant"]}]}`,
+  )
+}
+
+// Leaves the state folder in format 7, the last without stamps, with these receipts.
+pub fn write_unstamped_state(receipts: Str) {
+  write_file("state/ledger.json", ledger_in_format(7, saved_file("ledger.json")))
   write_file("state/receipts.json", receipts)
 }
 
@@ -68,7 +79,7 @@ test "an earlier version's receipt still holds once the ledger is saved with new
   with_tool(() => {
     set_peer("smtp", :down)
     expect run_command("{command} after.csv").exit_code == 1
-    write_early_receipts(
+    write_unstamped_state(
       `{"receipts":[{"week":"2027-02-22","batch":1,"warden":"ann@example.com","contents":"5506ef4019817b2804b801b17b8ac099ae53927b5fc07536293781854a242c9a"}]}`
     )
 
@@ -114,7 +125,7 @@ test "a renamed building takes over a folder with no name or a former one, and i
     write_file("trip.csv", "{header}2026-11-03T10:00:00Z,1-lobby,probe-101,probe_trip\n")
     set_peer("smtp", :down)
     expect run_command("{command} --week 2026-11-02 trip.csv").exit_code == 1
-    write_early_receipts(
+    write_unstamped_state(
       `{"receipts":[{"week":"2026-11-02","batch":1,"warden":"bo@example.com","zones":["2-kitchen","2-hall"]},{"week":"2026-11-02","batch":1,"warden":"cy@example.com","zones":["3-plant"]}]}`
     )
     if each(false, true) {
@@ -147,10 +158,7 @@ test "a digest that an earlier version queued keeps its wording" with scenarios 
     _ = move_cutoff_before_told_trip()
     set_peer("smtp", :down)
     expect run_command("{command} --week 2026-11-06 dry.csv").exit_code == 1
-    write_file(
-      "state/ledger.json",
-      saved_file("ledger.json").replace(`,"wet_zones":["1-office"]`, ""),
-    )
+    write_file("state/ledger.json", ledger_in_format(9, saved_file("ledger.json")))
 
     set_peer("smtp", :ok)
     expect run_command("{command} --week 2026-11-06 dry.csv").exit_code == 0

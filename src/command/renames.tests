@@ -7,7 +7,7 @@ import ./helpers {
   no_episode, preview_of, printed, refusal, silent, site_listing, still_wet, stuck_sensor,
   with_annex, with_gap,
 }
-import ./older_state { write_early_receipts }
+import ./older_state { write_unstamped_state }
 
 test "an export may mix a zone's names, and the mail shows the current one" with scenarios {
   with_tool(() => {
@@ -252,7 +252,7 @@ fn rename_after_anns_receipt() {
   write_file("site.json", site_file)
   set_peer("smtp", :down)
   expect run_command("{command} {busy_week}").exit_code == 1
-  write_early_receipts(
+  write_unstamped_state(
     `{"receipts":[{"week":"2026-11-09","batch":1,"warden":"ann@example.com","zones":["1-basin","1-lobby","1-office"]}]}`
   )
 

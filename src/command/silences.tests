@@ -6,6 +6,7 @@ import ./helpers {
   bodies, check_ins, command, distinct_mails, header, inbox, no_episode, preview_of, printed,
   refusal, silent, site_listing, still_wet, stuck_sensor, with_gap,
 }
+import ./older_state { write_state_before_check_ins }
 
 test "a check-in links no events, and doesn't show that an episode is over" with scenarios {
   with_tool(() => {
@@ -256,15 +257,7 @@ test "an unsent silence keeps its zone in the site file, and a saved check-in do
 test "a missed week that has a silence is mailed to every warden, and an addition has none"
     with scenarios {
   with_tool(() => {
-    // The version before check-ins left these.
-    write_file(
-      "state/ledger.json",
-      `{"ledger":{"waiting":[],"settled":[{"time":"2026-11-03T10:00:00.000Z","zone":"1-lobby","sensor":"probe-101","kind":"probe_trip"}],"unsent":[],"reported_weeks":["2026-11-02"],"batch_count":1,"told":{"ids_by_origin":[[{"start":"2026-11-03T10:00:00.000Z","zone":"1-lobby"},["ann@example.com"]]]},"is_told_filled_in":true}}`,
-    )
-    write_file(
-      "state/receipts.json",
-      `{"receipts":[{"week":"2026-11-02","batch":1,"warden":"ann@example.com","zones":["1-lobby","1-office"]},{"week":"2026-11-02","batch":1,"warden":"bo@example.com","zones":["2-kitchen","2-hall"]},{"week":"2026-11-02","batch":1,"warden":"cy@example.com","zones":["3-plant"]}]}`,
-    )
+    write_state_before_check_ins()
     site_file = site_listing([("2-hall", `"damp-202"`), ("3-plant", `"damp-301"`)], 72)
     rows = check_ins("2-hall,damp-202", "12:00", [2, 9, 12, 15, 18, 21])
       + check_ins("3-plant,damp-301", "12:00", [9, 15, 18, 21])

@@ -4,7 +4,7 @@ import ../main { with_tool }
 import ./helpers {
   command, header, inbox, no_episode, preview_of, printed, still_wet, stuck_sensor, with_gap,
 }
-import ./older_state { write_week_of_2_november }
+import ./older_state { write_state_before_warnings }
 
 // Bo has Cy's floor too.
 fn two_warden_site() -> Text {
@@ -17,7 +17,7 @@ fn two_warden_site() -> Text {
 
 test "a burst next to a stuck sensor is in that floor's warning" with scenarios {
   with_tool(() => {
-    write_week_of_2_november()
+    write_state_before_warnings()
     rows = stuck_sensor("1-lobby", "damp-101", "2026-11-09T12:00:00Z", 7) + """
       2026-11-12T03:00:00Z,1-office,probe-103,probe_trip
       2026-11-12T03:04:00Z,1-office,probe-103,probe_trip
@@ -92,7 +92,7 @@ test "a warning follows the new episodes, and has only its own week and floors" 
 
 test "a missed week that has a warning is mailed to every warden" with scenarios {
   with_tool(() => {
-    write_week_of_2_november()
+    write_state_before_warnings()
     rows = stuck_sensor("1-lobby", "damp-101", "2026-11-06T00:00:00Z", 14)
     to_ann = """
       {no_episode}
