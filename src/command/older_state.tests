@@ -61,6 +61,18 @@ test "a ledger that doesn't say who was told has no episode repeated" with scena
   })
 }
 
+test "a ledger that doesn't say who was told brings no addition as its episode grows"
+    with scenarios {
+  with_tool(() => {
+    write_file(
+      "state/ledger.json",
+      `{"ledger":{"waiting":[],"settled":[{"time":"2026-11-09T05:50:00.000Z","zone":"2-kitchen","sensor":"probe-201","kind":"probe_trip"}],"unsent":[],"reported_weeks":["2026-11-02"],"batch_count":1}}`,
+    )
+    expect preview_of(9, site_json, "2026-11-09T06:05:00Z,2-hall,damp-202,humidity_rise\n")
+      == printed("Ann", "1", 9) + printed("Bo", "2", 9) + printed("Cy", "3", 9)
+  })
+}
+
 test "a digest that was queued without its bounds goes by the current cutoff" with scenarios {
   with_tool(() => {
     write_file(

@@ -254,6 +254,29 @@ test "an unsent silence keeps its zone in the site file, and a saved check-in do
   })
 }
 
+test "a zone's refusal names its unsent silence, even if it has unreported events too"
+    with scenarios {
+  with_tool(() => {
+    write_file(
+      "state/ledger.json",
+      `{"ledger":{"waiting":[],"settled":[],"unsent":[{"number":1,"week":"2026-11-02","bounds":{"start":"2026-11-02T06:00:00.000Z","end":"2026-11-09T06:00:00.000Z"},"is_addition":false,"reports":[],"warning":[],"silences":[{"sensor":{"zone":"3-plant","name":"damp-301"},"heard_again":"2026-11-08T12:00:00.000Z"}],"wet_zones":[]}],"reported_weeks":[],"batch_count":1,"told":{"ids_by_origin":[]},"is_told_filled_in":true,"check_ins":[{"time":"2026-11-08T12:00:00.000Z","zone":"3-plant","sensor":"damp-301"}],"checked_until":"2026-11-09T06:00:00.000Z"},"stamps":[[1,"1d179deb865f892e109b2e63af3dffed"]],"early_batch_count":0,"building":"Harbour House"}`,
+    )
+    write_file("dry.csv", header)
+    arguments = "{command} --week 2026-11-02"
+    if each(false, true) {
+      write_file("next.csv", "{header}2026-11-10T10:00:00Z,3-plant,probe-301,probe_trip\n")
+      set_peer("smtp", :down)
+      expect run_command("{arguments} next.csv").exit_code == 1
+    }
+
+    write_file("site.json", site_json.replace("3-plant", "3-roof"))
+    expect run_command("{arguments} --dry-run dry.csv") == refusal(
+      2,
+      `the zone "3-plant" has a silence that isn't reported yet, so it has to stay in the site file`,
+    )
+  })
+}
+
 test "a missed week that has a silence is mailed to every warden, and an addition has none"
     with scenarios {
   with_tool(() => {

@@ -3,7 +3,9 @@ import tasks
 import server/scenarios { read_file, remove_file, run_command, set_peer, write_file }
 import ../main { with_tool }
 import ../samples { site_json }
-import ./helpers { command, first_week, header, inbox, saved_file, site_listing, wardens }
+import ./helpers {
+  command, first_week, header, inbox, preview_of, printed, saved_file, site_listing, wardens,
+}
 
 test "a damaged state is refused" with scenarios {
   with_tool(() => {
@@ -63,6 +65,39 @@ test "after an older ledger is put back, a late episode is sent even if the rela
   })
 }
 
+// Leaves the week of 2 November unfinished, with a trip for Bo and receipts for Ann and Cy.
+fn write_week_held_for_bo() {
+  write_file(
+    "state/ledger.json",
+    `{"ledger":{"waiting":[],"settled":[{"time":"2026-11-03T10:00:00.000Z","zone":"2-hall","sensor":"probe-202","kind":"probe_trip"}],"unsent":[{"number":1,"week":"2026-11-02","bounds":{"start":"2026-11-02T06:00:00.000Z","end":"2026-11-09T06:00:00.000Z"},"is_addition":false,"reports":[{"start":"2026-11-03T10:00:00.000Z","end":"2026-11-03T10:00:00.000Z","zones":[{"name":"2-hall","first":"2026-11-03T10:00:00.000Z","last":"2026-11-03T10:00:00.000Z","probe_trips":1,"humidity_rises":0,"sensors":["probe-202"],"was_reported":false}],"may_continue":false,"owed_to":["bo@example.com"]}],"warning":[],"silences":[],"wet_zones":["2-hall"]}],"reported_weeks":[],"batch_count":1,"told":{"ids_by_origin":[]},"is_told_filled_in":true,"check_ins":[],"checked_until":"2026-11-09T06:00:00.000Z"},"stamps":[[1,"add31fd22445e91eeb69a9e64550d58b"]],"early_batch_count":0,"building":"Harbour House"}`,
+  )
+  write_file(
+    "state/receipts.json",
+    `{"receipts":[{"week":"2026-11-02","batch":1,"warden":"ann@example.com","zones":["1-lobby","1-office"]},{"week":"2026-11-02","batch":1,"warden":"cy@example.com","zones":["3-plant"]}],"stamps":[[1,"add31fd22445e91eeb69a9e64550d58b"]]}`,
+  )
+}
+
+test "a receipt counts just if it has the stamp of the ledger's batch" with scenarios {
+  with_tool(() => {
+    write_week_held_for_bo()
+    episode = """
+      1. Began Tue 3 Nov 10:00 GMT, last event Tue 3 Nov 10:00 GMT
+
+         Zone    Floor  First      Last       Probe trips  Humidity rises  Sensors
+         2-hall  2      Tue 10:00  Tue 10:00            1               0  probe-202
+
+      """
+    to_bo = printed("Bo", "2", 2, "1 wet episode", episode)
+    expect preview_of(2, site_json, "") == to_bo
+
+    write_file(
+      "state/receipts.json",
+      `{"receipts":[{"week":"2026-11-02","batch":1,"warden":"ann@example.com","zones":["1-lobby","1-office"]},{"week":"2026-11-02","batch":1,"warden":"bo@example.com","zones":["2-kitchen","2-hall"]},{"week":"2026-11-02","batch":1,"warden":"cy@example.com","zones":["3-plant"]}],"stamps":[[1,"21016eb6f5ea5a7f5520619cf397effa"]]}`,
+    )
+    expect preview_of(2, site_json, "") == printed("Ann", "1", 2) + to_bo + printed("Cy", "3", 2)
+  })
+}
+
 fn site_named(name: Str) -> Text { site_json.replace("Harbour House", name) }
 
 test "another building is refused the state folder, and the held mail goes to its own warden"
@@ -84,6 +119,16 @@ test "another building is refused the state folder, and the held mail goes to it
 
     expect run_command(first_week).exit_code == 0
     expect inbox("ann") == ["2027-02-15: 1 wet episode"]
+  })
+}
+
+test "another building isn't shown what's left of an unfinished week" with scenarios {
+  with_tool(() => {
+    write_week_held_for_bo()
+    write_file("site.json", site_named("Quay House"))
+    write_file("dry.csv", header)
+    result = run_command("{command} --week 2026-11-02 --dry-run dry.csv")
+    expect result.exit_code == 3 and result.stdout == "" and result.stderr.contains("Harbour")
   })
 }
 
