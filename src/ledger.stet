@@ -1,5 +1,6 @@
 // What's remembered from one run to the next, and the decision of what each week has to report.
-part renames, review, proofs/review
+part ledger/review, ledger/renames, ledger/stale_exports, ledger/wrong_clocks, ledger/removed_zones
+part proofs/review
 
 import time { Date }
 import ./audiences { Audiences }
@@ -38,8 +39,6 @@ pub data Batch {
   silences: List<Silence> = [],   // So are these.
   wet_zones: List<Text> = [],     // Where the week's episodes went, whichever digests have them.
 }
-
-pub data RetiredZone { name: Text }
 
 // Takes in new events, and adds the batches that are due up to and including `week`. Returns the
 // week of each episode that's left out, because it's before any week that was asked for.
@@ -478,124 +477,6 @@ fn latest_first_end(batches: [Batch], earlier_end: Moment?) -> Moment? {
   ends.max()
 }
 
-// Returns the earliest week that has no row from any sensor in its last hours, of those that a run
-// for `asked` has to check.
-pub fn Ledger.stale_week(self, site: Site, events: [Event], asked: Date) -> Date? {
-  claim if result is some(week) {
-    @has_to_check(week, asked, site) and @is_unheard(site.calendar.end(week), events, site)
-  }
-
-  claim every week: Date {
-    if @has_to_check(week, asked, site) and @is_unheard(site.calendar.end(week), events, site) {
-      result is some(earliest) and earliest <= week
-    }
-  }
-
-  weeks = @weeks_to_check(asked, site)
-  if weeks.is_empty() { return none }
-  @unheard_weeks(weeks, events, site).min()
-}
-
-fn Ledger.weeks_to_check(self, asked: Date, site: Site) -> List<Date> {
-  claim every week: Date { result.has(week) == @has_to_check(week, asked, site) }
-
-  if site.sensors.is_empty() { return [] }
-
-  latest = @opened_weeks().keys().max() else return [asked]
-  if latest >= asked { [] } else { site.calendar.weeks_between(latest, asked) + [asked] }
-}
-
-fn Ledger.unheard_weeks(self, weeks: [Date], events: [Event], site: Site) -> List<Date> {
-  claim every week: Date {
-    result.has(week) == (weeks.has(week) and @is_unheard(site.calendar.end(week), events, site))
-  }
-
-  times = @check_ins.map(row => row.time) + @known_with(events).map(row => row.time)
-  prove every end: Moment {
-    @is_unheard(end, events, site) == not has_last_hours(times, end, site)
-  }
-
-  weeks.filter(week => not has_last_hours(times, site.calendar.end(week), site))
-}
-
-fn has_last_hours(times: [Moment], end: Moment, site: Site) -> Bool {
-  times.any(time => 0s < end - time <= site.silence_limit)
-}
-
-// These are the weeks after the latest queued one, up to `asked`. A first run has only its own.
-spec fn Ledger.has_to_check(self, week: Date, asked: Date, site: Site) -> Bool {
-  opaque
-  site.sensors.size > 0
-    and (every other: Date {
-      if @has_opened(other) { other < week }
-    })
-    and (week == asked
-      or (site.calendar.is_week(week) and week < asked and any other: Date { @has_opened(other) }))
-}
-
-spec fn Ledger.is_unheard(self, end: Moment, events: [Event], site: Site) -> Bool {
-  opaque
-  (every row in @check_ins { row.time >= end or end - row.time > site.silence_limit })
-    and every row: Event {
-      if @remembers(row) or events.has(row) {
-        row.time >= end or end - row.time > site.silence_limit
-      }
-    }
-}
-
-// Returns the known events that are dated more than 24 hours from now.
-pub fn Ledger.dated_ahead(self, events: [Event], now: Moment) -> Set<Event> {
-  claim every event: Event {
-    result.has(event) == ((@remembers(event) or events.has(event)) and event.time - now > 24h)
-  }
-
-  var ahead = @settled.filter(event => event.time - now > 24h)
-  ahead.add_all(@waiting.filter(event => event.time - now > 24h))
-  ahead.extend(events.filter(event => event.time - now > 24h))
-  ahead
-}
-
-// Forgets and returns the unreported events of removed zones that are dated more than 24 hours from
-// now, or before the earliest week that was asked for. They might hold their zones for good.
-pub fn Ledger.forget_misdated(edit self, site: Site, week: Date, now: Moment) -> Set<Event> {
-  claim if (old self).first_week(week, site) returns first
-      and site.calendar.start(first) returns start {
-    every event: Event {
-      result.has(event)
-        == ((old @waiting).has(event)
-          and not @settled.has(event)
-          and not site.floor_by_zone.has(event.zone)
-          and (event.time - now > 24h or event.time < start))
-    }
-  }
-
-  // Nothing else changes.
-  claim every event: Event {
-    @waiting.has(event) == ((old @waiting).has(event) and not result.has(event))
-  }
-
-  claim identical(self, Ledger { ..old self, waiting: @waiting })
-
-  // No leak is forgotten that has happened since the start of a week that was asked for.
-  claim every event in result, asked: Date {
-    if (asked == week or @has_opened(asked))
-        and site.calendar.is_week(asked)
-        and event.time <= now {
-      if site.calendar.start(asked) returns start { event.time < start }
-    }
-  }
-
-  start = site.calendar.start(@first_week(week, site))
-  forgotten = @waiting.filter(event => {
-    (event.time - now > 24h or event.time < start)
-      and not site.floor_by_zone.has(event.zone)
-      and not @settled.has(event)
-  })
-
-  if not forgotten.is_empty() { @waiting = @waiting.difference(forgotten) }
-  forgotten
-}
-
 // An earlier version didn't save who was told. Its episodes are taken to have gone to the wardens
 // that their floors have now, unless they're still unsent.
 pub fn Ledger.fill_in_told(edit self, site: Site) {
@@ -694,53 +575,6 @@ pub fn Ledger.unsent_weeks(self) -> List<Date> {
   }
 
   Set.of(@unsent.map(batch => batch.week)).keys().sorted()
-}
-
-spec fn Ledger.needs_zone(self, name: Text) -> Bool {
-  opaque
-  (any event in @waiting { event.zone == name and not @settled.has(event) })
-    or any batch in @unsent {
-      (any row in batch.warning { row.zone == name })
-        or (any row in batch.silences { row.sensor.zone == name })
-        or any report in batch.reports {
-          any zone in report.zones { zone.name == name }
-        }
-    }
-}
-
-// Finds a zone that has something left to report but isn't in the site any more. It has no floor,
-// so nobody would be told.
-fn Ledger.retired_zone(self, site: Site) -> Text? {
-  claim if result is some(zone) { @needs_zone(zone) and not site.floor_by_zone.has(zone) }
-  claim every zone: Text {
-    if result is none and @needs_zone(zone) { site.floor_by_zone.has(zone) }
-  }
-
-  for event in @waiting {
-    if not site.floor_by_zone.has(event.zone) and not @settled.has(event) { return event.zone }
-  }
-
-  for batch in @unsent {
-    for row in batch.warning {
-      if not site.floor_by_zone.has(row.zone) { return row.zone }
-    }
-
-    for row in batch.silences {
-      if not site.floor_by_zone.has(row.sensor.zone) { return row.sensor.zone }
-    }
-
-    for next, report in batch.reports {
-      invariant every done in batch.reports[..next] {
-        every zone in done.zones { site.floor_by_zone.has(zone.name) }
-      }
-
-      for zone in report.zones {
-        if not site.floor_by_zone.has(zone.name) { return zone.name }
-      }
-    }
-  }
-
-  none
 }
 
 pub fn Ledger.mark_reported(edit self, week: Date, sent: [Digest]) {
