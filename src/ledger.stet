@@ -67,6 +67,16 @@ fn Ledger.opened_weeks(self) -> Set<Date> {
   @reported_weeks.union(Set.of(@unsent_weeks()))
 }
 
+// "Latest" goes by the week's date, even if the cutoff has moved.
+fn Ledger.latest_week(self) -> Date? {
+  claim if result is some(latest) { @has_opened(latest) }
+  claim every week: Date {
+    if @has_opened(week) { result is some(latest) and week <= latest }
+  }
+
+  @opened_weeks().keys().max()
+}
+
 pub fn Ledger.unsent_weeks(self) -> List<Date> {
   claim every week: Date {
     result.has(week) == any batch in @unsent { batch.week == week }

@@ -247,7 +247,7 @@ fn Ledger.latest_end(self, site: Site) -> Moment? {
   if @checked_until is some(end) { return end }
 
   // An earlier version didn't save it, though a batch that's still unsent may have it.
-  latest = try @opened_weeks().keys().max()
+  latest = try @latest_week()
   @unsent.first_where(batch => batch.week == latest)?.bounds?.end else site.calendar.end(latest)
 }
 

@@ -152,7 +152,7 @@ fn Ledger.missed_weeks(
           or watch.finds_any(site.calendar.bounds(missed))))
   }
 
-  latest = @opened_weeks().keys().max() else return []
+  latest = @latest_week() else return []
   weeks = site.calendar.weeks_between(latest, week)
   weeks_with_warning(weeks, merged, site) + watch.weeks_with_silence(weeks, site)
 }

@@ -45,7 +45,7 @@ fn Ledger.weeks_to_check(self, asked: Date, site: Site) -> List<Date> {
 
   if site.sensors.is_empty() { return [] }
 
-  latest = @opened_weeks().keys().max() else return [asked]
+  latest = @latest_week() else return [asked]
   if latest >= asked { [] } else { site.calendar.weeks_between(latest, asked) + [asked] }
 }
 

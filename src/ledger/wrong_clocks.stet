@@ -1,20 +1,23 @@
 // Events that are dated too early or too late to report.
 part of ledger
 
-// Returns the known events that are dated more than 24 hours from now.
+// The claims below spell this out for themselves, so that they check it.
+fn is_ahead(event: Event, now: Moment) -> Bool { event.time - now > 24h }
+
+// Returns the known events that are dated ahead.
 pub fn Ledger.dated_ahead(self, events: [Event], now: Moment) -> Set<Event> {
   claim every event: Event {
     result.has(event) == ((@remembers(event) or events.has(event)) and event.time - now > 24h)
   }
 
-  var ahead = @settled.filter(event => event.time - now > 24h)
-  ahead.add_all(@waiting.filter(event => event.time - now > 24h))
-  ahead.extend(events.filter(event => event.time - now > 24h))
+  var ahead = @settled.filter(event => is_ahead(event, now))
+  ahead.add_all(@waiting.filter(event => is_ahead(event, now)))
+  ahead.extend(events.filter(event => is_ahead(event, now)))
   ahead
 }
 
-// Forgets and returns the unreported events of removed zones that are dated more than 24 hours from
-// now, or before the earliest week that was asked for. They might hold their zones for good.
+// Forgets and returns the unreported events of removed zones that are dated ahead, or before the
+// earliest week that was asked for. They might hold their zones for good.
 pub fn Ledger.forget_misdated(edit self, site: Site, week: Date, now: Moment) -> Set<Event> {
   claim if (old self).first_week(week, site) returns first
       and site.calendar.start(first) returns start {
@@ -45,7 +48,7 @@ pub fn Ledger.forget_misdated(edit self, site: Site, week: Date, now: Moment) ->
 
   start = site.calendar.start(@first_week(week, site))
   forgotten = @waiting.filter(event => {
-    (event.time - now > 24h or event.time < start)
+    (is_ahead(event, now) or event.time < start)
       and not site.floor_by_zone.has(event.zone)
       and not @settled.has(event)
   })
