@@ -4,6 +4,9 @@ part of ledger
 // Takes in new events, and adds the batches that are due up to and including `week`. Returns the
 // week of each episode that's left out, because it's before any week that was asked for.
 pub fn Ledger.plan(edit self, site: Site, events: [Event], week: Date, now: Moment) -> List<Date> {
+  // These are made of all the known events, by the site's own adjacency and gap.
+  spec all_episodes = episodes.merge((old self).known_with(events), site.adjacency, site.gap)
+
   // An episode is only ever put under the week that contains its start.
   claim every batch in @unsent {
     (old @unsent).has(batch) or all_began_in(batch.reports, batch.week, site)
@@ -13,17 +16,16 @@ pub fn Ledger.plan(edit self, site: Site, events: [Event], week: Date, now: Mome
   claim every batch in @unsent[old @unsent.size..] { batch.has_bounds_of(site) }
 
   // A week's first batch has the warning that all the known events give, and an addition has none.
-  claim if succeeds
-      and episodes.merge((old self).known_with(events), site.adjacency, site.gap) returns merged {
+  claim if succeeds {
     every batch in @unsent[old @unsent.size..] {
-      batch.is_addition == (old self).has_opened(batch.week) and batch.has_warning_of(merged, site)
+      batch.is_addition == (old self).has_opened(batch.week)
+        and batch.has_warning_of(all_episodes, site)
     }
   }
 
   // It has the zones of all the known episodes that began in its week, reported or not.
-  claim if succeeds
-      and episodes.merge((old self).known_with(events), site.adjacency, site.gap) returns merged {
-    every batch in @unsent[old @unsent.size..] { batch.has_wet_zones_of(merged) }
+  claim if succeeds {
+    every batch in @unsent[old @unsent.size..] { batch.has_wet_zones_of(all_episodes) }
   }
 
   // It also has each of the week's silences once, by all the known rows, and an addition has none.
@@ -60,9 +62,8 @@ pub fn Ledger.plan(edit self, site: Site, events: [Event], week: Date, now: Mome
   // A missed week that has a warning or a silence is queued. No other week is, unless it has an
   // episode or is the one that's asked for.
   claim if succeeds
-      and episodes.merge((old self).known_with(events), site.adjacency, site.gap) returns merged
       and (old self).watch(site, (old self).known_with(events)) returns watch
-      and (old self).missed_weeks(merged, watch, site, week) returns missed {
+      and (old self).missed_weeks(all_episodes, watch, site, week) returns missed {
     are_called_for(@unsent[old @unsent.size..], missed, week)
   }
 
@@ -77,24 +78,21 @@ pub fn Ledger.plan(edit self, site: Site, events: [Event], week: Date, now: Mome
 
   claim (old @unsent).is_prefix_of(@unsent)
 
-  // Each report that's added is one of the episodes that `merge` makes of all the known events, by
-  // the site's own adjacency and gap. It's queued for just the wardens who are owed it.
-  claim if succeeds
-      and episodes.merge((old self).known_with(events), site.adjacency, site.gap) returns merged {
+  // Each report that's added is one of the episodes, queued for just the wardens who are owed it.
+  claim if succeeds {
     every batch in @unsent[old @unsent.size..] {
       every report in batch.reports {
         batch.week <= week
           and site.calendar.is_week(batch.week)
-          and any episode in merged { (old self).is_report_of(report, episode, site) }
+          and any episode in all_episodes { (old self).is_report_of(report, episode, site) }
       }
     }
   }
 
   // Each episode that a warden is owed is queued, unless its week is later or is returned as left
   // out. In those cases, or if its mail is still unsent, the next run looks at it again.
-  claim if succeeds
-      and episodes.merge((old self).known_with(events), site.adjacency, site.gap) returns merged {
-    every episode in merged, id: Text {
+  claim if succeeds {
+    every episode in all_episodes, id: Text {
       if (old self).owes(episode, id, site) {
         (any batch in @unsent[old @unsent.size..] {
           any report in batch.reports { (old self).is_report_of(report, episode, site) }
@@ -106,20 +104,18 @@ pub fn Ledger.plan(edit self, site: Site, events: [Event], week: Date, now: Mome
     }
   }
 
-  claim if succeeds
-      and episodes.merge((old self).known_with(events), site.adjacency, site.gap) returns merged {
-    every episode in merged, id: Text {
+  claim if succeeds {
+    every episode in all_episodes, id: Text {
       if (old self).promises(episode, id, site) { (old self).stays_open(episode, @waiting) }
     }
   }
 
   // The site may change before the mail goes. So each report that's added is for whoever has its
   // zones by then, or else the next run looks at its episode again.
-  claim if succeeds
-      and episodes.merge((old self).known_with(events), site.adjacency, site.gap) returns merged {
+  claim if succeeds {
     every batch in @unsent[old @unsent.size..] {
       every report in batch.reports {
-        any episode in merged {
+        any episode in all_episodes {
           (old self).is_report_of(report, episode, site)
             and (report.is_for_any_warden() or (old self).stays_open(episode, @waiting))
         }
@@ -158,11 +154,10 @@ pub fn Ledger.plan(edit self, site: Site, events: [Event], week: Date, now: Mome
   // each one that's queued are settled for good.
   claim identical(@told, old @told)
   claim every event in old @settled { @settled.has(event) }
-  claim if succeeds
-      and episodes.merge((old self).known_with(events), site.adjacency, site.gap) returns merged {
+  claim if succeeds {
     every batch in @unsent[old @unsent.size..] {
       every report in batch.reports {
-        any episode in merged {
+        any episode in all_episodes {
           (old self).is_report_of(report, episode, site)
             and every event in episode.events { @settled.has(event) }
         }
