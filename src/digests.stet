@@ -1,6 +1,7 @@
 // Which episodes, rows of the warning and silences go in a warden's digest.
 import time { Date }
 import ./ledger { Batch }
+import ./older_state
 import ./reports { Report }
 import ./silences { Silence }
 import ./site { Site, Warden }
@@ -82,7 +83,7 @@ pub fn digest_for(warden: Warden, batch: Batch, site: Site) -> Digest? {
 
   Digest {
     week: batch.week,
-    bounds: batch.bounds else site.calendar.bounds(batch.week),
+    bounds: batch.bounds else older_state.bounds_of(batch, site),
     batch: batch.number,
     is_addition: batch.is_addition,
     warden,

@@ -7,6 +7,7 @@ import ./delivery { Post }
 import ./digests { Digest, digests_of }
 import ./events { Event }
 import ./letters
+import ./older_state
 import ./receipts { in_force, receipt_for }
 import ./reports { Report }
 import ./samples { at, january }
@@ -85,7 +86,7 @@ fn History.run(edit self, run: Run) {
   var saved = state.load("state", site)
   queued_count = saved.ledger.unsent.size
   saved.rename_zones(site)
-  saved.ledger.fill_in_told(site)
+  older_state.fill_in_told(edit saved.ledger, site)
   week = site.calendar.week_from(january(@day))
   expect saved.ledger.plan(site, events, week, at(31, "12:00") + 48h) == []
   saved.save_ledger()

@@ -7,6 +7,7 @@ import ./audiences { Audiences }
 import ./digests { Digest }
 import ./episodes { Episode }
 import ./events { CheckIn, Event }
+import ./older_state
 import ./reports { Report, are_distinct, summarize }
 import ./silences { Silence, Watch, has_no_repeats, is_silence, still_needed }
 import ./site { Sensor, Site, Warden }
@@ -21,8 +22,8 @@ pub data Ledger {
   unsent: List<Batch> = [],
   reported_weeks: Set<Date> = Set(),
   batch_count: Size = 0,
-  told: Audiences = Audiences {},  // Whom the episodes of the reported weeks were sent to.
-  is_told_filled_in: Bool = false,
+  told: Audiences = Audiences {},   // Whom the episodes of the reported weeks were sent to.
+  is_told_filled_in: Bool = false,  // It's only for `older_state.fill_in_told`.
   check_ins: Set<CheckIn> = Set(),  // Planning drops those that no later week needs.
   checked_until: Moment? = none,    // The latest queued week's end, as it was when it was queued.
 }
@@ -32,7 +33,7 @@ pub data Ledger {
 pub data Batch {
   number: Size,
   week: Date,
-  bounds: Bounds? = none,  // As they were when it was queued. An earlier version didn't save them.
+  bounds: Bounds? = none,  // As they were when it was queued. Only older state has none.
   is_addition: Bool,
   reports: List<Report>,
   warning: List<WetSensor> = [],  // The rows of all the floors.
@@ -110,23 +111,4 @@ pub fn Ledger.mark_reported(edit self, week: Date, sent: [Digest]) {
   @unsent.retain(batch => batch.week != week)
   @reported_weeks.add(week)
   for digest in sent { @told.add(digest.reports, digest.warden) }
-}
-
-// An earlier version didn't save who was told. Its episodes are taken to have gone to the wardens
-// that their floors have now, unless they're still unsent.
-pub fn Ledger.fill_in_told(edit self, site: Site) {
-  if @is_told_filled_in { return }
-
-  queued = @unsent_audiences(site)
-  for episode in episodes.merge(@settled.keys(), site.adjacency, site.gap) {
-    promised = queued.of(episode)
-    reports = [summarize(episode, Set(), false)]
-    for warden in site.wardens {
-      if reports[0].is_news_to(warden, site) and not promised.has(warden.id()) {
-        @told.add(reports, warden)
-      }
-    }
-  }
-
-  @is_told_filled_in = true
 }

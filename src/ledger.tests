@@ -197,10 +197,10 @@ test "a week that overlaps a queued one has only the silences that end after tha
   is_reported = each(false, true)
   if is_reported { ledger.mark_reported(january(4), []) }
 
-  // An earlier version didn't save the end, so it comes from the batch or else the calendar.
-  is_from_earlier_version = each(false, true)
-  if is_from_earlier_version { ledger.checked_until = none }
-  if not (is_reported and is_from_earlier_version) {
+  // Formats 1 to 5 didn't save the end, so it comes from the batch or else the calendar.
+  is_older_state = each(false, true)
+  if is_older_state { ledger.checked_until = none }
+  if not (is_reported and is_older_state) {
     site.calendar.cutoff_time = time.TimeOfDay.parse(each("03:00", "09:00")) else panic("a time")
   }
 

@@ -8,6 +8,7 @@ import ./digests { Digest, digests_of }
 import ./events { CheckIn, Event, Rows }
 import ./ledger
 import ./letters
+import ./older_state
 import ./receipts { in_force, receipt_for }
 import ./relay { Mailer }
 import ./site { Site }
@@ -205,7 +206,7 @@ fn queue_due(job: Job, edit saved: ledger.Ledger) -> List<Date> {
     )
   }
 
-  saved.fill_in_told(job.site)
+  older_state.fill_in_told(edit saved, job.site)
   saved.plan(job.site, job.events, job.week, job.now) catch ledger.RetiredZone { name } {
     is_silent = saved.unsent.any(batch => batch.silences.any(row => row.sensor.zone == name))
     unreported = if is_silent { "a silence that isn't" } else { "events that aren't" }

@@ -1,10 +1,9 @@
 // What the relay has accepted, and which digests that makes it needless to send.
-import codec
-import sha256
 import time { Date }
 import ./audiences { Audiences }
 import ./digests { Digest, digest_for }
 import ./ledger { Batch, Ledger }
+import ./older_state
 import ./reports { Report }
 import ./site { Site, Warden }
 
@@ -15,7 +14,7 @@ pub data Receipt {
   batch: Size,
   warden: Text,
   zones: List<Text> = [],
-  contents: Text? = none,  // An earlier version saved a hash of the episodes in place of the zones.
+  contents: Text? = none,  // Only older state has this hash, in place of the zones.
 }
 
 pub fn receipt_for(digest: Digest) -> Receipt {
@@ -209,24 +208,9 @@ fn Receipt.reports_in(self, batch: Batch, warden: Warden, site: Site) -> List<Re
   }
 
   if @contents is some(hash) {
-    // A hash can only confirm a guess: the digest as it is now, or as it was queued.
-    current = batch.reports.filter(report => report.is_news_to(warden, site))
-    queued = batch.reports.filter(report => report.owed_to.has(@warden))
-    return if hash_of(current) == hash {
-      current
-    } else if hash_of(queued) == hash {
-      queued
-    } else {
-      []
-    }
+    return older_state.reports_with_hash(hash, self, batch, warden, site)
   }
 
   zones = Set.of(@zones)
   batch.reports.filter(report => report.was_news_to(@warden, zones))
-}
-
-// The hash is of the names and the order that the episodes were queued with, before any rename.
-fn hash_of(reports: [Report]) -> Text {
-  origins = reports.map(report => (report.start.micros(), report.first_zone_as_queued())).sorted()
-  codec.hex(sha256.sha256(origins.map(((start, zone)) => "{start} {zone}").join("\n")))
 }

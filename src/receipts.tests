@@ -91,12 +91,12 @@ test "an episode that came in the digest is no reason to send an addition again"
   expect not ledger.is_due(2, ["2"], [receipt_for(ledger.digest(2, ["1"]))])
 }
 
-// The hashes are those that the earlier version saved.
+// The hashes are those that formats 1 to 3 saved.
 fn old_receipt(contents: Text) -> Receipt {
   Receipt { week: january(4), batch: 1, warden: "ann@example.com", contents }
 }
 
-test "an earlier version's receipt stands for the episodes that were in its mail, and no others" {
+test "a receipt with a hash stands for the episodes that were in its mail, and no others" {
   ledger = two_episodes()
   both = old_receipt("0b01f72a1eada0325f7d93b05a142fe5deebe7814927af5c44fdaeba9af90683")
   expect not ledger.is_due(1, some_floors(), [both])
@@ -145,7 +145,7 @@ fn site_with_lobby(names: Str, floors: List<Text>) -> Site {
   renamed
 }
 
-test "an earlier version's receipt stands for the same episodes however often a zone is renamed" {
+test "a receipt with a hash stands for the same episodes however often a zone is renamed" {
   (hash, has_plant) = each(
     ("0b01f72a1eada0325f7d93b05a142fe5deebe7814927af5c44fdaeba9af90683", true),
     ("9c72b3ac4395e289fb5fabcc6c6a78b7785e67e7927f9ddd7c2b253a33c749ab", false),

@@ -1,6 +1,7 @@
 // What a digest says of one episode, and which wardens are told of it.
 import ./episodes { Episode }
 import ./events { Event }
+import ./older_state
 import ./site { Site, Warden }
 
 pub data Report {
@@ -9,7 +10,7 @@ pub data Report {
   zones: List<WetZone>,  // In the order in which the episode reached them.
   may_continue: Bool,
   owed_to: List<Text> = [],         // The ids of the wardens that it was queued for.
-  queued_first_zone: Text? = none,  // A rename notes this, since an old receipt may have its hash.
+  queued_first_zone: Text? = none,  // It's only for `older_state.first_zone_as_queued`.
 } where zones.size > 0
 
 pub data WetZone {
@@ -75,17 +76,15 @@ pub fn Report.renamed(self, site: Site) -> Report {
 
   claim result.start == @start and result.end == @end and result.owed_to == @owed_to
   claim result.may_continue == @may_continue
-  claim result.first_zone_as_queued() == @first_zone_as_queued()
+  claim older_state.first_zone_as_queued(result) == older_state.first_zone_as_queued(self)
 
   zones = @zones.map(zone => WetZone { ..zone, name: site.current_name(zone.name) })
   Report {
     ..self,
     zones: zones.sorted_by(zone => (zone.first, zone.name[..])),
-    queued_first_zone: @first_zone_as_queued(),
+    queued_first_zone: older_state.first_zone_as_queued(self),
   }
 }
-
-pub fn Report.first_zone_as_queued(self) -> Text { @queued_first_zone else @zones[0].name }
 
 // A warden is told of an episode that touched their floor, unless they've been told already. That's
 // taken to be so if it was reported in one of their zones, and this report wasn't queued for them.

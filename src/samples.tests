@@ -41,7 +41,7 @@ pub fn watching(zones: [Str]) -> Site {
   Site { ..harbour_house(), sensors: Set.of(zones.map(zone => Sensor { zone, name: "probe" })) }
 }
 
-// The formats are numbered as the files in saved/ are.
+// older_state.stet lists the formats.
 type RecentFormat = Int where 7 <= it <= 9
 
 // Returns today's ledger.json without the fields that were added after this format.

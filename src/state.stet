@@ -7,6 +7,7 @@ import time { Date }
 import ./delivery { Records }
 import ./digests { Digest }
 import ./ledger { Ledger }
+import ./older_state
 import ./receipts { Receipt }
 import ./site { Site }
 
@@ -16,18 +17,18 @@ pub type State {
   pub ledger: Ledger,
   pub readonly receipts: Set<Receipt>,
   stamps: Stamps,
-  early_batch_count: Size,  // How many batches were queued by a version that had no stamps.
+  early_batch_count: Size,  // It's only for `older_state.trusts_unstamped`.
 }
 
-// An older ledger that's put back uses its batch numbers again, for other mail. So each number has
-// a random stamp, and both files say which they mean.
+// A backup of the ledger that's put back uses its batch numbers again, for other mail. So each
+// number has a random stamp, and both files say which they mean.
 type Stamps = Map<Size, Text>
 
 data LedgerFile is Json {
   ledger: Ledger,
   stamps: Stamps = Map(),
   early_batch_count: Size? = none,
-  building: Text? = none,  // Its name at the last real run. An earlier version didn't save it.
+  building: Text? = none,  // Its name at the last real run. Only older state has none.
 }
 
 data ReceiptsFile is Json { receipts: Set<Receipt>, stamps: Stamps = Map() }
@@ -57,7 +58,7 @@ pub fn load(folder: Path, site: Site) -> State {
     fail OtherBuilding { name }
   }
 
-  early_batch_count = saved.early_batch_count else saved.ledger.batch_count
+  early_batch_count = saved.early_batch_count else older_state.early_batch_count(saved.ledger)
   mailed = read<ReceiptsFile>(folder, "receipts.json") else ReceiptsFile { receipts: Set() }
   receipts = mailed.receipts_for(saved.stamps, early_batch_count)
   var state = State {
@@ -77,7 +78,7 @@ pub fn load(folder: Path, site: Site) -> State {
 fn ReceiptsFile.receipts_for(self, stamps: Stamps, early_batch_count: Size) -> Set<Receipt> {
   @receipts.filter(receipt => match @stamps.get(receipt.batch) {
     some(stamp) => stamps.get(receipt.batch) == stamp
-    none => receipt.batch <= early_batch_count
+    none => older_state.trusts_unstamped(receipt, early_batch_count)
   })
 }
 

@@ -51,7 +51,7 @@ test "a damaged file is refused" {
   expect load("state", harbour_house()) fails Damaged { .. }
 }
 
-test "a new receipt for an earlier version's batch counts for no other batch of that number" {
+test "a new receipt for a batch from before stamps counts for no other batch of that number" {
   _ = planned()
   early_ledger = ledger_in_format(7, io.read_text("state/ledger.json"))
   io.save("state/ledger.json", early_ledger)

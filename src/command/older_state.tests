@@ -1,4 +1,4 @@
-// State folders that older versions saved.
+// State folders that older versions saved. ../older_state.stet lists their formats.
 import server/scenarios { run_command, set_peer, write_file }
 import ../main { with_tool }
 import ../samples { ledger_in_format, site_json }
@@ -86,8 +86,7 @@ test "a digest that was queued without its bounds goes by the current cutoff" wi
   })
 }
 
-test "an earlier version's receipt still holds once the ledger is saved with new names"
-    with scenarios {
+test "a receipt with a hash still holds once the ledger is saved with new names" with scenarios {
   with_tool(() => {
     set_peer("smtp", :down)
     expect run_command("{command} after.csv").exit_code == 1
@@ -103,7 +102,7 @@ test "an earlier version's receipt still holds once the ledger is saved with new
   })
 }
 
-test "an earlier version's receipts don't count for a batch that this one queued" with scenarios {
+test "receipts with no stamp don't count for a batch that has one" with scenarios {
   with_tool(() => {
     write_file(
       "state/ledger.json",
@@ -165,7 +164,7 @@ test "a renamed building takes over a folder with no name or a former one, and i
   })
 }
 
-test "a digest that an earlier version queued keeps its wording" with scenarios {
+test "a digest that was queued without its wet zones keeps its wording" with scenarios {
   with_tool(() => {
     _ = move_cutoff_before_told_trip()
     set_peer("smtp", :down)

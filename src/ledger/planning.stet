@@ -240,10 +240,7 @@ fn Ledger.latest_end(self, site: Site) -> Moment? {
   claim (result is none) == (@checked_until is none and not any week: Date { @has_opened(week) })
 
   if @checked_until is some(end) { return end }
-
-  // An earlier version didn't save it, though a batch that's still unsent may have it.
-  latest = try @latest_week()
-  @unsent.first_where(batch => batch.week == latest)?.bounds?.end else site.calendar.end(latest)
+  older_state.latest_end(try @latest_week(), @unsent, site)
 }
 
 // Returns the latest of `earlier_end` and the ends of these batches' weeks. An addition doesn't

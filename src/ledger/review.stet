@@ -222,7 +222,7 @@ fn wardens_of(events: [Event], site: Site) -> List<Text> {
 }
 
 // Whom the unsent episodes will go to, if the site stays as it is.
-fn Ledger.unsent_audiences(self, site: Site) -> Audiences {
+pub fn Ledger.unsent_audiences(self, site: Site) -> Audiences {
   claim every start: Moment, zone: Text, id: Text {
     result.has(start, zone, id)
       == any warden in site.wardens { warden.id() == id and @has_unsent(start, zone, warden, site) }
