@@ -1,13 +1,13 @@
 // wet-digest --site FILE --state FOLDER [--week DATE] [--dry-run] [--allow-silence] EVENTS...
 import cli
 import io
-import system
 import time { Date }
 import ./delivery { Post, Records }
 import ./digests { Digest, digests_of }
 import ./events { CheckIn, Event, Rows }
 import ./ledger
 import ./letters
+import ./messages
 import ./older_state
 import ./receipts { in_force, receipt_for }
 import ./relay { Mailer }
@@ -48,17 +48,13 @@ fn main() -> u8 {
   options = cli.read<Options>("wet-digest") catch e { return cli.report(e) }
   run(options) catch failure {
     return match failure {
-      :not_delivered(message) => report_error(1, message)
-      :bad_input(message) => report_error(2, message)
-      :bad_state(message) => report_error(3, message)
+      :not_delivered(message) => io.report(1, messages.line(message))
+      :bad_input(message) => io.report(2, messages.line(message))
+      :bad_state(message) => io.report(3, messages.line(message))
     }
   }
 
   0
-}
-
-fn report_error(exit_code: u8, message: Str) -> u8 {
-  io.report(exit_code, "wet-digest: {system.unquoted_line(message)}")
 }
 
 fn run(options: Options) {
@@ -186,13 +182,13 @@ fn plan(job: Job, folder: Path) -> State {
   forgotten = planned.ledger.forget_misdated(job.site, job.week, job.now)
   left_out = queue_due(job, edit planned.ledger) catch refusal {
     // A refused run saves nothing, so all of these are still known.
-    note_dated_ahead(ahead.keys(), job.site)
+    messages.note_dated_ahead(ahead.keys(), job.site)
     fail refusal
   }
 
-  note_forgotten(forgotten.keys())
-  note_dated_ahead(ahead.difference(forgotten).keys(), job.site)
-  note_left_out(left_out)
+  messages.note_forgotten(forgotten.keys())
+  messages.note_dated_ahead(ahead.difference(forgotten).keys(), job.site)
+  messages.note_left_out(left_out)
   planned
 }
 
@@ -214,29 +210,6 @@ fn queue_due(job: Job, edit saved: ledger.Ledger) -> List<Date> {
       "the zone \"{name}\" has {unreported} reported yet, so it has to stay in the site file"
     )
   }
-}
-
-fn note_forgotten(forgotten: [Event]) {
-  for zone, dropped in forgotten.sorted_by(event => event.zone[..]).group_by(event => event.zone) {
-    notice = "the zone \"{zone}\" has left the site file, so a real run forgets its {dropped.size.with_noun("event")} dated too early or too late to report"
-    Log.line("wet-digest: {system.unquoted_line(notice)}")
-  }
-}
-
-fn note_dated_ahead(ahead: [Event], building: Site) {
-  latest = ahead.max_by(event => (event.time, event.zone[..], event.sensor[..])) else return
-  count = ahead.size.with_noun("event is", "events are")
-  date = building.calendar.time_zone.format("%F %H:%M %Z", latest.time)
-  notice = "{count} dated more than 24 hours ahead, so a clock may be wrong: the latest is {date}, in {latest.zone}, from {latest.sensor}"
-  Log.line("wet-digest: {system.unquoted_line(notice)}")
-}
-
-// `weeks` has one entry for each episode.
-fn note_left_out(weeks: [Date]) {
-  (some(earliest), some(latest)) = (weeks.min(), weeks.max()) else return
-  Log.line(
-    "wet-digest: episodes that began before the first reported week are left out ({weeks.size} in all, the latest in the week of {latest}): to mail them, start with --week {earliest}"
-  )
 }
 
 fn preview(job: Job, folder: Path) {
@@ -328,9 +301,7 @@ fn send(job: Job, folder: Path) {
 fn print_answer(digest: Digest, refusal: Text?) {
   address = digest.warden.address.as_str()
   if refusal is some(reason) {
-    Log.line(
-      "wet-digest: {system.unquoted_line("the week of {digest.week} wasn't accepted for {address}: {reason}")}"
-    )
+    messages.note("the week of {digest.week} wasn't accepted for {address}: {reason}")
   } else {
     Console.print("Sent to {address}: {letters.headline(digest)}")
   }

@@ -1,0 +1,35 @@
+// What the command says on standard error.
+import system
+import time { Date }
+import ./events { Event }
+import ./site { Site }
+
+pub fn line(message: Str) -> LogLine { "wet-digest: {system.unquoted_line(message)}" }
+
+pub fn note_forgotten(forgotten: [Event]) {
+  for zone, dropped in forgotten.sorted_by(event => event.zone[..]).group_by(event => event.zone) {
+    count = dropped.size.with_noun("event")
+    note(
+      "the zone \"{zone}\" has left the site file, so a real run forgets its {count} dated too early or too late to report"
+    )
+  }
+}
+
+pub fn note_dated_ahead(ahead: [Event], site: Site) {
+  latest = ahead.max_by(event => (event.time, event.zone[..], event.sensor[..])) else return
+  count = ahead.size.with_noun("event is", "events are")
+  date = site.calendar.time_zone.format("%F %H:%M %Z", latest.time)
+  note(
+    "{count} dated more than 24 hours ahead, so a clock may be wrong: the latest is {date}, in {latest.zone}, from {latest.sensor}"
+  )
+}
+
+// `weeks` has one entry for each episode.
+pub fn note_left_out(weeks: [Date]) {
+  (some(earliest), some(latest)) = (weeks.min(), weeks.max()) else return
+  note(
+    "episodes that began before the first reported week are left out ({weeks.size} in all, the latest in the week of {latest}): to mail them, start with --week {earliest}"
+  )
+}
+
+pub fn note(message: Str) { Log.line(line(message)) }
