@@ -95,7 +95,10 @@ test "a zone can't leave the site while it has something to report" {
   var ledger = Ledger {}, site = harbour_house()
   _ = ledger.plan(site, [trip("3-plant", each(5, 12), "12:00")], january(4), at(13, "00:00"))
   _ = site.floor_by_zone.swap_remove("3-plant")
-  expect ledger.plan(site, [], january(11), at(19, "00:00")) fails RetiredZone { name: "3-plant" }
+  expect ledger.plan(site, [], january(11), at(19, "00:00")) fails RetiredZone {
+    name: "3-plant",
+    has_silence: false,
+  }
 
   _ = ledger.run(11, [])
   expect ledger.plan(site, [], january(18), at(26, "00:00")) succeeds
@@ -122,7 +125,10 @@ test "an event of the first week holds its zone, even if its episode began befor
   _ = ledger.run(4, [early, trip("3-plant", 4, "06:05")])
   _ = site.floor_by_zone.swap_remove("3-plant")
   expect ledger.forget_misdated(site, january(11), at(19, "00:00")).keys() == [early]
-  expect ledger.plan(site, [], january(11), at(19, "00:00")) fails RetiredZone { name: "3-plant" }
+  expect ledger.plan(site, [], january(11), at(19, "00:00")) fails RetiredZone {
+    name: "3-plant",
+    has_silence: false,
+  }
 }
 
 test "a late event of the first week is still mailed after the cutoff moves to another day" {
@@ -151,7 +157,10 @@ test "a zone can leave the site before its warning is queued, but not while that
   if is_queued { _ = ledger.plan(site, [], january(11), at(19, "00:00")) }
   _ = site.floor_by_zone.swap_remove("3-plant")
   if is_queued {
-    expect ledger.plan(site, [], january(11), at(19, "00:00")) fails RetiredZone { name: "3-plant" }
+    expect ledger.plan(site, [], january(11), at(19, "00:00")) fails RetiredZone {
+      name: "3-plant",
+      has_silence: false,
+    }
   } else {
     expect ledger.plan(site, [], january(11), at(19, "00:00")) == []
     expect ledger.unsent.map(batch => batch.warning.size) == [0]

@@ -4,11 +4,11 @@ import io
 import time { Date }
 import ./delivery { Post, Records }
 import ./digests { Digest, digests_of }
-import ./events { CheckIn, Event, Rows }
+import ./events { Rows }
+import ./job { Job }
 import ./ledger
 import ./letters
 import ./messages
-import ./older_state
 import ./receipts { in_force, receipt_for }
 import ./relay { Mailer }
 import ./site { Site }
@@ -64,16 +64,6 @@ fn run(options: Options) {
   if options.dry_run { preview(job, options.state.path()) } else { send(job, options.state.path()) }
 }
 
-// All that a run is asked to do, once it has been checked.
-data Job {
-  site: Site,
-  events: List<Event>,
-  check_ins: List<CheckIn>,
-  week: Date,
-  now: Moment,
-  allows_silence: Bool,
-}
-
 fn read_job(options: Options) -> Job {
   // No week is reported before it's over.
   claim if succeeds { result.site.calendar.end(result.week) <= result.now }
@@ -124,96 +114,48 @@ fn read_input(file: cli.File) -> Text {
   io.read_text(file.path()) catch e { fail Failure.bad_input("{e.unquoted()}") }
 }
 
-// Returns the saved state with this run's batches added. Nothing is saved yet.
-fn plan(job: Job, folder: Path) -> State {
-  // The ledger is planned once, for all that the job holds.
-  claim before ledger.Ledger.plan(_, building, all_events, week, _) {
-    identical(building, job.site)
-      and all_events == job.events
-      and week == job.week
-      and not ledger.Ledger.plan called
+// Returns the saved state with this run's batches added, and gives the run's notices. Nothing is
+// saved yet.
+fn prepare(job: Job, folder: Path) -> State {
+  // The job is applied once, to this building's state.
+  claim before Job.apply_to(applied, _) {
+    identical(applied, job)
+      and not Job.apply_to called
+      and last state.load(_, given_site) returned _
+      and identical(given_site, job.site)
   }
 
-  // It's this building's ledger.
-  claim before ledger.Ledger.plan(_, _, _, _, _) {
-    last state.load(_, building) returned _ and identical(building, job.site)
-  }
-
-  // What was saved is given the zones' current names first.
-  claim before ledger.Ledger.plan(_, _, _, _, _) {
-    last State.rename_zones(_, building) returned _ and identical(building, job.site)
-  }
-
-  // So a zone that was only renamed has nothing forgotten.
-  claim before ledger.Ledger.forget_misdated(_, building, week, now) {
-    State.rename_zones returned _
-      and identical(building, job.site)
-      and week == job.week
-      and now == job.now
-  }
-
-  // A stale export gets no further, unless that's allowed.
-  claim before ledger.Ledger.plan(_, _, _, _, _) {
-    job.allows_silence
-      or (last ledger.Ledger.stale_week(_, building, all_events, week) returned none
-        and identical(building, job.site)
-        and all_events == job.events
-        and week == job.week)
-  }
-
+  claim never uses ledger.Ledger.plan except [Job.apply_to]
+  claim never uses ledger.Ledger.forget_misdated except [Job.apply_to]
   claim if succeeds {
-    any ledger.Ledger.plan(after_plan, _, _, _, _) returned _ {
-      identical(result.ledger, after_plan)
-    }
+    any Job.apply_to(_, planned) returned _ { identical(result.ledger, planned.ledger) }
   }
 
-  var planned = state.load(folder, job.site) catch e {
+  var saved = load_state(folder, job.site)
+  notices = job.apply_to(edit saved) catch refusal {
+    messages.note_dated_ahead(refusal.dated_ahead.keys(), job.site)
+    fail Failure.bad_input(messages.of_refusal(refusal.reason, job.site))
+  }
+
+  messages.note_forgotten(notices.forgotten.keys())
+  messages.note_dated_ahead(notices.dated_ahead.keys(), job.site)
+  messages.note_left_out(notices.left_out)
+  saved
+}
+
+fn load_state(folder: Path, site: Site) -> State {
+  state.load(folder, site) catch e {
     fail Failure.bad_state(match e {
       io.Error(problem) => "{problem.unquoted()}"
       state.Damaged { file, reason } => "the state folder's {file} is damaged: {reason}"
       state.LostLedger(_) => "the state folder has receipts.json but no ledger.json: put that back, or empty the folder to start afresh and mail the week again"
-      state.OtherBuilding { name } => "the state folder belongs to \"{name}\", not \"{job.site.name}\": give each building its own, or if this one was renamed, list its old name in the site file's \"formerly\""
+      state.OtherBuilding { name } => "the state folder belongs to \"{name}\", not \"{site.name}\": give each building its own, or if this one was renamed, list its old name in the site file's \"formerly\""
     })
-  }
-
-  planned.rename_zones(job.site)
-
-  ahead = planned.ledger.dated_ahead(job.events, job.now)
-  forgotten = planned.ledger.forget_misdated(job.site, job.week, job.now)
-  left_out = queue_due(job, edit planned.ledger) catch refusal {
-    // A refused run saves nothing, so all of these are still known.
-    messages.note_dated_ahead(ahead.keys(), job.site)
-    fail refusal
-  }
-
-  messages.note_forgotten(forgotten.keys())
-  messages.note_dated_ahead(ahead.difference(forgotten).keys(), job.site)
-  messages.note_left_out(left_out)
-  planned
-}
-
-// Returns the week of each episode that's left out.
-fn queue_due(job: Job, edit saved: ledger.Ledger) -> List<Date> {
-  saved.check_ins.extend(job.check_ins)
-  if not job.allows_silence and saved.stale_week(job.site, job.events, job.week) is some(stale) {
-    hours = (job.site.silence_limit.seconds() / 3600).with_noun("hour")
-    fail Failure.bad_input(
-      "no sensor was heard in the last {hours} of the week of {stale}, so the export may be stale: give a newer one, or add --allow-silence if there was a real outage"
-    )
-  }
-
-  older_state.fill_in_told(edit saved, job.site)
-  saved.plan(job.site, job.events, job.week, job.now) catch ledger.RetiredZone { name } {
-    is_silent = saved.unsent.any(batch => batch.silences.any(row => row.sensor.zone == name))
-    unreported = if is_silent { "a silence that isn't" } else { "events that aren't" }
-    fail Failure.bad_input(
-      "the zone \"{name}\" has {unreported} reported yet, so it has to stay in the site file"
-    )
   }
 }
 
 fn preview(job: Job, folder: Path) {
-  planned = plan(job, folder)
+  planned = prepare(job, folder)
   receipts = in_force(planned.receipts, planned.ledger, job.site)
   for week in planned.ledger.unsent_weeks() {
     for digest in digests_of(week, planned.ledger.unsent, job.site) {
@@ -228,25 +170,25 @@ fn preview(job: Job, folder: Path) {
 fn send(job: Job, folder: Path) {
   // `deliver` is handed all of a week's planned digests, and the receipts that are in force.
   claim before delivery.deliver(week, digests, receipts, _) {
-    last plan returned planned
+    last prepare returned planned
       and digests == digests_of(week, planned.ledger.unsent, job.site)
       and receipts == in_force(planned.receipts, planned.ledger, job.site)
   }
 
   claim before delivery.deliver(_, _, _, _) { State.save_ledger returned _ }
-  claim before State.save_ledger(_) { plan returned _ }
-  claim before plan(planned_job, _) { identical(planned_job, job) and io.lock returned _ }
+  claim before State.save_ledger(_) { prepare returned _ }
+  claim before prepare(planned_job, _) { identical(planned_job, job) and io.lock returned _ }
 
   // A run succeeds only if every week that had something queued is reported.
   claim if succeeds {
-    last plan returned planned
+    last prepare returned planned
       and every batch in planned.ledger.unsent { delivery.deliver(week: batch.week) returned true }
   }
 
   // A week with a refused mail holds up no other week.
   claim if fails :not_delivered(_) {
     delivery.deliver failed _
-      or (last plan returned planned
+      or (last prepare returned planned
         and every batch in planned.ledger.unsent { delivery.deliver(week: batch.week) called })
   }
 
@@ -254,7 +196,7 @@ fn send(job: Job, folder: Path) {
 
   io.make_folders(folder) catch e { fail state_failure(e) }
   _lock = io.lock("{folder}/") catch e { fail state_failure(e) }
-  var planned = plan(job, folder)
+  var planned = prepare(job, folder)
 
   // The batches are saved before any mail goes, so that a later run can finish them.
   planned.save_ledger() catch e { fail state_failure(e) }

@@ -165,7 +165,9 @@ pub fn Ledger.plan(edit self, site: Site, events: [Event], week: Date, now: Mome
     }
   }
 
-  if @retired_zone(site) is some(name) { fail RetiredZone { name } }
+  if @retired_zone(site) is some(name) {
+    fail RetiredZone { has_silence: @has_unsent_silence(name), name }
+  }
 
   known = @known_with(events)
   watch = @watch(site, known)

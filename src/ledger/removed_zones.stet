@@ -1,7 +1,8 @@
 // Which zones have to stay in the site file.
 part of ledger
 
-pub data RetiredZone { name: Text }
+// `has_silence` says that unsent mail has a silence there, whatever else holds the zone.
+pub data RetiredZone { name: Text, has_silence: Bool }
 
 spec fn Ledger.needs_zone(self, name: Text) -> Bool {
   opaque
@@ -48,4 +49,8 @@ fn Ledger.retired_zone(self, site: Site) -> Text? {
   }
 
   none
+}
+
+fn Ledger.has_unsent_silence(self, zone: Text) -> Bool {
+  @unsent.any(batch => batch.silences.any(row => row.sensor.zone == zone))
 }
