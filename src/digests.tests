@@ -1,27 +1,14 @@
 import ./events { Event }
 import ./ledger { Ledger }
-import ./samples { at, harbour_house, january }
-
-// Plans a week, has all of its mail accepted, and returns that mail.
-fn Ledger.run(edit self, site: Site, day: Int, events: [Event]) -> List<Digest> {
-  _ = @plan(site, events, january(day), at(31, "12:00"))
-  var sent = List<Digest>()
-  for week in @unsent_weeks() {
-    digests = digests_of(week, @unsent, site)
-    @mark_reported(week, digests)
-    sent.append(digests)
-  }
-
-  sent
-}
+import ./samples { at, harbour_house, january, mail_week }
 
 test "everyone gets a week's first digest, and an addition goes only where it's news" {
   var ledger = Ledger {}
-  first = ledger.run(harbour_house(), 4, [samples.trip("2-hall", 5, "10:00")])
+  first = mail_week(edit ledger, harbour_house(), 4, [samples.trip("2-hall", 5, "10:00")])
   expect first.map(digest => "{digest.warden.name} {digest.reports.size}")
     == ["Ann 0", "Bo 1", "Cy 0"]
 
-  later = ledger.run(harbour_house(), 4, [samples.trip("3-plant", 5, "10:01")])
+  later = mail_week(edit ledger, harbour_house(), 4, [samples.trip("3-plant", 5, "10:01")])
   expect later.map(digest => "{digest.warden.name} {digest.is_addition}") == ["Cy true"]
 }
 
@@ -29,7 +16,7 @@ test "a warden of two floors sees an episode on both of them once" {
   var ledger = Ledger {}, site = harbour_house()
   site.wardens[0].floors = ["1", "2"]
   leak = [samples.trip("2-kitchen", 5, "10:00"), samples.trip("1-office", 5, "10:01")]
-  expect ledger.run(site, 4, leak).map(digest => digest.reports.size) == [1, 1, 0]
+  expect mail_week(edit ledger, site, 4, leak).map(digest => digest.reports.size) == [1, 1, 0]
 }
 
 // The rest compares three weekly runs with a model that sees all of the events at once.
@@ -80,7 +67,7 @@ fn three_runs(trips: [Trip], is_cumulative: Bool) -> List<Digest> {
       }
     }
 
-    sent.append(ledger.run(harbour_house(), 4 + 7 * run, events))
+    sent.append(mail_week(edit ledger, harbour_house(), 4 + 7 * run, events))
   }
 
   sent

@@ -1,10 +1,10 @@
-import ./samples { at, check_in, harbour_house, january, trip, watching }
+import ./samples { accept_mail, at, check_in, harbour_house, january, queue_week, trip, watching }
 
-// Plans the week that begins on this day of January, and has all of its mail accepted. Returns a
-// line for each batch, with the week, a + for an addition, and each episode's zones and audience.
+// Mails a week of Harbour House. Returns a line for each batch, with the week, a + for an addition,
+// and each episode's zones and audience.
 fn Ledger.run(edit self, day: Int, events: [Event]) -> List<Text> {
   site = harbour_house()
-  _ = @plan(site, events, january(day), at(31, "12:00"))
+  _ = queue_week(edit self, site, day, events)
   lines = @unsent.map(batch => {
     stories = batch.reports.map(report => {
       told = site.wardens.filter(warden => report.is_news_to(warden, site))
@@ -14,10 +14,7 @@ fn Ledger.run(edit self, day: Int, events: [Event]) -> List<Text> {
     "{batch.week.day}{if batch.is_addition { "+" } else { "" }}:{stories.join(";")}"
   })
 
-  for week in @unsent_weeks() {
-    @mark_reported(week, digests.digests_of(week, @unsent, site))
-  }
-
+  accept_mail(edit self, site)
   lines
 }
 
@@ -151,7 +148,7 @@ test "a zone can leave the site before its warning is queued, but not while that
   site.gap = 48h
   stuck = [trip("3-plant", 10, "12:00"), trip("3-plant", 12, "12:00")]
   _ = ledger.plan(site, stuck, january(4), at(13, "00:00"))
-  ledger.mark_reported(january(4), digests.digests_of(january(4), ledger.unsent, site))
+  accept_mail(edit ledger, site)
 
   is_queued = each(false, true)
   if is_queued { _ = ledger.plan(site, [], january(11), at(19, "00:00")) }

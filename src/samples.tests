@@ -1,9 +1,9 @@
 // What the tests of several modules start from.
 import json
 import time { Date }
-import ./digests { Digest, digest_for }
+import ./digests { Digest, digest_for, digests_of }
 import ./events { CheckIn, Event }
-import ./ledger { Batch }
+import ./ledger { Batch, Ledger }
 import ./site { Sensor, Site, Warden }
 
 pub const site_json: Str = embed "../example/site.json"
@@ -39,6 +39,27 @@ pub fn check_in(zone: Str, day: Int, clock: Str) -> CheckIn {
 // Harbour House, with a sensor named "probe" listed in each of these zones.
 pub fn watching(zones: [Str]) -> Site {
   Site { ..harbour_house(), sensors: Set.of(zones.map(zone => Sensor { zone, name: "probe" })) }
+}
+
+// Plans the week that begins on this day of January, at a time when all of January's weeks are
+// over. Returns the digests that this queued.
+pub fn queue_week(edit ledger: Ledger, site: Site, day: Int, events: [Event]) -> List<Digest> {
+  earlier = ledger.unsent.size
+  _ = ledger.plan(site, events, january(day), at(31, "06:00") + 24h * 8)
+  ledger.unsent_weeks().flat_map(week => digests_of(week, ledger.unsent[earlier..], site))
+}
+
+pub fn accept_mail(edit ledger: Ledger, site: Site) {
+  for week in ledger.unsent_weeks() {
+    ledger.mark_reported(week, digests_of(week, ledger.unsent, site))
+  }
+}
+
+// Queues a week, has all the unsent mail accepted, and returns the digests that were queued.
+pub fn mail_week(edit ledger: Ledger, site: Site, day: Int, events: [Event]) -> List<Digest> {
+  queued = queue_week(edit ledger, site, day, events)
+  accept_mail(edit ledger, site)
+  queued
 }
 
 // older_state.stet lists the formats.

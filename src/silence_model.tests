@@ -1,11 +1,11 @@
 // Compares the silences of several runs with a model. The model forgets no row, and calls none of
 // the program's rules.
 import time { Date }
-import ./digests { Digest, digests_of }
+import ./digests { Digest }
 import ./events { CheckIn, Event }
 import ./ledger { Ledger }
 import ./reports { Report }
-import ./samples { at, harbour_house, january }
+import ./samples { accept_mail, at, harbour_house, january, queue_week }
 import ./silences { Silence }
 import ./site { Sensor, Site }
 import ./warnings { WetSensor }
@@ -121,16 +121,10 @@ fn Run.events(self) -> List<Event> {
   })
 }
 
-// Plans the run's week, and returns the digests that this queued. Unless the mail is held, all of
-// it is then accepted.
-fn Ledger.run(edit self, run: Run, site: Site) -> List<Digest> {
-  earlier = @unsent.size
-  _ = @plan(site, run.events(), january(run.day(run.week)), moment_of(70))
-  queued = @unsent_weeks().flat_map(week => digests_of(week, @unsent[earlier..], site))
-  if not run.is_held {
-    for week in @unsent_weeks() { @mark_reported(week, digests_of(week, @unsent, site)) }
-  }
-
+// Returns the digests that the run queues.
+fn Run.apply_to(self, edit ledger: Ledger, site: Site) -> List<Digest> {
+  queued = queue_week(edit ledger, site, @day(@week), @events())
+  if not @is_held { accept_mail(edit ledger, site) }
   queued
 }
 
@@ -153,8 +147,9 @@ test "however the rows are split, each week has just the model's silences" (runs
       == run.model_stale_week(known, latest_day)
 
     var unwatched = Ledger { ..ledger, check_ins: Set() }
-    queued = ledger.run(run, run.site())
-    expect wet_parts(queued) == wet_parts(unwatched.run(run, Site { ..run.site(), sensors: Set() }))
+    queued = run.apply_to(edit ledger, run.site())
+    expect wet_parts(queued)
+      == wet_parts(run.apply_to(edit unwatched, Site { ..run.site(), sensors: Set() }))
 
     earlier_ends = copy queued_ends
     for week in -1..=run.week {
@@ -196,7 +191,7 @@ test "after the stale check, each week past the latest queued one has a row in i
     is_fresh = ledger.stale_week(run.site(), run.events(), january(run.day(run.week))) is none
 
     // A run that doesn't pass goes ahead too, as with --allow-silence.
-    queued = ledger.run(run, run.site())
+    queued = run.apply_to(edit ledger, run.site())
     for digest in queued {
       if not is_fresh or (latest is some(week) and digest.week <= week) { continue }
 

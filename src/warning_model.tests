@@ -1,8 +1,8 @@
 // Compares the warnings of several runs with a model. The model calls none of the program's rules.
-import ./digests { Digest, digests_of }
 import ./events { Event, Kind }
 import ./ledger { Ledger }
-import ./samples { at, harbour_house, january }
+import ./samples { at, harbour_house, january, mail_week }
+import ./site { Site }
 import ./warnings { WetSensor }
 
 const line_of_zones: List<Text> = ["1-lobby", "1-office", "2-kitchen", "2-hall", "3-plant"]
@@ -75,32 +75,18 @@ fn model_warning(week: Int, known: [Firing]) -> List<WetSensor> {
   rows
 }
 
-// Plans a week, has all of its mail accepted, and returns that mail.
-fn Ledger.run(edit self, week: Week, firings: [Firing]) -> List<Digest> {
-  var site = harbour_house(), sent = List<Digest>()
-  site.gap = 12h * gap
-  events = firings.map(firing => firing.event())
-  _ = @plan(site, events, january(4 + 7 * week), at(31, "12:00") + 48h)
-  for unsent in @unsent_weeks() {
-    digests = digests_of(unsent, @unsent, site)
-    @mark_reported(unsent, digests)
-    sent.append(digests)
-  }
-
-  sent
-}
-
 // The week that each run asks for, and its events, which may be early, late or repeated.
 type Runs = List<(Week, List<Firing>)> where it.size <= 5 and it.all(run => run.1.size <= 12)
 
 test "each week's first digests warn of just what the model does, and repeat no episode" (
   runs: Runs,
 ) {
+  site = Site { ..harbour_house(), gap: 12h * gap }
   var ledger = Ledger {}, known = List<Firing>(), asked = List<Int>(), mailed = Set<Int>()
   var told = Set<(Text, Moment, Text)>()
   for (week, firings) in runs {
     for firing in firings { known.push_unique(firing) }
-    sent = ledger.run(week, firings)
+    sent = mail_week(edit ledger, site, 4 + 7 * week, firings.map(firing => firing.event()))
 
     for other in 0..4 {
       rows = model_warning(other, known)
