@@ -6,8 +6,8 @@ import ./building_model { Building, Change, Cutoff, Person, Trip, all_changes, z
 import ./delivery { Post }
 import ./digests { Digest, digests_of }
 import ./events { Event }
+import ./job { Job, Notices }
 import ./letters
-import ./older_state
 import ./receipts { in_force, receipt_for }
 import ./reports { Report }
 import ./samples { at, january }
@@ -72,7 +72,9 @@ fn History.expect_was_accepted(self, digest: Digest) {
   expect digest.reports.all(report => not @weeks_told(person, positions_in(report)).is_empty())
 }
 
-// Does what the command does, and checks each episode that it queues or mails.
+// Takes the command's own steps, delivers to a fake relay, and checks each episode that's queued or
+// mailed. The model lists no sensor and removes no zone, so no run may be refused or forget
+// anything.
 fn History.run(edit self, run: Run) {
   if run.is_next_week and not @past.is_empty() { @day = min(@day + 7, 25) }
 
@@ -85,10 +87,10 @@ fn History.run(edit self, run: Run) {
   io.make_folders("state")
   var saved = state.load("state", site)
   queued_count = saved.ledger.unsent.size
-  saved.rename_zones(site)
-  older_state.fill_in_told(edit saved.ledger, site)
   week = site.calendar.week_from(january(@day))
-  expect saved.ledger.plan(site, events, week, at(31, "12:00") + 48h) == []
+  now = at(31, "12:00") + 48h
+  job = Job { site, events, check_ins: [], week, now, allows_silence: false }
+  expect job.apply_to(edit saved) == Notices {}
   saved.save_ledger()
 
   for batch in saved.ledger.unsent[queued_count..] {
