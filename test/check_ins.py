@@ -1,24 +1,13 @@
 #!/usr/bin/env python3
 """Mails three weeks of a 100-floor tower, from a million check-ins by its 1,000 sensors."""
-import json
 import os
-from datetime import datetime, timedelta
+from datetime import timedelta
 
 from fake_relay import Relay
+from tower import FLOORS, MONDAY, ROOMS, make_zones, write_site
 
-FLOORS, ROOMS = 100, 10
-MONDAY = datetime(2026, 6, 1)
-
-zones = [
-    {"name": f"{floor}-{room}", "floor": str(floor), "sensors": ["p"]}
-    for floor in range(FLOORS)
-    for room in range(ROOMS)
-]
-wardens = [{"name": "Warden", "email": f"{f}@example.com", "floors": [str(f)]} for f in range(FLOORS)]
-with open("site.json", "w") as file:
-    cutoff = {"day": "monday", "time": "00:00"}
-    site = {"name": "Tower", "sender": "leaks@example.com", "time_zone": "UTC", "cutoff": cutoff}
-    json.dump({**site, "gap_minutes": 10, "zones": zones, "wardens": wardens}, file)
+zones = make_zones(lambda floor, room: {"sensors": ["p"]})
+write_site(zones)
 
 # Each sensor checks in every half hour, but floor 0 goes unheard for two days of the second week.
 with open("log.csv", "w") as file:

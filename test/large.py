@@ -1,28 +1,14 @@
 #!/usr/bin/env python3
 """Mails two weeks of a 100-floor tower, in which 500 sensors each fire every ten minutes."""
-import json
-import re
-from datetime import datetime, timedelta
+from datetime import timedelta
 
 from fake_relay import Relay
+from tower import FLOORS, MONDAY, ROOMS, make_zones, write_site
 
-FLOORS, ROOMS = 100, 10
-MONDAY = datetime(2026, 6, 1)
-
-zones = [
-    {
-        "name": f"{floor}-{room}",
-        "floor": str(floor),
-        "adjacent": [f"{floor}-{(room + 1) % ROOMS}", f"{max(floor - 1, 0)}-{room}"],
-    }
-    for floor in range(FLOORS)
-    for room in range(ROOMS)
-]
-wardens = [{"name": "Warden", "email": f"{f}@example.com", "floors": [str(f)]} for f in range(FLOORS)]
-with open("site.json", "w") as file:
-    cutoff = {"day": "monday", "time": "00:00"}
-    site = {"name": "Tower", "sender": "leaks@example.com", "time_zone": "UTC", "cutoff": cutoff}
-    json.dump({**site, "gap_minutes": 10, "zones": zones, "wardens": wardens}, file)
+zones = make_zones(
+    lambda floor, room: {"adjacent": [f"{floor}-{(room + 1) % ROOMS}", f"{max(floor - 1, 0)}-{room}"]}
+)
+write_site(zones)
 
 # The lower half is one episode that lasts both weeks. Each upper floor has one of its own every hour.
 with open("events.csv", "w") as file:
@@ -47,8 +33,7 @@ for week, lower in [("2026-06-01", ["1 wet episode"] * 51), ("2026-06-08", still
 for zone in zones:
     adjacent = [f"new-{name}" for name in zone["adjacent"]]
     zone.update(name=f"new-{zone['name']}", formerly=[zone["name"]], adjacent=adjacent)
-with open("site.json", "w") as file:
-    json.dump({**site, "gap_minutes": 10, "zones": zones, "wardens": wardens}, file)
+write_site(zones)
 
 result, mails = relay.run("--week", "2026-06-08", "events.csv")
 assert (result.returncode, result.stderr, mails) == (0, "", []), result
