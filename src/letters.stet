@@ -36,15 +36,13 @@ pub fn headline(digest: Digest) -> Text {
 }
 
 fn summary_of(digest: Digest) -> Text {
-  if digest.warning.is_empty() {
-    return count_of(
-      digest.reports,
-      if is_told_elsewhere(digest) { "new wet episode" } else { "wet episode" },
-    )
-  }
+  // It counts "new" episodes if there were others, which it doesn't list.
+  has_others = not digest.warning.is_empty() or is_told_elsewhere(digest)
+  count = count_of(digest.reports, if has_others { "new wet episode" } else { "wet episode" })
+  if digest.warning.is_empty() { return count }
 
-  wet_zones = Set.of(digest.warning.map(row => row.zone))
-  "{count_of(digest.reports, "new wet episode")}, {wet_zones.size.with_noun("zone")} still wet"
+  warned_zones = Set.of(digest.warning.map(row => row.zone))
+  "{count}, {warned_zones.size.with_noun("zone")} still wet"
 }
 
 // Weeks overlap once the cutoff has moved, and the later one leaves out what the earlier one told.

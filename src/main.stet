@@ -72,12 +72,9 @@ fn read_job(options: Options) -> Job {
     last site.parse returned parsed and identical(result.site, parsed)
   }
 
-  building = site.parse(read_input(options.site)) catch site.InvalidSite { reason } {
-    fail Failure.bad_input("{options.site.text()}: {reason}")
-  }
-
+  site = read_site(options.site)
   now = Clock.now()
-  calendar = building.calendar
+  calendar = site.calendar
   week = options.week.map(date => calendar.week_from(date)) else calendar.last_ended_week(now)
   if calendar.end(week) > now {
     cutoff = calendar.time_zone.format("%F %H:%M %Z", calendar.end(week))
@@ -86,13 +83,13 @@ fn read_job(options: Options) -> Job {
 
   var rows = Rows {}
   for file in options.events {
-    Rows { events: more_events, check_ins } = read_rows(file, building)
+    Rows { events: more_events, check_ins } = read_rows(file, site)
     rows.events.append(more_events)
     rows.check_ins.append(check_ins)
   }
 
   Job {
-    site: building,
+    site,
     events: rows.events,
     check_ins: rows.check_ins,
     week,
@@ -101,10 +98,16 @@ fn read_job(options: Options) -> Job {
   }
 }
 
-fn read_rows(file: cli.File, building: Site) -> Rows {
+fn read_site(file: cli.File) -> Site {
+  site.parse(read_input(file)) catch site.InvalidSite { reason } {
+    fail Failure.bad_input("{file.text()}: {reason}")
+  }
+}
+
+fn read_rows(file: cli.File, site: Site) -> Rows {
   events.parse(
     read_input(file),
-    name => building.zone_named(name),
+    name => site.zone_named(name),
   ) catch events.InvalidFile { line, reason } {
     fail Failure.bad_input("{file.text()}: line {line}: {reason}")
   }

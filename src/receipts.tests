@@ -155,10 +155,10 @@ test "a receipt with a hash stands for the same episodes however often a zone is
 
   // Both names are sorted after 3-plant, so the two episodes change places.
   for names in [`"foyer", "formerly": ["1-lobby"]`, `"hall", "formerly": ["1-lobby", "foyer"]`] {
-    building = site_with_lobby(names, floors)
-    ledger.rename_zones(building)
-    digest = digests_of(january(4), ledger.unsent, building)[0]
-    expect in_force(Set.of([old_receipt(hash)]), ledger, building).has(receipt_for(digest))
+    renamed = site_with_lobby(names, floors)
+    ledger.rename_zones(renamed)
+    digest = digests_of(january(4), ledger.unsent, renamed)[0]
+    expect in_force(Set.of([old_receipt(hash)]), ledger, renamed).has(receipt_for(digest))
       == (has_plant or not floors.has("3"))
   }
 }

@@ -13,7 +13,7 @@ import ./site { Site }
 
 pub type State {
   folder: Path,
-  building: Text,
+  building_name: Text,
   pub ledger: Ledger,
   pub readonly receipts: Set<Receipt>,
   stamps: Stamps,
@@ -42,7 +42,7 @@ pub data OtherBuilding { name: Text }
 pub fn load(folder: Path, site: Site) -> State {
   // A folder that has a building's name is given to no other, and takes the site's current name.
   claim if succeeds {
-    result.building == site.name
+    result.building_name == site.name
       and last read<LedgerFile> returned found
       and if found?.building is some(name) { name == site.name or site.former_names.has(name) }
   }
@@ -63,7 +63,7 @@ pub fn load(folder: Path, site: Site) -> State {
   receipts = mailed.receipts_for(saved.stamps, early_batch_count)
   var state = State {
     folder,
-    building: site.name,
+    building_name: site.name,
     ledger: saved.ledger,
     receipts,
     stamps: saved.stamps,
@@ -123,7 +123,7 @@ pub fn State.save_ledger(edit self) {
     ledger: @ledger,
     stamps: @stamps,
     early_batch_count: @early_batch_count,
-    building: @building,
+    building: @building_name,
   }
 
   io.save("{@folder}/ledger.json", json.encode(file))
