@@ -12,6 +12,11 @@ pub fn Episode.start(self) -> Moment { @events[0].time }
 
 pub fn Episode.end(self) -> Moment { @events[@events.size - 1].time }
 
+// Names an episode by its first event, which it still holds however it grows.
+pub data Origin { start: Moment, zone: Text }
+
+pub spec fn Episode.origin(self) -> Origin { Origin { start: @start(), zone: @events[0].zone } }
+
 pub type Gap = Duration where it >= 0s
 
 spec fn is_in_order(events: [Event]) -> Bool {
@@ -76,9 +81,7 @@ pub fn merge(events: [Event], adjacency: Adjacency, gap: Gap) -> List<Episode> {
   claim every episode in result { is_in_order(episode.events) }
 
   // The time and zone at which an episode began are enough to name it.
-  claim every q in 0..result.size, p in 0..q {
-    result[p].start() != result[q].start() or result[p].events[0].zone != result[q].events[0].zone
-  }
+  claim every q in 0..result.size, p in 0..q { result[p].origin() != result[q].origin() }
 
   // Ties are broken by name, so that a digest doesn't depend on the order of the rows.
   timeline =

@@ -5,7 +5,7 @@ part ledger/renames, ledger/removed_zones, ledger/stale_exports, ledger/wrong_cl
 import time { Date }
 import ./audiences { Audiences }
 import ./digests { Digest }
-import ./episodes { Episode }
+import ./episodes { Episode, Origin }
 import ./events { CheckIn, Event }
 import ./older_state
 import ./reports { Report, are_distinct, summarize }
@@ -101,10 +101,10 @@ pub fn Ledger.mark_reported(edit self, week: Date, sent: [Digest]) {
   })
 
   // Only those who were sent an episode are remembered as told of it, and nobody is forgotten.
-  claim every start: Moment, zone: Text, id: Text {
-    @told.has(start, zone, id)
-      == ((old @told).has(start, zone, id) or any digest in sent {
-        digest.warden.id() == id and any report in digest.reports { report.began_at(start, zone) }
+  claim every origin: Origin, id: Text {
+    @told.has(origin, id)
+      == ((old @told).has(origin, id) or any digest in sent {
+        digest.warden.id() == id and any report in digest.reports { report.began_at(origin) }
       })
   }
 

@@ -1,8 +1,9 @@
 // All the code that's only for state that an older version saved. Each function stands in for a
 // field that was missing, so a state folder that this version began needs none of them.
 //
-// The formats are numbered as the files in saved/ are, and today's is 10. The files don't give
-// their format, and held mail may be older than the rest, so each field is looked at by itself.
+// The formats are numbered as the files in saved/ are, and 10 was the last to add a field. A folder
+// doesn't give its format, and its held mail may be older than the rest, so each field is looked at
+// by itself.
 //
 // Formats  What they lacked                      What's done without it
 // 1        Ledger.told and is_told_filled_in     `fill_in_told`

@@ -2,6 +2,7 @@
 import time { Date }
 import ./audiences { Audiences }
 import ./digests { Digest, digest_for }
+import ./episodes { Origin }
 import ./ledger { Batch, Ledger }
 import ./older_state
 import ./reports { Report }
@@ -82,21 +83,14 @@ spec fn was_sent(digest: Digest, receipts: [Receipt], ledger: Ledger, site: Site
     and every report in digest.reports {
       ledger.told.includes(report, digest.warden.id()) or any receipt in receipts {
         receipt.warden == digest.warden.id()
-          and receipt.vouches_for(
-            report.start,
-            report.zones[0].name,
-            ledger.unsent,
-            digest.warden,
-            site,
-          )
+          and receipt.vouches_for(report.origin(), ledger.unsent, digest.warden, site)
       }
     }
 }
 
 spec fn Receipt.vouches_for(
   self,
-  start: Moment,
-  zone: Text,
+  origin: Origin,
   batches: [Batch],
   warden: Warden,
   site: Site,
@@ -104,7 +98,7 @@ spec fn Receipt.vouches_for(
   opaque
   any batch in batches {
     batch.number == @batch
-      and any report in @reports_in(batch, warden, site) { report.began_at(start, zone) }
+      and any report in @reports_in(batch, warden, site) { report.began_at(origin) }
   }
 }
 
@@ -162,6 +156,14 @@ fn renewed(receipts: [Receipt], warden: Warden, ledger: Ledger, site: Site) -> L
   if theirs.all(receipt => receipt.contents is none and receipt.zones == zones) { return [] }
 
   sent = episodes_sent(theirs, ledger.unsent, warden, site)
+
+  // Without this step, the next one takes a long search.
+  prove every origin: Origin {
+    sent.has(origin, id) == any receipt in receipts {
+      receipt.warden == id and receipt.vouches_for(origin, ledger.unsent, warden, site)
+    }
+  }
+
   prove every digest: Digest {
     if digest.warden == warden {
       has_nothing_new(digest, theirs, sent, ledger.told) == was_sent(digest, receipts, ledger, site)
@@ -185,9 +187,9 @@ fn has_nothing_new(digest: Digest, receipts: [Receipt], sent: Audiences, told: A
 
 // Returns the episodes that were in the mail for which this warden has these receipts.
 fn episodes_sent(receipts: [Receipt], batches: [Batch], warden: Warden, site: Site) -> Audiences {
-  claim every start: Moment, zone: Text {
-    result.has(start, zone, warden.id())
-      == any receipt in receipts { receipt.vouches_for(start, zone, batches, warden, site) }
+  claim every origin: Origin {
+    result.has(origin, warden.id())
+      == any receipt in receipts { receipt.vouches_for(origin, batches, warden, site) }
   }
 
   reports = receipts.flat_map(receipt => batches.flat_map(batch => {

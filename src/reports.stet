@@ -1,5 +1,5 @@
 // What a digest says of one episode, and which wardens are told of it.
-import ./episodes { Episode }
+import ./episodes { Episode, Origin }
 import ./events { Event }
 import ./older_state
 import ./site { Site, Warden }
@@ -23,20 +23,24 @@ pub data WetZone {
   was_reported: Bool,  // An earlier run already reported that the episode had reached this zone.
 }
 
-pub spec fn Report.began_at(self, start: Moment, zone: Text) -> Bool {
-  @start == start and @zones[0].name == zone
+pub spec fn Report.began_at(self, origin: Origin) -> Bool {
+  @start == origin.start and @zones[0].name == origin.zone
+}
+
+pub fn Report.origin(self) -> Origin {
+  claim @began_at(result)
+
+  Origin { start: @start, zone: @zones[0].name }
 }
 
 // Whether no two of them began at the same time in the same zone.
 pub spec fn are_distinct(reports: [Report]) -> Bool {
-  every j in 0..reports.size, i in 0..j {
-    not reports[i].began_at(reports[j].start, reports[j].zones[0].name)
-  }
+  every j in 0..reports.size, i in 0..j { not reports[i].began_at(reports[j].origin()) }
 }
 
 pub fn summarize(episode: Episode, reported: Set<Event>, may_continue: Bool) -> Report {
-  claim result.start == episode.start() and result.end == episode.end()
-  claim result.zones[0].name == episode.events[0].zone
+  claim result.began_at(episode.origin())
+  claim result.end == episode.end()
   claim every event in episode.events {
     any zone in result.zones {
       zone.name == event.zone and (zone.was_reported or not reported.has(event))

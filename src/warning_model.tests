@@ -1,4 +1,5 @@
 // Compares the warnings of several runs with a model. The model calls none of the program's rules.
+import ./episodes { Origin }
 import ./events { Event, Kind }
 import ./ledger { Ledger }
 import ./samples { at, harbour_house, january, mail_week }
@@ -83,7 +84,7 @@ test "each week's first digests warn of just what the model does, and repeat no 
 ) {
   site = Site { ..harbour_house(), gap: 12h * gap }
   var ledger = Ledger {}, known = List<Firing>(), asked = List<Int>(), mailed = Set<Int>()
-  var told = Set<(Text, Moment, Text)>()
+  var told = Set<(Text, Origin)>()
   for (week, firings) in runs {
     for firing in firings { known.push_unique(firing) }
     sent = mail_week(edit ledger, site, 4 + 7 * week, firings.map(firing => firing.event()))
@@ -110,7 +111,7 @@ test "each week's first digests warn of just what the model does, and repeat no 
 
     for digest in sent {
       for report in digest.reports {
-        telling = (digest.warden.name, report.start, report.zones[0].name)
+        telling = (digest.warden.name, report.origin())
         expect not told.has(telling) and digest.bounds.start <= report.start < digest.bounds.end
         told.add(telling)
       }

@@ -14,9 +14,10 @@ pub fn Ledger.rename_zones(edit self, site: Site) {
     }
   }
 
-  claim every start: Moment, zone: Text, id: Text {
-    @told.has(start, zone, id) == any saved: Text {
-      site.current_name(saved) == zone and (old @told).has(start, saved, id)
+  claim every origin: Origin, id: Text {
+    @told.has(origin, id) == any saved: Text {
+      site.current_name(saved) == origin.zone
+        and (old @told).has(Origin { ..origin, zone: saved }, id)
     }
   }
 

@@ -16,12 +16,10 @@ spec fn Ledger.stays_open(self, episode: Episode, waiting: Set<Event>) -> Bool {
   }
 }
 
-spec fn Ledger.has_unsent(self, start: Moment, zone: Text, warden: Warden, site: Site) -> Bool {
+spec fn Ledger.has_unsent(self, origin: Origin, warden: Warden, site: Site) -> Bool {
   opaque
   any batch in @unsent {
-    any report in batch.reports {
-      report.began_at(start, zone) and report.is_news_to(warden, site)
-    }
+    any report in batch.reports { report.began_at(origin) and report.is_news_to(warden, site) }
   }
 }
 
@@ -29,7 +27,7 @@ spec fn Ledger.has_unsent(self, start: Moment, zone: Text, warden: Warden, site:
 spec fn Ledger.promises(self, episode: Episode, id: Text, site: Site) -> Bool {
   opaque
   any event in episode.events, warden in site.wardens {
-    warden.id() == id and @has_unsent(event.time, event.zone, warden, site)
+    warden.id() == id and @has_unsent(Origin { start: event.time, zone: event.zone }, warden, site)
   }
 }
 
@@ -47,7 +45,7 @@ spec fn Ledger.owes(self, episode: Episode, id: Text, site: Site) -> Bool {
 // Whether the report describes this episode, and is queued for just those who are owed it.
 spec fn Ledger.is_report_of(self, report: Report, episode: Episode, site: Site) -> Bool {
   opaque
-  report.began_at(episode.start(), episode.events[0].zone)
+  report.began_at(episode.origin())
     and report.end == episode.end()
     and (every event in episode.events {
       any zone in report.zones {
@@ -117,9 +115,7 @@ fn Ledger.review(
   last_week: Date,
   now: Moment,
 ) -> Review {
-  proved require every q in 0..merged.size, p in 0..q {
-    merged[p].start() != merged[q].start() or merged[p].events[0].zone != merged[q].events[0].zone
-  }
+  proved require every q in 0..merged.size, p in 0..q { merged[p].origin() != merged[q].origin() }
 
   claim are_distinct(result.reports)
   claim every report in result.reports {
@@ -141,7 +137,7 @@ fn Ledger.review(
     invariant every done in merged[..at] { @is_dealt_with(done, review, site, last_week) }
     invariant are_distinct(review.reports)
     invariant every report in review.reports {
-      any p in 0..at { report.began_at(merged[p].start(), merged[p].events[0].zone) }
+      any p in 0..at { report.began_at(merged[p].origin()) }
     }
 
     invariant every week in review.left_out { week < first_week }
@@ -192,8 +188,7 @@ fn Ledger.report_of(
 
   proved require every id: Text { promised.has(id) == @promises(episode, id, site) }
   claim if result is some(report) {
-    report.began_at(episode.start(), episode.events[0].zone)
-      and @is_report_of(report, episode, site)
+    report.began_at(episode.origin()) and @is_report_of(report, episode, site)
   }
 
   claim every id: Text {
@@ -223,18 +218,17 @@ fn wardens_of(events: [Event], site: Site) -> List<Text> {
 
 // Whom the unsent episodes will go to, if the site stays as it is.
 pub fn Ledger.unsent_audiences(self, site: Site) -> Audiences {
-  claim every start: Moment, zone: Text, id: Text {
-    result.has(start, zone, id)
-      == any warden in site.wardens { warden.id() == id and @has_unsent(start, zone, warden, site) }
+  claim every origin: Origin, id: Text {
+    result.has(origin, id)
+      == any warden in site.wardens { warden.id() == id and @has_unsent(origin, warden, site) }
   }
 
   unsent = @unsent.flat_map(batch => batch.reports)
   var audiences = Audiences {}
   for at, warden in site.wardens {
-    invariant every start: Moment, zone: Text, id: Text {
-      audiences.has(start, zone, id) == any done in site.wardens[..at] {
-        done.id() == id and @has_unsent(start, zone, done, site)
-      }
+    invariant every origin: Origin, id: Text {
+      audiences.has(origin, id)
+        == any done in site.wardens[..at] { done.id() == id and @has_unsent(origin, done, site) }
     }
 
     audiences.add(unsent.filter(report => report.is_news_to(warden, site)), warden)
