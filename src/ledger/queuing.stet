@@ -86,6 +86,15 @@ fn Ledger.queue(
 
     _ = @reported_weeks.swap_remove(began)
   }
+
+  // The new batches are just the groups. Without these steps, the claims take a long search.
+  prove every batch in @unsent[old @unsent.size..] {
+    batch.reports.size > 0 or required.has(batch.week)
+  }
+
+  prove every _, group in due {
+    any batch in @unsent[old @unsent.size..] { batch.reports == group }
+  }
 }
 
 // Each has its own week and the next number, so no receipt can stand for two of them.
